@@ -1,0 +1,19 @@
+# Notes
+
+## Open questions
+- **Who may evict?** SPEC.md doesn't say. Any current member may, with no vote. So two halves of a
+  partition that evict each other carry on as two groups. A program that can't have that has to
+  agree on an eviction before it makes one.
+- **What happens to an evicted member's last operations?** Those that reached a remaining member
+  before it heard of the eviction are kept, and everyone waits for them. The rest are lost.
+
+## Rules that must always hold
+1. Nothing is released until every current member has seen it, including a newcomer that this
+   replica hasn't heard of yet.
+2. Once an item is released, no operation concurrent with it ever arrives here, not even one from
+   an evicted member.
+3. An item is released only once, and is never lost: when the members have caught up with each
+   other, it comes out.
+4. The safe point never moves backward.
+5. An evicted member gets back in only from a fresh copy.
+6. While an item is held up, some current member is named for it, and nobody is named without cause.
