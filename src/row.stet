@@ -1,0 +1,60 @@
+// One row of the matrix: what this replica knows about one other member.
+
+import ./vector { Column, Vector }
+
+// What one member knew at one moment.
+pub data View {
+  seen: Vector = Vector {},  // How many operations it had from each member.
+}
+
+pub spec fn View.is_at_least(self, other: View) -> Bool { @seen.is_at_least(other.seen) }
+
+pub fn View.covers(self, other: View) -> Bool {
+  claim result == @is_at_least(other)
+
+  @seen.covers(other.seen)
+}
+
+pub fn View.merge(edit self, other: View) {
+  claim @is_at_least(old self) and @is_at_least(other)
+
+  @seen.merge(other.seen)
+}
+
+// Hearing that a member has seen an operation isn't enough to forget it, since the news can
+// overtake what the member did beforehand. So a view counts only once all of it has arrived here.
+pub type Row {
+  // The member's latest view that we've heard of.
+  pub readonly heard: View = View {},
+  // An earlier view that we're catching up with. Without it, a busy member whose reports always
+  // run ahead of its operations would never be confirmed.
+  pub readonly awaited: View = View {},
+  // A view that we've caught up with.
+  pub readonly confirmed: View = View {},
+}
+  claim @heard.is_at_least(@awaited) and @awaited.is_at_least(@confirmed)
+
+pub fn Row.new() -> Row { Row {} }
+
+pub fn Row.hear(edit self, view: View) {
+  claim @heard.is_at_least(view) and @confirmed == old @confirmed
+
+  @heard.merge(view)
+}
+
+// Confirms the latest view that this replica's own view covers.
+pub fn Row.confirm(edit self, own: View) {
+  claim @heard == old @heard
+  claim @confirmed == old @confirmed or own.is_at_least(@confirmed)
+  claim if own.is_at_least(@heard) { @confirmed == @heard }
+
+  if own.covers(@heard) {
+    @confirmed = @heard
+  } else if own.covers(@awaited) {
+    @confirmed = @awaited
+  } else {
+    return
+  }
+
+  @awaited = @heard
+}
