@@ -1,0 +1,80 @@
+// What this replica knows that each member has seen, and the safe point that follows from it.
+
+import ./row { Row, View }
+import ./vector { Column, Counter, Vector }
+
+pub type Matrix {
+  pub readonly me: Column,
+  pub readonly own: View,
+  // A row for each member that the safe point waits for. This replica has none.
+  pub readonly rows: List<Row?>,
+  // How many of each member's operations are safe to forget.
+  pub readonly safe: Vector,
+}
+  claim @me < @rows.size and @rows[@me] is none
+  claim every column, row in @rows { row is not none or column == @me }
+  claim every slot in @rows {
+    if slot is some(row) { @own.is_at_least(row.confirmed) }
+  }
+  claim @own.seen.is_at_least(@safe)
+
+pub fn Matrix.new(me: Column, size: Size) -> Matrix {
+  require me < size
+
+  rows: List<Row?> =
+    List.filled_by(size, column => if column == me { none } else { some(Row.new()) })
+  Matrix { me, own: View {}, rows, safe: Vector {} }
+}
+
+// Records that an author's operations have arrived, up to this counter.
+pub fn Matrix.see(edit self, author: Column, counter: Counter) { @own.seen.raise(author, counter) }
+
+// Records what another member knew at some moment.
+pub fn Matrix.hear(edit self, member: Column, view: View) {
+  require member < @rows.size
+
+  if edit @rows[member] is some(row) {
+    // What we've already caught up with has to be confirmed before newer news replaces it.
+    row.confirm(@own)
+    row.hear(view)
+  }
+}
+
+// Moves the safe point as far as it can go.
+pub fn Matrix.advance(edit self) {
+  claim every author: Column { @safe.at(author) >= (old @safe).at(author) }
+
+  // It passes an operation only if every member has seen it, and what they had by then is here.
+  claim every author: Column {
+    @safe.at(author) == (old @safe).at(author) or @all_confirm(author, @safe.at(author))
+  }
+
+  for edit slot in @rows {
+    if edit slot is some(row) { row.confirm(@own) }
+  }
+
+  @safe.merge(@confirmed_by_all())
+}
+
+fn Matrix.confirmed_by_all(self) -> Vector {
+  claim every author: Column { @all_confirm(author, result.at(author)) }
+
+  var common = @own.seen
+  for next, slot in @rows {
+    invariant every author: Column {
+      common.at(author) <= @own.seen.at(author) and every done in @rows[..next] {
+        if done is some(row) { common.at(author) <= row.confirmed.seen.at(author) }
+      }
+    }
+
+    if slot is some(row) { common.intersect(row.confirmed.seen) }
+  }
+
+  common
+}
+
+pub spec fn Matrix.all_confirm(self, author: Column, counter: Int) -> Bool {
+  counter <= @own.seen.at(author) and every slot in @rows {
+    if slot is some(row) { counter <= row.confirmed.seen.at(author) }
+  }
+}
