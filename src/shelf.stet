@@ -1,0 +1,56 @@
+// The items that wait on one author's operations.
+
+import sorted { SortedMap }
+import ./vector { Counter }
+
+// An item's key is its operation's counter and then a serial number, so that one operation can have
+// several items, and they keep their order.
+pub type Shelf<Item: Owned> {
+  pub readonly items: SortedMap<(Counter, Int), Item>,
+  pub readonly next_serial: Int,
+}
+  claim @items.is_valid()
+  claim every entry in @items.entries() { entry.key.1 < @next_serial }
+
+pub fn Shelf.new() -> Shelf<Item> {
+  claim result.items.entries().size == 0
+
+  Shelf { items: SortedMap.new(), next_serial: 0 }
+}
+
+pub fn Shelf.add(edit self, counter: Counter, take item: Item) {
+  // It never takes another item's place.
+  claim @items.size == old @items.size + 1
+
+  _ = @items.put((counter, @next_serial), item)
+  @next_serial += 1
+}
+
+// The counter of the earliest operation that has an item.
+pub fn Shelf.oldest(self) -> Counter? { @items.first()?.key.0 }
+
+// Removes and returns the items of the operations up to this counter, oldest first.
+pub fn Shelf.take_through(edit self, counter: Counter) -> List<Item> {
+  spec before = (old @items).entries()
+
+  claim result.size <= before.size and identical(@items.entries(), before[result.size..])
+  claim every i, item in result {
+    identical(item, before[i].value) and before[i].key.0 <= counter
+  }
+
+  claim every entry in @items.entries() { entry.key.0 > counter }
+
+  var taken = List<Item>()
+  while @oldest() is some(oldest) and oldest <= counter {
+    decreases @items.size
+    invariant taken.size <= before.size and identical(@items.entries(), before[taken.size..])
+    invariant every i, item in taken {
+      identical(item, before[i].value) and before[i].key.0 <= counter
+    }
+
+    entry = @items.pop_first() else panic("a shelf with an oldest item isn't empty")
+    taken.push(entry.value)
+  }
+
+  taken
+}
