@@ -1,0 +1,28 @@
+// Who the members are.
+
+import xxh
+
+// One membership, from joining until eviction. Someone who joins again under the same name is a
+// different Member, so nothing left over from their last time can be mistaken for theirs.
+pub data Member { name: Text, incarnation: u64 }
+
+Member is Shown {
+  fn text(self) -> Text { @name }
+}
+
+// The founders, in the order of their names. Replicas that disagree about the group or its founders
+// get different Members, and so refuse each other instead of leaving someone out.
+pub fn founders_of(group: Str, names: [Str]) -> List<Member> {
+  var distinct = names.sorted()
+  distinct.dedup()
+  incarnation = fingerprint([group] + distinct)
+  distinct.map(name => Member { name, incarnation })
+}
+
+// Every replica has to work this out alike, whichever version of the package it runs. It has 53
+// bits, so that no JSON reader rounds it.
+fn fingerprint(parts: [Str]) -> u64 {
+  var hash = xxh.Xxh64.new()
+  for part in parts { hash.add("{part.size}:{part}") }
+  hash.digest() >> 11
+}

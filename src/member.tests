@@ -1,0 +1,10 @@
+test "founders agree however their names are listed" {
+  expect founders_of("notes", ["bob", "ann", "bob"]) == founders_of("notes", ["ann", "bob"])
+}
+
+test "another group or another list of founders gives other members" {
+  ann = founders_of("notes", ["ann", "bob"])[0]
+  expect not founders_of("photos", ["ann", "bob"]).has(ann)
+  expect not founders_of("notes", ["ann"]).has(ann)
+  expect not founders_of("notes", ["ann", "b", "ob"]).has(ann)
+}

@@ -1,0 +1,27 @@
+import stability { Tracker }
+import ./helpers { names, one_of_three, one_of_two }
+
+test "only a founder can start a group" {
+  expect names(one_of_three("bob")) == ["ann", "bob", "cy"]
+  expect one_of_three("bob").me().name == "bob"
+  expect one_of_three("dee") fails :not_a_founder("dee")
+  expect Tracker.new("notes", "ann", []) fails :not_a_founder("ann")
+}
+
+test "each operation is new once, and in its author's order" {
+  var ann = one_of_two("ann"), bob = one_of_two("bob")
+  first = ann.stamp()
+  second = ann.stamp()
+  expect bob.receive(second, ann.me()) fails :out_of_order(stability.Stamp { counter: 1, .. })
+  expect bob.receive(first, ann.me()) == :new
+  expect bob.receive(first, ann.me()) == :duplicate
+  expect bob.receive(second, ann.me()) == :new
+  expect bob.seen(ann.me()) == 2
+  expect ann.receive(second, bob.me()) == :duplicate
+}
+
+test "an operation of another group is refused" {
+  var ann = one_of_two("ann"), stranger = Tracker.new("photos", "bob", ["ann", "bob"])
+  stamp = stranger.stamp()
+  expect ann.receive(stamp, each(stranger.me(), one_of_two("bob").me())) fails :unknown_member(_)
+}
