@@ -10,6 +10,7 @@ must only panic explicitly
 
 import ./src/matrix { Matrix }
 import ./src/member as membership
+import ./src/row { View }
 import ./src/vector { Column }
 
 pub type Member = membership.Member
@@ -37,6 +38,18 @@ Refusal is Shown {
   }
 }
 
+// The message in which one member tells another what it knows about everyone.
+pub type Report {
+  roster: Set<Member>,
+  sender_column: Column,
+  // The latest view of each member that the sender knows of, including its own.
+  views: List<View?>,
+}
+  claim @views.size == @roster.size
+  claim @sender_column < @views.size and @views[@sender_column] is not none
+
+pub fn Report.sender(self) -> Member { @roster.key_at(@sender_column) }
+
 // One replica's knowledge of its group.
 pub type Tracker {
   // Everyone who has ever been a member, in the order of the matrix's columns.
@@ -60,6 +73,13 @@ pub fn Tracker.members(self) -> List<Member> { @roster.keys() }
 // How many of an author's operations have arrived here.
 pub fn Tracker.seen(self, author: Member) -> Counter {
   if @roster.position(author) is some(column) { @matrix.own.seen.at(column) } else { 0 }
+}
+
+// How many of an author's operations a reader is known to have seen. It's none if the reader isn't
+// a current member.
+pub fn Tracker.seen_by(self, reader: Member, author: Member) -> Counter? {
+  view = try @matrix.view_of(try @roster.position(reader))
+  if @roster.position(author) is some(column) { view.seen.at(column) } else { 0 }
 }
 
 // Numbers a new operation of this replica's. Send the stamp along with the operation.
@@ -86,6 +106,24 @@ pub fn Tracker.receive(edit self, stamp: Stamp, sender: Member) -> Arrival fails
 
   @matrix.see(author, stamp.counter)
   :new
+}
+
+// What this replica knows about every member, itself included. Send one to some other member now
+// and then, even if this replica makes no operations.
+pub fn Tracker.report(self) -> Report {
+  views = List<View?>.filled_by(@roster.size, member => @matrix.view_of(member))
+  Report { roster: @roster, sender_column: @matrix.me, views }
+}
+
+// Learns what a report's sender knew, both firsthand and from others.
+pub fn Tracker.absorb(edit self, report: Report) fails Refusal {
+  claim if fails { identical(self, old self) }
+
+  _ = @column_of(report.sender())
+  columns = report.roster.map(member => @column_of(member))
+  for theirs, slot in report.views {
+    if slot is some(view) { @matrix.hear(columns[theirs], view.renumbered(columns)) }
+  }
 }
 
 fn Tracker.column_of(self, member: Member) -> Column {

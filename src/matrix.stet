@@ -26,6 +26,13 @@ pub fn Matrix.new(me: Column, size: Size) -> Matrix {
   Matrix { me, own: View {}, rows, safe: Vector {} }
 }
 
+// A member's latest view that this replica knows of.
+pub fn Matrix.view_of(self, member: Column) -> read View? {
+  require member < @rows.size
+
+  if member == @me { @own } else { @rows[member]?.heard }
+}
+
 // Records that an author's operations have arrived, up to this counter.
 pub fn Matrix.see(edit self, author: Column, counter: Counter) { @own.seen.raise(author, counter) }
 

@@ -21,6 +21,8 @@ pub fn View.merge(edit self, other: View) {
   @seen.merge(other.seen)
 }
 
+pub fn View.renumbered(self, columns: [Column]) -> View { View { seen: @seen.renumbered(columns) } }
+
 // Hearing that a member has seen an operation isn't enough to forget it, since the news can
 // overtake what the member did beforehand. So a view counts only once all of it has arrived here.
 pub type Row {

@@ -54,3 +54,10 @@ pub fn Vector.intersect(edit self, other: Vector) {
 
   for column in 0..@counters.size { @counters[column] = min(@counters[column], other.at(column)) }
 }
+
+// Converts a vector from another replica's numbering, given our column for each of theirs.
+pub fn Vector.renumbered(self, columns: [Column]) -> Vector {
+  var ours = Vector { counters: List.filled(columns.size, 0) }
+  for theirs, column in columns { ours.raise(column, @at(theirs)) }
+  ours
+}

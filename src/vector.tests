@@ -21,3 +21,5 @@ test "merging keeps the higher counters, and intersecting keeps the lower ones" 
   expect merged.counters == [3, 5, 9]
   expect common.counters == [1, 2]
 }
+
+expect Vector { counters: [5, 6] }.renumbered([2, 0, 1]).counters == [6, 0, 5]
