@@ -11,6 +11,7 @@ must only panic explicitly
 import ./src/matrix { Matrix }
 import ./src/member as membership
 import ./src/row { View }
+import ./src/shelf { Shelf }
 import ./src/vector { Column }
 
 pub type Member = membership.Member
@@ -26,7 +27,12 @@ Stamp is Shown {
 // Whether the program should apply an operation that has arrived.
 pub type Arrival = new | duplicate
 
-pub type Refusal = not_a_founder(Text) | unknown_member(Member) | out_of_order(expected: Stamp)
+pub type Refusal =
+  | not_a_founder(Text)
+  | unknown_member(Member)
+  | out_of_order(expected: Stamp)
+  | not_received(Stamp)
+  | already_released(Stamp)
 
 Refusal is Shown {
   fn text(self) -> Text {
@@ -34,6 +40,8 @@ Refusal is Shown {
       :not_a_founder(name) => "{name} isn't one of the founders"
       :unknown_member(member) => "no member has told this replica about {member}"
       :out_of_order(expected) => "operation {expected} has to arrive first"
+      :not_received(stamp) => "operation {stamp} hasn't been received"
+      :already_released(stamp) => "the items of operation {stamp} have already been released"
     }
   }
 }
@@ -50,19 +58,22 @@ pub type Report {
 
 pub fn Report.sender(self) -> Member { @roster.key_at(@sender_column) }
 
-// One replica's knowledge of its group.
-pub type Tracker {
+// One replica's knowledge of its group, and the items that it's waiting to forget.
+pub type Tracker<Item: Owned> {
   // Everyone who has ever been a member, in the order of the matrix's columns.
   roster: Set<Member>,
   matrix: Matrix,
+  // The held items, by their operation's author.
+  shelves: List<Shelf<Item>>,
 }
-  claim @matrix.rows.size == @roster.size
+  claim @matrix.rows.size == @roster.size and @shelves.size == @roster.size
 
 // Starts a new group. Each founder calls this once, with the same group and founders.
-pub fn Tracker.new(group: Str, me: Str, founders: [Str]) -> Tracker fails Refusal {
+pub fn Tracker.new(group: Str, me: Str, founders: [Str]) -> Tracker<Item> fails Refusal {
   roster = Set.of(membership.founders_of(group, founders))
   column = roster.keys().find_where(member => member.name == me) else fail Refusal.not_a_founder(me)
-  Tracker { roster, matrix: Matrix.new(column, roster.size) }
+  shelves = List.filled_by(roster.size, _ => Shelf<Item>.new())
+  Tracker { roster, matrix: Matrix.new(column, roster.size), shelves }
 }
 
 pub fn Tracker.me(self) -> Member { @roster.key_at(@matrix.me) }
@@ -124,6 +135,53 @@ pub fn Tracker.absorb(edit self, report: Report) fails Refusal {
   for theirs, slot in report.views {
     if slot is some(view) { @matrix.hear(columns[theirs], view.renumbered(columns)) }
   }
+}
+
+// Keeps an item, such as a deletion marker's key, until its operation is safe to forget. An
+// operation may have any number of items. Hold them before the next release.
+pub fn Tracker.hold(edit self, stamp: Stamp, take item: Item) fails Refusal {
+  claim succeeds == (stamp.counter <= @seen(stamp.author) and not @is_safe(stamp))
+  claim if fails { identical(self, old self) }
+
+  if stamp.counter > @seen(stamp.author) { fail Refusal.not_received(stamp) }
+
+  // Otherwise a late copy of an operation could have its item released a second time.
+  if @is_safe(stamp) { fail Refusal.already_released(stamp) }
+  @shelves[@column_of(stamp.author)].add(stamp.counter, item)
+}
+
+// Moves the safe point as far as it can go, and gives back the items that are now behind it. Each
+// author's items come in the order of their operations.
+pub fn Tracker.release(edit self) -> List<Item> {
+  @matrix.advance()
+  var released = List<Item>()
+  for author in 0..@shelves.size {
+    released.append(@shelves[author].take_through(@matrix.safe.at(author)))
+  }
+
+  released
+}
+
+// How many items are being held.
+pub fn Tracker.held_count(self) -> Int {
+  var total = 0
+  for shelf in @shelves {
+    total = total.checked_add(shelf.items.size) else panic("the held items fit in memory")
+  }
+
+  total
+}
+
+// How many of each author's operations were safe to forget at the last release.
+pub fn Tracker.safe_point(self) -> Map<Member, Counter> {
+  var point = Map<Member, Counter>()
+  for author in 0..@roster.size { point[@roster.key_at(author)] = @matrix.safe.at(author) }
+  point
+}
+
+// Whether an operation is behind the safe point.
+pub fn Tracker.is_safe(self, stamp: Stamp) -> Bool {
+  @roster.position(stamp.author) is some(author) and stamp.counter <= @matrix.safe.at(author)
 }
 
 fn Tracker.column_of(self, member: Member) -> Column {

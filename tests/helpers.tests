@@ -1,7 +1,16 @@
-import stability { Tracker }
+import stability { Stamp, Tracker }
 
-pub fn one_of_two(name: Str) -> Tracker { Tracker.new("notes", name, ["ann", "bob"]) }
+pub fn one_of_two(name: Str) -> Tracker<Text> { Tracker<Text>.new("notes", name, ["ann", "bob"]) }
 
-pub fn one_of_three(name: Str) -> Tracker { Tracker.new("notes", name, ["ann", "bob", "cy"]) }
+pub fn one_of_three(name: Str) -> Tracker<Text> {
+  Tracker<Text>.new("notes", name, ["ann", "bob", "cy"])
+}
 
-pub fn names(tracker: Tracker) -> List<Text> { tracker.members().map(member => member.name) }
+pub fn names(tracker: Tracker<Text>) -> List<Text> { tracker.members().map(member => member.name) }
+
+// Makes an operation, and holds its marker.
+pub fn delete(edit tracker: Tracker<Text>, marker: Str) -> Stamp {
+  stamp = tracker.stamp()
+  tracker.hold(stamp, marker)
+  stamp
+}

@@ -5,7 +5,7 @@ test "only a founder can start a group" {
   expect names(one_of_three("bob")) == ["ann", "bob", "cy"]
   expect one_of_three("bob").me().name == "bob"
   expect one_of_three("dee") fails :not_a_founder("dee")
-  expect Tracker.new("notes", "ann", []) fails :not_a_founder("ann")
+  expect Tracker<Text>.new("notes", "ann", []) fails :not_a_founder("ann")
 }
 
 test "each operation is new once, and in its author's order" {
@@ -21,7 +21,7 @@ test "each operation is new once, and in its author's order" {
 }
 
 test "an operation of another group is refused" {
-  var ann = one_of_two("ann"), stranger = Tracker.new("photos", "bob", ["ann", "bob"])
+  var ann = one_of_two("ann"), stranger = Tracker<Text>.new("photos", "bob", ["ann", "bob"])
   stamp = stranger.stamp()
   expect ann.receive(stamp, each(stranger.me(), one_of_two("bob").me())) fails :unknown_member(_)
 }

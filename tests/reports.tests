@@ -22,7 +22,7 @@ test "a late, repeated or echoed report takes nothing back" {
 }
 
 test "founders who disagree about the founders refuse each other" {
-  var ann = one_of_three("ann"), bob = Tracker.new("notes", "bob", ["ann", "bob"])
+  var ann = one_of_three("ann"), bob = Tracker<Text>.new("notes", "bob", ["ann", "bob"])
   expect ann.absorb(bob.report()) fails :unknown_member(_)
   expect bob.absorb(ann.report()) fails :unknown_member(_)
 }
