@@ -29,6 +29,7 @@ pub type Arrival = new | duplicate
 
 pub type Refusal =
   | not_a_founder(Text)
+  | name_taken(Text)
   | unknown_member(Member)
   | out_of_order(expected: Stamp)
   | not_received(Stamp)
@@ -38,6 +39,7 @@ Refusal is Shown {
   fn text(self) -> Text {
     match self {
       :not_a_founder(name) => "{name} isn't one of the founders"
+      :name_taken(name) => "there is already a member called {name}"
       :unknown_member(member) => "no member has told this replica about {member}"
       :out_of_order(expected) => "operation {expected} has to arrive first"
       :not_received(stamp) => "operation {stamp} hasn't been received"
@@ -48,6 +50,8 @@ Refusal is Shown {
 
 // The message in which one member tells another what it knows about everyone.
 pub type Report {
+  // Everyone whom the sender has heard of. So nobody can learn what a sponsor has seen, even
+  // secondhand, without learning whom that sponsor had admitted by then.
   roster: Set<Member>,
   sender_column: Column,
   // The latest view of each member that the sender knows of, including its own.
@@ -131,7 +135,7 @@ pub fn Tracker.absorb(edit self, report: Report) fails Refusal {
   claim if fails { identical(self, old self) }
 
   _ = @column_of(report.sender())
-  columns = report.roster.map(member => @column_of(member))
+  columns = @enroll_all(report.roster)
   for theirs, slot in report.views {
     if slot is some(view) { @matrix.hear(columns[theirs], view.renumbered(columns)) }
   }
@@ -182,6 +186,55 @@ pub fn Tracker.safe_point(self) -> Map<Member, Counter> {
 // Whether an operation is behind the safe point.
 pub fn Tracker.is_safe(self, stamp: Stamp) -> Bool {
   @roster.position(stamp.author) is some(author) and stamp.counter <= @matrix.safe.at(author)
+}
+
+// Sponsors a newcomer, and returns its tracker, which holds the same items as this one. Hand that
+// to one replica, along with a copy of the data as it is now. The other members learn of the
+// newcomer from reports.
+pub fn Tracker.admit<Item: Owned + Copy>(edit self, name: Str) -> Tracker<Item> fails Refusal {
+  claim if fails { identical(self, old self) }
+
+  // The newcomer has never been a member, and starts with all that its sponsor has.
+  claim if succeeds {
+    not (old @roster).has(result.me()) and @roster.has(result.me())
+  }
+
+  claim if succeeds {
+    result.matrix.own == @matrix.own and result.matrix.safe == @matrix.safe
+  }
+
+  claim if succeeds {
+    identical(result.roster, @roster) and identical(result.shelves, @shelves)
+  }
+
+  if @members().any(member => member.name == name) { fail Refusal.name_taken(name) }
+  member = membership.sponsored_by(@me(), @roster.size, name)
+  if @roster.has(member) {
+    panic("two incarnations of one name don't get the same fingerprint")
+  }
+
+  column = @enroll(member)
+  @matrix.hear(column, @matrix.own)
+  var newcomer = copy self
+  newcomer.matrix.hand_to(column)
+  newcomer
+}
+
+// Returns a member's column, which is added if the member is new here.
+fn Tracker.enroll(edit self, member: Member) -> Column {
+  if @roster.position(member) is some(column) { return column }
+  @roster.add(member)
+  @matrix.add_member()
+  @shelves.push(Shelf.new())
+  @roster.size - 1
+}
+
+fn Tracker.enroll_all(edit self, members: Set<Member>) -> List<Column> {
+  claim result.size == members.size and every column in result { column < @roster.size }
+
+  var columns = List<Column>()
+  for next in 0..members.size { columns.push(@enroll(members.key_at(next))) }
+  columns
 }
 
 fn Tracker.column_of(self, member: Member) -> Column {

@@ -47,6 +47,20 @@ pub fn Matrix.hear(edit self, member: Column, view: View) {
   }
 }
 
+// Starts to wait for a newcomer, who gets the next column.
+pub fn Matrix.add_member(edit self) { @rows.push(Row.new()) }
+
+// Turns a copy of a sponsor's matrix into its newcomer's.
+pub fn Matrix.hand_to(edit self, newcomer: Column) {
+  require newcomer < @rows.size
+
+  var sponsor = Row.new()
+  sponsor.hear(@own)
+  @rows[@me] = sponsor
+  @rows[newcomer] = none
+  @me = newcomer
+}
+
 // Moves the safe point as far as it can go.
 pub fn Matrix.advance(edit self) {
   claim every author: Column { @safe.at(author) >= (old @safe).at(author) }

@@ -19,6 +19,12 @@ pub fn founders_of(group: Str, names: [Str]) -> List<Member> {
   distinct.map(name => Member { name, incarnation })
 }
 
+// A sponsor uses each serial number once. So two sponsors that admit the same name, unaware of each
+// other, make two members, whose operations can't get the same stamps.
+pub fn sponsored_by(sponsor: Member, serial: Int, name: Str) -> Member {
+  Member { name, incarnation: fingerprint([sponsor.name, "{sponsor.incarnation}", "{serial}"]) }
+}
+
 // Every replica has to work this out alike, whichever version of the package it runs. It has 53
 // bits, so that no JSON reader rounds it.
 fn fingerprint(parts: [Str]) -> u64 {
