@@ -31,6 +31,8 @@ pub type Refusal =
   | not_a_founder(Text)
   | name_taken(Text)
   | unknown_member(Member)
+  | evicted(Member)
+  | must_rejoin
   | out_of_order(expected: Stamp)
   | not_received(Stamp)
   | already_released(Stamp)
@@ -41,6 +43,8 @@ Refusal is Shown {
       :not_a_founder(name) => "{name} isn't one of the founders"
       :name_taken(name) => "there is already a member called {name}"
       :unknown_member(member) => "no member has told this replica about {member}"
+      :evicted(member) => "{member} was evicted, and has to rejoin from a fresh copy"
+      :must_rejoin => "this replica is no longer a member, and has to rejoin from a fresh copy"
       :out_of_order(expected) => "operation {expected} has to arrive first"
       :not_received(stamp) => "operation {stamp} hasn't been received"
       :already_released(stamp) => "the items of operation {stamp} have already been released"
@@ -61,6 +65,14 @@ pub type Report {
   claim @sender_column < @views.size and @views[@sender_column] is not none
 
 pub fn Report.sender(self) -> Member { @roster.key_at(@sender_column) }
+
+fn Report.sender_view(self) -> read View {
+  @views[@sender_column] else panic("a report has its sender's view")
+}
+
+fn Report.evicts(self, member: Member) -> Bool {
+  @roster.position(member) is some(column) and @sender_view().has_evicted(column)
+}
 
 // One replica's knowledge of its group, and the items that it's waiting to forget.
 pub type Tracker<Item: Owned> {
@@ -83,7 +95,14 @@ pub fn Tracker.new(group: Str, me: Str, founders: [Str]) -> Tracker<Item> fails 
 pub fn Tracker.me(self) -> Member { @roster.key_at(@matrix.me) }
 
 // The current members as far as this replica knows.
-pub fn Tracker.members(self) -> List<Member> { @roster.keys() }
+pub fn Tracker.members(self) -> List<Member> {
+  @roster.keys().filter(member => not @is_evicted(member))
+}
+
+// Whether this replica knows that a member has been evicted.
+pub fn Tracker.is_evicted(self, member: Member) -> Bool {
+  @roster.position(member) is some(column) and @matrix.own.has_evicted(column)
+}
 
 // How many of an author's operations have arrived here.
 pub fn Tracker.seen(self, author: Member) -> Counter {
@@ -93,12 +112,14 @@ pub fn Tracker.seen(self, author: Member) -> Counter {
 // How many of an author's operations a reader is known to have seen. It's none if the reader isn't
 // a current member.
 pub fn Tracker.seen_by(self, reader: Member, author: Member) -> Counter? {
+  if @is_evicted(reader) { return none }
   view = try @matrix.view_of(try @roster.position(reader))
   if @roster.position(author) is some(column) { view.seen.at(column) } else { 0 }
 }
 
 // Numbers a new operation of this replica's. Send the stamp along with the operation.
-pub fn Tracker.stamp(edit self) -> Stamp {
+pub fn Tracker.stamp(edit self) -> Stamp fails Refusal {
+  @check_still_member()
   counter =
     @matrix.own.seen.at(@matrix.me).checked_add(1) else panic("no member makes 2^63 operations")
   @matrix.see(@matrix.me, counter)
@@ -107,14 +128,15 @@ pub fn Tracker.stamp(edit self) -> Stamp {
 
 // Records an operation's arrival. Apply the operation only if this returns :new. Each author's
 // operations have to be received in order. The sender is the member who passed this one on, who
-// needn't be its author.
+// needn't be its author. An evicted member's operations are still accepted from current members.
 pub fn Tracker.receive(edit self, stamp: Stamp, sender: Member) -> Arrival fails Refusal {
   claim if fails { identical(self, old self) }
 
-  _ = @column_of(sender)
+  @check_sender(sender)
   author = @column_of(stamp.author)
   seen = @matrix.own.seen.at(author)
   if stamp.counter <= seen { return :duplicate }
+  if @matrix.view_of(author) is none { fail Refusal.evicted(stamp.author) }
   if stamp.counter > seen + 1 {
     fail Refusal.out_of_order(Stamp { ..stamp, counter: seen + 1 })
   }
@@ -130,13 +152,20 @@ pub fn Tracker.report(self) -> Report {
   Report { roster: @roster, sender_column: @matrix.me, views }
 }
 
-// Learns what a report's sender knew, both firsthand and from others.
+// Learns what a report's sender knew, both firsthand and from others, including who has joined and
+// who has been evicted. If it says that this replica is out, this fails with :must_rejoin.
 pub fn Tracker.absorb(edit self, report: Report) fails Refusal {
-  claim if fails { identical(self, old self) }
+  claim if fails { identical(self, old self) or @is_evicted(@me()) }
 
-  _ = @column_of(report.sender())
+  @check_sender(report.sender())
+  if report.evicts(@me()) {
+    @matrix.evict(@matrix.me)
+    fail Refusal.must_rejoin
+  }
+
   columns = @enroll_all(report.roster)
   for theirs, slot in report.views {
+    if report.sender_view().has_evicted(theirs) { @matrix.evict(columns[theirs]) }
     if slot is some(view) { @matrix.hear(columns[theirs], view.renumbered(columns)) }
   }
 }
@@ -207,6 +236,7 @@ pub fn Tracker.admit<Item: Owned + Copy>(edit self, name: Str) -> Tracker<Item> 
     identical(result.roster, @roster) and identical(result.shelves, @shelves)
   }
 
+  @check_still_member()
   if @members().any(member => member.name == name) { fail Refusal.name_taken(name) }
   member = membership.sponsored_by(@me(), @roster.size, name)
   if @roster.has(member) {
@@ -218,6 +248,25 @@ pub fn Tracker.admit<Item: Owned + Copy>(edit self, name: Str) -> Tracker<Item> 
   var newcomer = copy self
   newcomer.matrix.hand_to(column)
   newcomer
+}
+
+// Evicts a member for good, and refuses whatever it sends from now on. The others learn of that
+// from reports, and what the member was holding up is released once they all have. To leave the
+// group, a replica hands over its operations, evicts itself, and sends a last report.
+pub fn Tracker.evict(edit self, member: Member) fails Refusal {
+  claim if succeeds { @is_evicted(member) } else { identical(self, old self) }
+
+  @check_still_member()
+  @matrix.evict(@column_of(member))
+}
+
+fn Tracker.check_still_member(self) {
+  if @matrix.own.has_evicted(@matrix.me) { fail Refusal.must_rejoin }
+}
+
+fn Tracker.check_sender(self, sender: Member) {
+  @check_still_member()
+  if @matrix.own.has_evicted(@column_of(sender)) { fail Refusal.evicted(sender) }
 }
 
 // Returns a member's column, which is added if the member is new here.

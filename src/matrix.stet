@@ -6,13 +6,14 @@ import ./vector { Column, Counter, Vector }
 pub type Matrix {
   pub readonly me: Column,
   pub readonly own: View,
-  // A row for each member that the safe point waits for. This replica has none.
+  // A row for each member that the safe point waits for. This replica has none, and an evicted
+  // member loses its row when its eviction is settled.
   pub readonly rows: List<Row?>,
   // How many of each member's operations are safe to forget.
   pub readonly safe: Vector,
 }
   claim @me < @rows.size and @rows[@me] is none
-  claim every column, row in @rows { row is not none or column == @me }
+  claim every column, row in @rows { row is not none or column == @me or @own.has_evicted(column) }
   claim every slot in @rows {
     if slot is some(row) { @own.is_at_least(row.confirmed) }
   }
@@ -61,6 +62,8 @@ pub fn Matrix.hand_to(edit self, newcomer: Column) {
   @me = newcomer
 }
 
+pub fn Matrix.evict(edit self, member: Column) { @own.evicted.raise(member, 1) }
+
 // Moves the safe point as far as it can go.
 pub fn Matrix.advance(edit self) {
   claim every author: Column { @safe.at(author) >= (old @safe).at(author) }
@@ -74,7 +77,40 @@ pub fn Matrix.advance(edit self) {
     if edit slot is some(row) { row.confirm(@own) }
   }
 
+  @settle_evictions()
   @safe.merge(@confirmed_by_all())
+}
+
+// An evicted member can still get operations in through anyone who hasn't heard of its eviction,
+// even through another evicted member. So we wait for it until every row that stays has confirmed
+// the eviction. By then, all of its operations that will ever arrive are here.
+fn Matrix.settle_evictions(edit self) {
+  stays = @rows_that_stay()
+  for member, does_stay in stays {
+    if not does_stay { @rows[member] = none }
+  }
+}
+
+// The current members' rows stay, and so does the row of anyone whom one of those may still listen
+// to, and so on.
+fn Matrix.rows_that_stay(self) -> List<Bool> {
+  var stays = List.filled_by(@rows.size, member => not @own.has_evicted(member))
+  var unvisited = List<Column>()
+  for member, does_stay in stays {
+    if does_stay { unvisited.push(member) }
+  }
+
+  while unvisited.pop() is some(listener) {
+    row = @rows[listener] else continue
+    for member in 0..stays.size {
+      if not stays[member] and not row.confirmed.has_evicted(member) {
+        stays[member] = true
+        unvisited.push(member)
+      }
+    }
+  }
+
+  stays
 }
 
 fn Matrix.confirmed_by_all(self) -> Vector {

@@ -4,24 +4,32 @@ import ./vector { Column, Vector }
 
 // What one member knew at one moment.
 pub data View {
-  seen: Vector = Vector {},  // How many operations it had from each member.
+  seen: Vector = Vector {},     // How many operations it had from each member.
+  evicted: Vector = Vector {},  // 1 for each member that it knew to be evicted.
 }
 
-pub spec fn View.is_at_least(self, other: View) -> Bool { @seen.is_at_least(other.seen) }
+pub fn View.has_evicted(self, member: Column) -> Bool { @evicted.at(member) > 0 }
+
+pub spec fn View.is_at_least(self, other: View) -> Bool {
+  @seen.is_at_least(other.seen) and @evicted.is_at_least(other.evicted)
+}
 
 pub fn View.covers(self, other: View) -> Bool {
   claim result == @is_at_least(other)
 
-  @seen.covers(other.seen)
+  @seen.covers(other.seen) and @evicted.covers(other.evicted)
 }
 
 pub fn View.merge(edit self, other: View) {
   claim @is_at_least(old self) and @is_at_least(other)
 
   @seen.merge(other.seen)
+  @evicted.merge(other.evicted)
 }
 
-pub fn View.renumbered(self, columns: [Column]) -> View { View { seen: @seen.renumbered(columns) } }
+pub fn View.renumbered(self, columns: [Column]) -> View {
+  View { seen: @seen.renumbered(columns), evicted: @evicted.renumbered(columns) }
+}
 
 // Hearing that a member has seen an operation isn't enough to forget it, since the news can
 // overtake what the member did beforehand. So a view counts only once all of it has arrived here.

@@ -1,0 +1,101 @@
+import stability { Tracker }
+import ./helpers { delete, names, one_of_three, one_of_two }
+
+test "an eviction frees an item once the other members know of it" {
+  var ann = one_of_three("ann"), bob = one_of_three("bob")
+  cy = one_of_three("cy").me()
+  _ = bob.receive(delete(edit ann, "milk"), ann.me())
+  ann.absorb(bob.report())
+  ann.evict(cy)
+  expect ann.release() == [] and ann.seen_by(cy, ann.me()) is none
+
+  bob.absorb(ann.report())
+  ann.absorb(bob.report())
+  expect names(bob) == ["ann", "bob"]
+  expect ann.release() == ["milk"]
+}
+
+test "an evicted member's operation that reached someone is waited for, and later ones are refused" {
+  var ann = one_of_three("ann"), bob = one_of_three("bob"), cy = one_of_three("cy")
+  _ = bob.receive(delete(edit ann, "milk"), ann.me())
+  ann.evict(cy.me())
+  last = cy.stamp()
+  _ = bob.receive(last, cy.me())
+  bob.absorb(ann.report())
+  ann.absorb(bob.report())
+  expect ann.release() == []
+
+  expect ann.receive(last, cy.me()) fails :evicted(_)
+  expect ann.receive(last, bob.me()) == :new
+  expect ann.release() == ["milk"]
+  expect ann.receive(cy.stamp(), bob.me()) fails :evicted(_)
+}
+
+fn one_of_four(name: Str) -> Tracker<Text> {
+  Tracker<Text>.new("notes", name, ["ann", "bob", "cy", "dee"])
+}
+
+test "an evicted member is waited for while another could smuggle its operations in" {
+  var ann = one_of_four("ann"), bob = one_of_four("bob")
+  var cy = one_of_four("cy"), dee = one_of_four("dee")
+  milk = delete(edit ann, "milk")
+  _ = bob.receive(milk, ann.me())
+  _ = cy.receive(milk, ann.me())
+  bob.evict(dee.me())
+  ann.absorb(bob.report())
+  ann.absorb(cy.report())
+  ann.evict(cy.me())
+  expect ann.release() == []
+
+  // Cy still listens to Dee, and Bob to Cy.
+  concurrent = dee.stamp()
+  _ = cy.receive(concurrent, dee.me())
+  _ = bob.receive(concurrent, cy.me())
+  expect ann.receive(concurrent, bob.me()) == :new
+
+  bob.absorb(ann.report())
+  ann.absorb(bob.report())
+  expect ann.release() == ["milk"]
+}
+
+test "an evicted member is shut out, and comes back only as a newcomer" {
+  var ann = one_of_two("ann"), bob = one_of_two("bob")
+  unsent = bob.stamp()
+  milk = delete(edit ann, "milk")
+  ann.evict(bob.me())
+  expect ann.release() == ["milk"]
+  expect ann.absorb(bob.report()) fails :evicted(_)
+
+  expect bob.absorb(ann.report()) fails :must_rejoin
+  expect bob.stamp() fails :must_rejoin
+  expect bob.receive(milk, ann.me()) fails :must_rejoin
+  expect bob.admit("bob") fails :must_rejoin
+  expect bob.evict(ann.me()) fails :must_rejoin
+
+  var fresh = ann.admit("bob")
+  expect fresh.is_safe(milk)
+  expect ann.receive(fresh.stamp(), fresh.me()) == :new
+  expect ann.receive(unsent, each(bob.me(), fresh.me())) fails :evicted(_)
+}
+
+test "an evicted member can't get back in by sponsoring a stale copy" {
+  var ann = one_of_two("ann"), bob = one_of_two("bob")
+  ann.evict(bob.me())
+  expect ann.absorb(bob.admit("cy").report()) fails :unknown_member(_)
+}
+
+test "an evicted member can't evict the members who know of it" {
+  var ann = one_of_two("ann"), bob = one_of_two("bob")
+  ann.evict(bob.me())
+  bob.evict(ann.me())
+  expect ann.absorb(bob.report()) fails :evicted(_)
+  expect names(ann) == ["ann"]
+}
+
+test "a member leaves by evicting itself" {
+  var ann = one_of_two("ann"), bob = one_of_two("bob")
+  _ = delete(edit ann, "milk")
+  bob.evict(bob.me())
+  ann.absorb(bob.report())
+  expect ann.release() == ["milk"]
+}
