@@ -70,6 +70,8 @@ fn Report.sender_view(self) -> read View {
   @views[@sender_column] else panic("a report has its sender's view")
 }
 
+fn Report.view_of(self, member: Member) -> read View? { @views[try @roster.position(member)] }
+
 fn Report.evicts(self, member: Member) -> Bool {
   @roster.position(member) is some(column) and @sender_view().has_evicted(column)
 }
@@ -81,6 +83,8 @@ pub type Tracker<Item: Owned> {
   matrix: Matrix,
   // The held items, by their operation's author.
   shelves: List<Shelf<Item>>,
+  // The chain of sponsors from a founder to this replica.
+  sponsors: List<Member>,
 }
   claim @matrix.rows.size == @roster.size and @shelves.size == @roster.size
 
@@ -89,7 +93,7 @@ pub fn Tracker.new(group: Str, me: Str, founders: [Str]) -> Tracker<Item> fails 
   roster = Set.of(membership.founders_of(group, founders))
   column = roster.keys().find_where(member => member.name == me) else fail Refusal.not_a_founder(me)
   shelves = List.filled_by(roster.size, _ => Shelf<Item>.new())
-  Tracker { roster, matrix: Matrix.new(column, roster.size), shelves }
+  Tracker { roster, matrix: Matrix.new(column, roster.size), shelves, sponsors: [] }
 }
 
 pub fn Tracker.me(self) -> Member { @roster.key_at(@matrix.me) }
@@ -130,12 +134,15 @@ pub fn Tracker.stamp(edit self) -> Stamp fails Refusal {
 // operations have to be received in order. The sender is the member who passed this one on, who
 // needn't be its author. An evicted member's operations are still accepted from current members.
 pub fn Tracker.receive(edit self, stamp: Stamp, sender: Member) -> Arrival fails Refusal {
-  claim if fails { identical(self, old self) }
+  claim if fails { identical(self, old self) or @is_evicted(@me()) }
 
   @check_sender(sender)
   author = @column_of(stamp.author)
   seen = @matrix.own.seen.at(author)
   if stamp.counter <= seen { return :duplicate }
+
+  // We once had this operation, so this replica has been restored from an old save.
+  if stamp.author == @me() or sender == @me() { @drop_out() }
   if @matrix.view_of(author) is none { fail Refusal.evicted(stamp.author) }
   if stamp.counter > seen + 1 {
     fail Refusal.out_of_order(Stamp { ..stamp, counter: seen + 1 })
@@ -158,10 +165,7 @@ pub fn Tracker.absorb(edit self, report: Report) fails Refusal {
   claim if fails { identical(self, old self) or @is_evicted(@me()) }
 
   @check_sender(report.sender())
-  if report.evicts(@me()) {
-    @matrix.evict(@matrix.me)
-    fail Refusal.must_rejoin
-  }
+  if report.evicts(@me()) or @is_stranded(report) or @has_lost_state(report) { @drop_out() }
 
   columns = @enroll_all(report.roster)
   for theirs, slot in report.views {
@@ -247,6 +251,7 @@ pub fn Tracker.admit<Item: Owned + Copy>(edit self, name: Str) -> Tracker<Item> 
   @matrix.hear(column, @matrix.own)
   var newcomer = copy self
   newcomer.matrix.hand_to(column)
+  newcomer.sponsors.push(@me())
   newcomer
 }
 
@@ -258,6 +263,33 @@ pub fn Tracker.evict(edit self, member: Member) fails Refusal {
 
   @check_still_member()
   @matrix.evict(@column_of(member))
+}
+
+// Whether a sponsor of ours was evicted before anyone heard whom it had admitted. Once that
+// eviction is settled, the report's sender will never accept this replica.
+fn Tracker.is_stranded(self, report: Report) -> Bool {
+  if report.roster.has(@me()) { return false }
+  @sponsors.last_where(sponsor => report.roster.has(sponsor)) is some(nearest)
+    and report.view_of(nearest) is none
+}
+
+// Whether the others believe that we know more than we do, as after a restore from an old save.
+// They may have forgotten what we now lack, and we would use the same stamps again.
+fn Tracker.has_lost_state(self, report: Report) -> Bool {
+  believed = report.view_of(@me()) else return false
+  for column in 0..report.roster.size {
+    member = report.roster.key_at(column)
+    if believed.seen.at(column) > @seen(member) { return true }
+    if believed.has_evicted(column) and not @is_evicted(member) { return true }
+  }
+
+  false
+}
+
+// This sticks, so that a program that only logs the refusal can't go on making operations.
+fn Tracker.drop_out(edit self) {
+  @matrix.evict(@matrix.me)
+  fail Refusal.must_rejoin
 }
 
 fn Tracker.check_still_member(self) {

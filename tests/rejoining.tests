@@ -1,0 +1,50 @@
+// The ways in which a replica that nobody evicted finds that it has to rejoin.
+
+import ./helpers { names, one_of_three, one_of_two }
+
+test "a newcomer whose sponsor was evicted before vouching for it has to rejoin" {
+  var ann = one_of_three("ann"), bob = one_of_three("bob"), cy = one_of_three("cy")
+  var newcomer = cy.admit("dee")
+  if each(false, true) { newcomer = newcomer.admit("eve") }
+  ann.evict(cy.me())
+  _ = ann.release()
+
+  // Cy might still tell Bob about it.
+  newcomer.absorb(ann.report())
+
+  bob.absorb(ann.report())
+  ann.absorb(bob.report())
+  _ = ann.release()
+  expect newcomer.absorb(ann.report()) fails :must_rejoin
+  expect newcomer.stamp() fails :must_rejoin
+}
+
+test "a replica that has lost what it reported has to rejoin" {
+  var ann = one_of_three("ann"), bob = one_of_three("bob")
+  var restored = copy bob
+  if each(false, true) {
+    _ = bob.receive(ann.stamp(), ann.me())
+  } else {
+    bob.evict(one_of_three("cy").me())
+  }
+
+  ann.absorb(bob.report())
+  expect restored.absorb(ann.report()) fails :must_rejoin
+  expect restored.stamp() fails :must_rejoin
+
+  ann.absorb(restored.report())
+  expect not names(ann).has("bob")
+}
+
+test "a replica that is sent an operation that it has lost has to rejoin" {
+  var ann = one_of_two("ann"), bob = one_of_two("bob")
+  var restored = copy bob
+  (stamp, sender) = if each(false, true) {
+    (bob.stamp(), ann.me())
+  } else {
+    (ann.stamp(), bob.me())
+  }
+
+  expect restored.receive(stamp, sender) fails :must_rejoin
+  expect restored.stamp() fails :must_rejoin
+}
