@@ -1,0 +1,55 @@
+import random
+import ./world { Message, World }
+
+const names: [Str] = ["ann", "bob", "cy", "dee", "eve"]
+
+fn play(seed: u64) -> World {
+  var rng = random.new(seed), network = List<Message>()
+  var world = World.new(names[..2 + rng.below(3)])
+
+  // Some histories have a fixed membership, and in others it changes all the time.
+  churn = rng.below(8)
+  for _ in 0..120 {
+    at = rng.below(world.replicas.size)
+    other = rng.below(world.replicas.size)
+    if rng.below(100) < churn { world.admit(at, names[rng.below(names.size)]) }
+    if rng.below(100) < churn { world.evict(at, other) }
+    match rng.below(6) {
+      0 => world.operate(at)
+      1 => network.push(world.message_from(at))
+      2 => if rng.choice(network) is some(message) { world.deliver_report(at, message) }
+      3 => if rng.choice(network) is some(message) {
+        for stamp in message.seen {
+          if rng.below(4) > 0 { world.deliver_operation(at, stamp, message.sender) }
+        }
+      }
+      4 => world.deliver_report(at, world.message_from(other))
+      else => world.sync(other, at)
+    }
+
+    if rng.below(3) > 0 { world.release(at) }
+    world.check()
+  }
+
+  world
+}
+
+test "the rules hold in any history" (seed: u64) {
+  var world = play(seed)
+  world.heal()
+}
+
+// Otherwise the rules could hold just because nothing is ever released.
+test "many histories release an evicted member's items before the network is mended" {
+  var eventful = 0
+  for seed in 0..100 {
+    is_eventful = play(u64(seed)).replicas.any(replica => {
+      replica.tracker.members().size > 2
+        and replica.released.any(stamp => replica.evicted.has(stamp.author))
+    })
+
+    if is_eventful { eventful += 1 }
+  }
+
+  expect eventful >= 10
+}

@@ -1,0 +1,169 @@
+// A group of replicas on a network that loses, repeats and reorders messages. Beside each tracker
+// it keeps what has really happened, in plain sets, and holds the tracker to the rules in NOTES.md.
+
+import stability { Member, Report, Stamp, Tracker }
+
+pub data Replica {
+  tracker: Tracker<Stamp>,  // Each operation's item is its own stamp.
+  seen: Set<Stamp> = Set(),
+  released: Set<Stamp> = Set(),
+  known: Set<Member>,
+  evicted: Set<Member> = Set(),
+}
+
+// A sender as it was when it sent something. The receiver picks which parts of it arrive.
+pub data Message {
+  sender: Member,
+  report: Report,
+  seen: Set<Stamp>,
+  known: Set<Member>,
+  evicted: Set<Member>,
+}
+
+pub data World {
+  replicas: List<Replica>,
+  // What each operation's author had seen when it made it.
+  pasts: Map<Stamp, Set<Stamp>> = Map(),
+  // Each member whose report made a newcomer give up on ever being accepted, and that newcomer.
+  strangers: List<(Member, Member)> = [],
+}
+
+pub fn Replica.is_out(self) -> Bool { @evicted.has(@tracker.me()) }
+
+fn Replica.listens_to(self, sender: Member) -> Bool {
+  not @is_out() and @known.has(sender) and not @evicted.has(sender)
+}
+
+pub fn World.new(founders: [Str]) -> World {
+  replicas = founders.map(name => {
+    tracker = Tracker<Stamp>.new("world", name, founders)
+    Replica { known: Set.of(tracker.members()), tracker }
+  })
+
+  World { replicas }
+}
+
+pub fn World.operate(edit self, at: Int) {
+  edit replica = @replicas[at]
+  if replica.is_out() { return }
+  stamp = replica.tracker.stamp()
+  expect not @pasts.has(stamp)
+  @pasts[stamp] = replica.seen
+  replica.seen.add(stamp)
+  replica.tracker.hold(stamp, stamp)
+}
+
+pub fn World.admit(edit self, at: Int, name: Str) {
+  edit sponsor = @replicas[at]
+  is_taken = sponsor.known.any(member => member.name == name and not sponsor.evicted.has(member))
+  if sponsor.is_out() or is_taken { return }
+  tracker = sponsor.tracker.admit(name)
+  sponsor.known.add(tracker.me())
+  newcomer = Replica { ..sponsor, tracker }
+  @replicas.push(newcomer)
+}
+
+pub fn World.evict(edit self, at: Int, target: Int) {
+  member = @replicas[target].tracker.me()
+  edit replica = @replicas[at]
+  if replica.is_out() or not replica.known.has(member) { return }
+  replica.tracker.evict(member)
+  replica.evicted.add(member)
+}
+
+pub fn World.message_from(self, at: Int) -> Message {
+  Replica { tracker, seen, known, evicted, .. } = @replicas[at]
+  Message { sender: tracker.me(), report: tracker.report(), seen, known, evicted }
+}
+
+pub fn World.deliver_operation(edit self, at: Int, stamp: Stamp, sender: Member) {
+  edit replica = @replicas[at]
+  is_in_order =
+    stamp.counter == 1 or replica.seen.has(Stamp { ..stamp, counter: stamp.counter - 1 })
+  is_welcome = replica.listens_to(sender) and replica.known.has(stamp.author) and is_in_order
+  arrival = replica.tracker.receive(stamp, sender) catch _ {
+    expect not is_welcome
+    return
+  }
+
+  expect is_welcome and (arrival == :duplicate) == replica.seen.has(stamp)
+  if arrival == :new { @apply(at, stamp) }
+}
+
+fn World.apply(edit self, at: Int, stamp: Stamp) {
+  edit replica = @replicas[at]
+
+  // Rule 2: whatever arrives was made in full knowledge of everything that has been released.
+  expect @pasts[stamp].has_all(replica.released)
+  replica.seen.add(stamp)
+  replica.tracker.hold(stamp, stamp)
+}
+
+pub fn World.deliver_report(edit self, at: Int, message: Message) {
+  edit replica = @replicas[at]
+  me = replica.tracker.me()
+  is_welcome = replica.listens_to(message.sender)
+  replica.tracker.absorb(message.report) catch refusal {
+    if is_welcome {
+      expect refusal == :must_rejoin and (message.evicted.has(me) or not message.known.has(me))
+      replica.evicted.add(me)
+      if not message.evicted.has(me) { @strangers.push((message.sender, me)) }
+    }
+
+    return
+  }
+
+  expect is_welcome and not message.evicted.has(me)
+  replica.known.add_all(message.known)
+  replica.evicted.add_all(message.evicted)
+}
+
+// Everything that one replica has gets through to another.
+pub fn World.sync(edit self, from: Int, to: Int) {
+  message = @message_from(from)
+  @deliver_report(to, message)
+  for stamp in message.seen { @deliver_operation(to, stamp, message.sender) }
+}
+
+pub fn World.release(edit self, at: Int) {
+  edit replica = @replicas[at]
+  for stamp in replica.tracker.release() {
+    expect replica.seen.has(stamp) and not replica.released.has(stamp)  // Rule 3.
+    replica.released.add(stamp)
+  }
+}
+
+pub fn World.check(self) {
+  for replica in @replicas {
+    tracker = replica.tracker
+    expect Set.of(tracker.members()) == replica.known.difference(replica.evicted)  // Rule 5.
+    expect tracker.held_count() == replica.seen.size - replica.released.size
+    for stamp in replica.seen {
+      expect tracker.is_safe(stamp) == replica.released.has(stamp)  // Rule 4.
+    }
+
+    // Rule 1. This is checked for ever after, so it covers newcomers who were unheard of at the
+    // time.
+    for other in @replicas {
+      if replica.listens_to(other.tracker.me()) { expect other.seen.has_all(replica.released) }
+    }
+
+    for (sender, newcomer) in @strangers {
+      if sender == tracker.me() { expect not replica.known.has(newcomer) }
+    }
+  }
+}
+
+// Rule 3: once the network is mended, every member releases everything.
+pub fn World.heal(edit self) {
+  for _ in 0..5 {
+    for from in 0..@replicas.size {
+      for to in 0..@replicas.size { @sync(from, to) }
+      @release(from)
+    }
+
+    @check()
+  }
+
+  for replica in @replicas { expect replica.is_out() or replica.released == replica.seen }
+}
