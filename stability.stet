@@ -8,6 +8,7 @@ pub module
 
 must only panic explicitly
 
+import ./src/delays
 import ./src/matrix { Matrix }
 import ./src/member as membership
 import ./src/row { View }
@@ -15,6 +16,7 @@ import ./src/shelf { Shelf }
 import ./src/vector { Column }
 
 pub type Member = membership.Member
+pub type Reason = delays.Reason
 pub type Counter = vector.Counter
 
 // Names one operation. Each author numbers its own, from 1.
@@ -26,6 +28,9 @@ Stamp is Shown {
 
 // Whether the program should apply an operation that has arrived.
 pub type Arrival = new | duplicate
+
+// A current member that is holding up this many items.
+pub data Holdout { member: Member, reason: Reason, items: Int }
 
 pub type Refusal =
   | not_a_founder(Text)
@@ -219,6 +224,36 @@ pub fn Tracker.safe_point(self) -> Map<Member, Counter> {
 // Whether an operation is behind the safe point.
 pub fn Tracker.is_safe(self, stamp: Stamp) -> Bool {
   @roster.position(stamp.author) is some(author) and stamp.counter <= @matrix.safe.at(author)
+}
+
+// Who is holding up the items that a release wouldn't return now, with the largest counts first. A
+// member is listed once for each of its reasons.
+pub fn Tracker.holdouts(self) -> List<Holdout> {
+  var waiting = Map<Column, List<Counter>>()
+  for author, shelf in @shelves { waiting[author] = shelf.counters() }
+  @holdouts_among(waiting)
+}
+
+// Who is keeping one operation from becoming safe. It counts as one item, whatever is held for it.
+pub fn Tracker.holdouts_for(self, stamp: Stamp) -> List<Holdout> fails Refusal {
+  if stamp.counter > @seen(stamp.author) { fail Refusal.not_received(stamp) }
+  @holdouts_among(Map.of_pairs([(@column_of(stamp.author), [stamp.counter])]))
+}
+
+fn Tracker.holdouts_among(self, take waiting: Map<Column, List<Counter>>) -> List<Holdout> {
+  var matrix = copy @matrix
+  matrix.advance()
+  for author, edit counters in waiting {
+    counters.retain(counter => counter > matrix.safe.at(author))
+  }
+
+  var holdouts = delays.count(matrix, waiting).map((delay, items) => {
+    if delay.member >= @roster.size { panic("each row belongs to a member of the roster") }
+    Holdout { member: @roster.key_at(delay.member), reason: delay.reason, items }
+  })
+
+  holdouts.sort_with((a, b) => a.items > b.items)
+  holdouts
 }
 
 // Sponsors a newcomer, and returns its tracker, which holds the same items as this one. Hand that

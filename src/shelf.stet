@@ -29,6 +29,9 @@ pub fn Shelf.add(edit self, counter: Counter, take item: Item) {
 // The counter of the earliest operation that has an item.
 pub fn Shelf.oldest(self) -> Counter? { @items.first()?.key.0 }
 
+// Each item's counter, in ascending order.
+pub fn Shelf.counters(self) -> List<Counter> { @items.keys().map(key => key.0) }
+
 // Removes and returns the items of the operations up to this counter, oldest first.
 pub fn Shelf.take_through(edit self, counter: Counter) -> List<Item> {
   spec before = (old @items).entries()

@@ -1,7 +1,7 @@
 // A group of replicas on a network that loses, repeats and reorders messages. Beside each tracker
 // it keeps what has really happened, in plain sets, and holds the tracker to the rules in NOTES.md.
 
-import stability { Member, Report, Stamp, Tracker }
+import stability { Member, Reason, Report, Stamp, Tracker }
 
 pub data Replica {
   tracker: Tracker<Stamp>,  // Each operation's item is its own stamp.
@@ -127,10 +127,41 @@ pub fn World.sync(edit self, from: Int, to: Int) {
 
 pub fn World.release(edit self, at: Int) {
   edit replica = @replicas[at]
+  holdouts = replica.tracker.holdouts()
   for stamp in replica.tracker.release() {
     expect replica.seen.has(stamp) and not replica.released.has(stamp)  // Rule 3.
     replica.released.add(stamp)
   }
+
+  expect replica.tracker.holdouts() == holdouts
+  if not replica.is_out() { @check_holdouts(@replicas[at]) }
+}
+
+// Rule 6.
+fn World.check_holdouts(self, replica: Replica) {
+  tracker = replica.tracker
+  var counts = Map<(Member, Reason), Int>()
+  for stamp in replica.seen {
+    holdouts = tracker.holdouts_for(stamp)
+    expect holdouts.is_empty() == replica.released.has(stamp)
+    expect holdouts.all(holdout => replica.listens_to(holdout.member))
+    for other in @replicas {
+      member = other.tracker.me()
+      holdout = holdouts.first_where(each => each.member == member) else {
+        expect other.seen.has(stamp) or not replica.listens_to(member)
+        continue
+      }
+
+      counts.increment((member, holdout.reason))
+      expect match holdout.reason {
+        :not_seen => tracker.seen_by(member, stamp.author) is some(seen) and seen < stamp.counter
+        :operations_missing => other.seen.has(stamp) and not replica.seen.has_all(other.seen)
+        :unaware_of_eviction => other.seen.has(stamp) and not replica.evicted.is_empty()
+      }
+    }
+  }
+
+  expect counts == Map.of(tracker.holdouts(), each => ((each.member, each.reason), each.items))
 }
 
 pub fn World.check(self) {

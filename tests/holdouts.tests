@@ -1,0 +1,53 @@
+import stability { Holdout }
+import ./helpers { delete, one_of_three, one_of_two }
+
+fn described(holdouts: [Holdout]) -> List<Text> {
+  holdouts.map(holdout => "{holdout.member} {holdout.reason.name} {holdout.items}")
+}
+
+test "the member who holds up the most is named first" {
+  var ann = one_of_three("ann"), bob = one_of_three("bob")
+  expect ann.holdouts() == []
+
+  milk = delete(edit ann, "milk")
+  _ = delete(edit ann, "eggs")
+  _ = bob.receive(milk, ann.me())
+  ann.absorb(bob.report())
+  expect described(ann.holdouts()) == ["cy not_seen 2", "bob not_seen 1"]
+  expect described(ann.holdouts_for(milk)) == ["cy not_seen 1"]
+}
+
+test "a member is named until its concurrent operation arrives" {
+  var ann = one_of_two("ann"), bob = one_of_two("bob")
+  concurrent = bob.stamp()
+  _ = bob.receive(delete(edit ann, "milk"), ann.me())
+  ann.absorb(bob.report())
+  expect described(ann.holdouts()) == ["bob operations_missing 1"]
+  expect ann.holdouts_for(concurrent) fails :not_received(_)
+
+  _ = ann.receive(concurrent, bob.me())
+  expect ann.holdouts() == []
+}
+
+test "those who haven't heard of an eviction are named in place of the evicted member" {
+  var ann = one_of_three("ann"), bob = one_of_three("bob"), cy = one_of_three("cy")
+  _ = bob.receive(delete(edit ann, "milk"), ann.me())
+  ann.absorb(bob.report())
+  ann.evict(cy.me())
+  expect described(ann.holdouts()) == ["bob unaware_of_eviction 1"]
+
+  _ = bob.receive(cy.stamp(), cy.me())
+  bob.absorb(ann.report())
+  ann.absorb(bob.report())
+  expect described(ann.holdouts()) == ["bob operations_missing 1"]
+}
+
+test "an unsettled eviction doesn't hold up what the evicted member had seen" {
+  var ann = one_of_three("ann"), bob = one_of_three("bob"), cy = one_of_three("cy")
+  milk = delete(edit ann, "milk")
+  _ = bob.receive(milk, ann.me())
+  _ = cy.receive(milk, ann.me())
+  for report in [bob.report(), cy.report()] { ann.absorb(report) }
+  ann.evict(cy.me())
+  expect ann.holdouts() == [] and ann.release() == ["milk"]
+}
