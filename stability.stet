@@ -77,6 +77,19 @@ fn Report.sender_view(self) -> read View {
 
 fn Report.view_of(self, member: Member) -> read View? { @views[try @roster.position(member)] }
 
+// The last operation that the sender had from each author.
+fn Report.latest_stamps(self) -> List<Stamp> {
+  var stamps = List<Stamp>()
+  for column in 0..@roster.size {
+    counter = @sender_view().seen.at(column)
+    if counter > 0 {
+      stamps.push(Stamp { author: @roster.key_at(column), counter })
+    }
+  }
+
+  stamps
+}
+
 fn Report.evicts(self, member: Member) -> Bool {
   @roster.position(member) is some(column) and @sender_view().has_evicted(column)
 }
@@ -148,7 +161,7 @@ pub fn Tracker.receive(edit self, stamp: Stamp, sender: Member) -> Arrival fails
 
   // We once had this operation, so this replica has been restored from an old save.
   if stamp.author == @me() or sender == @me() { @drop_out() }
-  if @matrix.view_of(author) is none { fail Refusal.evicted(stamp.author) }
+  @check_not_settled(stamp.author)
   if stamp.counter > seen + 1 {
     fail Refusal.out_of_order(Stamp { ..stamp, counter: seen + 1 })
   }
@@ -177,6 +190,19 @@ pub fn Tracker.absorb(edit self, report: Report) fails Refusal {
     if report.sender_view().has_evicted(theirs) { @matrix.evict(columns[theirs]) }
     if slot is some(view) { @matrix.hear(columns[theirs], view.renumbered(columns)) }
   }
+}
+
+// For replicas that send their whole data instead of operations, along with a report made at the
+// same moment. This absorbs the report, and counts every operation that its sender had as received.
+// Merge the data only if it succeeds.
+pub fn Tracker.receive_state(edit self, report: Report) fails Refusal {
+  claim if fails { identical(self, old self) or @is_evicted(@me()) }
+
+  @check_sender(report.sender())
+  arrivals = report.latest_stamps().filter(stamp => stamp.counter > @seen(stamp.author))
+  for stamp in arrivals { @check_not_settled(stamp.author) }
+  @absorb(report)
+  for stamp in arrivals { @matrix.see(@enroll(stamp.author), stamp.counter) }
 }
 
 // Keeps an item, such as a deletion marker's key, until its operation is safe to forget. An
@@ -311,7 +337,11 @@ fn Tracker.is_stranded(self, report: Report) -> Bool {
 // Whether the others believe that we know more than we do, as after a restore from an old save.
 // They may have forgotten what we now lack, and we would use the same stamps again.
 fn Tracker.has_lost_state(self, report: Report) -> Bool {
-  believed = report.view_of(@me()) else return false
+  me = report.roster.position(@me()) else return false
+  made = @seen(@me())
+  if report.views.any(slot => slot is some(view) and view.seen.at(me) > made) { return true }
+
+  believed = report.views[me] else return false
   for column in 0..report.roster.size {
     member = report.roster.key_at(column)
     if believed.seen.at(column) > @seen(member) { return true }
@@ -334,6 +364,14 @@ fn Tracker.check_still_member(self) {
 fn Tracker.check_sender(self, sender: Member) {
   @check_still_member()
   if @matrix.own.has_evicted(@column_of(sender)) { fail Refusal.evicted(sender) }
+}
+
+// Once an eviction is settled, another operation of that member's could be concurrent with what has
+// been released. Only a replica that had forgotten the eviction would pass one on.
+fn Tracker.check_not_settled(self, author: Member) {
+  if @roster.position(author) is some(column) and @matrix.view_of(column) is none {
+    fail Refusal.evicted(author)
+  }
 }
 
 // Returns a member's column, which is added if the member is new here.

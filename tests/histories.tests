@@ -17,7 +17,9 @@ fn play(seed: u64) -> World {
     match rng.below(6) {
       0 => world.operate(at)
       1 => network.push(world.message_from(at))
-      2 => if rng.choice(network) is some(message) { world.deliver_report(at, message) }
+      2 => if rng.choice(network) is some(message) {
+        world.deliver_report(at, message, has_state: rng.below(3) == 0)
+      }
       3 => if rng.choice(network) is some(message) {
         for stamp in message.seen {
           if rng.below(4) > 0 { world.deliver_operation(at, stamp, message.sender) }

@@ -48,3 +48,10 @@ test "a replica that is sent an operation that it has lost has to rejoin" {
   expect restored.receive(stamp, sender) fails :must_rejoin
   expect restored.stamp() fails :must_rejoin
 }
+
+test "a replica that hears of its own lost operation has to rejoin" {
+  var ann = one_of_two("ann"), bob = one_of_two("bob")
+  var restored = copy bob
+  _ = ann.receive(bob.stamp(), bob.me())
+  expect restored.receive_state(ann.report()) fails :must_rejoin
+}

@@ -99,11 +99,11 @@ fn World.apply(edit self, at: Int, stamp: Stamp) {
   replica.tracker.hold(stamp, stamp)
 }
 
-pub fn World.deliver_report(edit self, at: Int, message: Message) {
+pub fn World.deliver_report(edit self, at: Int, message: Message, has_state: Bool = false) {
   edit replica = @replicas[at]
   me = replica.tracker.me()
   is_welcome = replica.listens_to(message.sender)
-  replica.tracker.absorb(message.report) catch refusal {
+  take_in(edit replica.tracker, message.report, has_state) catch refusal {
     if is_welcome {
       expect refusal == :must_rejoin and (message.evicted.has(me) or not message.known.has(me))
       replica.evicted.add(me)
@@ -116,6 +116,13 @@ pub fn World.deliver_report(edit self, at: Int, message: Message) {
   expect is_welcome and not message.evicted.has(me)
   replica.known.add_all(message.known)
   replica.evicted.add_all(message.evicted)
+  if has_state {
+    for stamp in message.seen.difference(replica.seen) { @apply(at, stamp) }
+  }
+}
+
+fn take_in(edit tracker: Tracker<Stamp>, report: Report, has_state: Bool) {
+  if has_state { tracker.receive_state(report) } else { tracker.absorb(report) }
 }
 
 // Everything that one replica has gets through to another.
