@@ -8,6 +8,8 @@ pub module
 
 must only panic explicitly
 
+import bytes { Bytes }
+import json { Json }
 import ./src/delays
 import ./src/matrix { Matrix }
 import ./src/member as membership
@@ -21,6 +23,8 @@ pub type Counter = vector.Counter
 
 // Names one operation. Each author numbers its own, from 1.
 pub data Stamp { author: Member, counter: Counter } where counter >= 1
+
+pub Stamp is Json, Bytes
 
 Stamp is Shown {
   fn text(self) -> Text { "{@author}:{@counter}" }
@@ -69,6 +73,8 @@ pub type Report {
   claim @views.size == @roster.size
   claim @sender_column < @views.size and @views[@sender_column] is not none
 
+pub Report is Json, Bytes
+
 pub fn Report.sender(self) -> Member { @roster.key_at(@sender_column) }
 
 fn Report.sender_view(self) -> read View {
@@ -105,6 +111,9 @@ pub type Tracker<Item: Owned> {
   sponsors: List<Member>,
 }
   claim @matrix.rows.size == @roster.size and @shelves.size == @roster.size
+
+pub Tracker<Item: Json + Copy + Owned> is Json
+pub Tracker<Item: Bytes<For> + Copy + Owned> is Bytes
 
 // Starts a new group. Each founder calls this once, with the same group and founders.
 pub fn Tracker.new(group: Str, me: Str, founders: [Str]) -> Tracker<Item> fails Refusal {

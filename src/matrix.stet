@@ -1,5 +1,7 @@
 // What this replica knows that each member has seen, and the safe point that follows from it.
 
+import bytes { Bytes }
+import json { Json }
 import ./row { Row, View }
 import ./vector { Column, Counter, Vector }
 
@@ -18,6 +20,8 @@ pub type Matrix {
     if slot is some(row) { @own.is_at_least(row.confirmed) }
   }
   claim @own.seen.is_at_least(@safe)
+
+pub Matrix is Json, Bytes
 
 pub fn Matrix.new(me: Column, size: Size) -> Matrix {
   require me < size

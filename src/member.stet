@@ -1,10 +1,14 @@
 // Who the members are.
 
+import bytes { Bytes }
+import json { Json }
 import xxh
 
 // One membership, from joining until eviction. Someone who joins again under the same name is a
 // different Member, so nothing left over from their last time can be mistaken for theirs.
 pub data Member { name: Text, incarnation: u64 }
+
+pub Member is Json, Bytes
 
 Member is Shown {
   fn text(self) -> Text { @name }

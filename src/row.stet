@@ -1,5 +1,7 @@
 // One row of the matrix: what this replica knows about one other member.
 
+import bytes { Bytes }
+import json { Json }
 import ./vector { Column, Vector }
 
 // What one member knew at one moment.
@@ -43,6 +45,8 @@ pub type Row {
   pub readonly confirmed: View = View {},
 }
   claim @heard.is_at_least(@awaited) and @awaited.is_at_least(@confirmed)
+
+pub Row is Json, Bytes
 
 pub fn Row.new() -> Row { Row {} }
 

@@ -12,6 +12,16 @@ pub type Shelf<Item: Owned> {
   claim @items.is_valid()
   claim every entry in @items.entries() { entry.key.1 < @next_serial }
 
+pub Shelf<Item: Copy + Owned> is StandIn {
+  fn stand_in(self) -> List<(Counter, Item)> { @items.iter().map((key, item) => (key.0, item)) }
+
+  fn from_stand_in(take items: List<(Counter, Item)>) -> Shelf<Item>? {
+    var shelf = Shelf<Item>.new()
+    for (counter, item) in take items { shelf.add(counter, item) }
+    shelf
+  }
+}
+
 pub fn Shelf.new() -> Shelf<Item> {
   claim result.items.entries().size == 0
 

@@ -1,0 +1,62 @@
+import bytes
+import json
+import stability { Report, Stamp, Tracker }
+import ./helpers { delete, one_of_three, one_of_two }
+
+test "stamps, reports and a newcomer's tracker travel as bytes" {
+  var ann = one_of_two("ann")
+  ann.evict(one_of_two("bob").me())
+  _ = ann.release()
+  _ = delete(edit ann, "milk")
+  var cy = bytes.try_decode<Tracker<Text>>(bytes.encode(ann.admit("cy"))) else panic("unreadable")
+  eggs = bytes.try_decode<Stamp>(bytes.encode(delete(edit ann, "eggs"))) else panic("unreadable")
+  _ = cy.receive(eggs, ann.me())
+  ann.absorb(bytes.try_decode<Report>(bytes.encode(cy.report())) else panic("unreadable"))
+  expect cy.release() == ["milk"] and ann.release() == ["milk", "eggs"]
+}
+
+test "a tracker that is saved as JSON carries on where it was" {
+  var ann = one_of_two("ann"), bob = one_of_two("bob")
+  milk = delete(edit ann, "milk")
+  eggs = delete(edit ann, "eggs")
+  _ = bob.receive(milk, ann.me())
+  ann.absorb(bob.report())
+  expect ann.release() == ["milk"]
+
+  var restarted = json.decode<Tracker<Text>>(json.encode(ann))
+  expect restarted.is_safe(milk)
+  _ = bob.receive(json.decode<Stamp>(json.encode(eggs)), ann.me())
+  restarted.absorb(json.decode<Report>(json.encode(bob.report())))
+  expect restarted.release() == ["eggs"]
+}
+
+fn sample_report() -> Text {
+  [
+    `{"roster":[{"name":"ann","incarnation":4380524284526900},`,
+    `{"name":"bob","incarnation":4380524284526900},`,
+    `{"name":"cy","incarnation":4800206039180718}],"sender_column":2,`,
+    `"views":[{"seen":{"counters":[1]},"evicted":{"counters":[0,1]}},null,`,
+    `{"seen":{"counters":[1]},"evicted":{"counters":[0,1]}}]}`,
+  ].join("")
+}
+
+test "a report's form and its incarnations stay the same, since other versions rely on them" {
+  var ann = one_of_two("ann")
+  _ = ann.stamp()
+  ann.evict(one_of_two("bob").me())
+  _ = ann.release()
+  expect json.encode(ann.admit("cy").report()) == sample_report()
+}
+
+test "a report that makes no sense can't be read" {
+  (sound, damaged) = each(
+    (`"sender_column":2`, `"sender_column":3`),
+    (`"sender_column":2`, `"sender_column":1`),
+    ("null", "null,null"),
+    ("[1]", "[-1]"),
+    ("bob", "ann"),
+  )
+
+  expect json.try_decode<Report>(sample_report()) is not none
+  expect json.try_decode<Report>(sample_report().replace(sound, damaged)) is none
+}
