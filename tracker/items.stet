@@ -1,0 +1,83 @@
+// Holding items, releasing them, and naming who holds up the rest.
+
+part of stability
+
+// A current member that is holding up this many items.
+pub data Holdout { member: Member, reason: Reason, items: Int }
+
+// Keeps an item, such as a deletion marker's key, until its operation is safe to forget. An
+// operation may have any number of items. Hold them before the next release.
+pub fn Tracker.hold(edit self, stamp: Stamp, take item: Item) fails Refusal {
+  claim succeeds == (stamp.counter <= @seen(stamp.author) and not @is_safe(stamp))
+  claim if fails { identical(self, old self) }
+
+  if stamp.counter > @seen(stamp.author) { fail Refusal.not_received(stamp) }
+
+  // Otherwise a late copy of an operation could have its item released a second time.
+  if @is_safe(stamp) { fail Refusal.already_released(stamp) }
+  @shelves[@column_of(stamp.author)].add(stamp.counter, item)
+}
+
+// Moves the safe point as far as it can go, and gives back the items that are now behind it. Each
+// author's items come in the order of their operations.
+pub fn Tracker.release(edit self) -> List<Item> {
+  @matrix.advance()
+  var released = List<Item>()
+  for author in 0..@shelves.size {
+    released.append(@shelves[author].take_through(@matrix.safe.at(author)))
+  }
+
+  released
+}
+
+// How many items are being held.
+pub fn Tracker.held_count(self) -> Int {
+  var total = 0
+  for shelf in @shelves {
+    total = total.checked_add(shelf.items.size) else panic("the held items fit in memory")
+  }
+
+  total
+}
+
+// How many of each author's operations were safe to forget at the last release.
+pub fn Tracker.safe_point(self) -> Map<Member, Counter> {
+  var point = Map<Member, Counter>()
+  for author in 0..@roster.size { point[@roster.key_at(author)] = @matrix.safe.at(author) }
+  point
+}
+
+// Whether an operation is behind the safe point.
+pub fn Tracker.is_safe(self, stamp: Stamp) -> Bool {
+  @roster.position(stamp.author) is some(author) and stamp.counter <= @matrix.safe.at(author)
+}
+
+// Who is holding up the items that a release wouldn't return now, with the largest counts first. A
+// member is listed once for each of its reasons.
+pub fn Tracker.holdouts(self) -> List<Holdout> {
+  var waiting = Map<Column, List<Counter>>()
+  for author, shelf in @shelves { waiting[author] = shelf.counters() }
+  @holdouts_among(waiting)
+}
+
+// Who is keeping one operation from becoming safe. It counts as one item, whatever is held for it.
+pub fn Tracker.holdouts_for(self, stamp: Stamp) -> List<Holdout> fails Refusal {
+  if stamp.counter > @seen(stamp.author) { fail Refusal.not_received(stamp) }
+  @holdouts_among(Map.of_pairs([(@column_of(stamp.author), [stamp.counter])]))
+}
+
+fn Tracker.holdouts_among(self, take waiting: Map<Column, List<Counter>>) -> List<Holdout> {
+  var matrix = copy @matrix
+  matrix.advance()
+  for author, edit counters in waiting {
+    counters.retain(counter => counter > matrix.safe.at(author))
+  }
+
+  var holdouts = delays.count(matrix, waiting).map((delay, items) => {
+    if delay.member >= @roster.size { panic("each row belongs to a member of the roster") }
+    Holdout { member: @roster.key_at(delay.member), reason: delay.reason, items }
+  })
+
+  holdouts.sort_with((a, b) => a.items > b.items)
+  holdouts
+}

@@ -1,0 +1,126 @@
+// Joining and leaving the group, and whom a replica listens to.
+
+part of stability
+
+// The current members as far as this replica knows.
+pub fn Tracker.members(self) -> List<Member> {
+  @roster.keys().filter(member => not @is_evicted(member))
+}
+
+// Whether this replica knows that a member has been evicted.
+pub fn Tracker.is_evicted(self, member: Member) -> Bool {
+  @roster.position(member) is some(column) and @matrix.own.has_evicted(column)
+}
+
+// Sponsors a newcomer, and returns its tracker, which holds the same items as this one. Hand that
+// to one replica, along with a copy of the data as it is now. The other members learn of the
+// newcomer from reports.
+pub fn Tracker.admit<Item: Owned + Copy>(edit self, name: Str) -> Tracker<Item> fails Refusal {
+  claim if fails { identical(self, old self) }
+
+  // The newcomer has never been a member, and starts with all that its sponsor has.
+  claim if succeeds {
+    not (old @roster).has(result.me()) and @roster.has(result.me())
+  }
+
+  claim if succeeds {
+    result.matrix.own == @matrix.own and result.matrix.safe == @matrix.safe
+  }
+
+  claim if succeeds {
+    identical(result.roster, @roster) and identical(result.shelves, @shelves)
+  }
+
+  @check_still_member()
+  if @members().any(member => member.name == name) { fail Refusal.name_taken(name) }
+  member = membership.sponsored_by(@me(), @roster.size, name)
+  if @roster.has(member) {
+    panic("two incarnations of one name don't get the same fingerprint")
+  }
+
+  column = @enroll(member)
+  @matrix.hear(column, @matrix.own)
+  var newcomer = copy self
+  newcomer.matrix.hand_to(column)
+  newcomer.sponsors.push(@me())
+  newcomer
+}
+
+// Evicts a member for good, and refuses whatever it sends from now on. The others learn of that
+// from reports, and what the member was holding up is released once they all have. To leave the
+// group, a replica hands over its operations, evicts itself, and sends a last report.
+pub fn Tracker.evict(edit self, member: Member) fails Refusal {
+  claim if succeeds { @is_evicted(member) } else { identical(self, old self) }
+
+  @check_still_member()
+  @matrix.evict(@column_of(member))
+}
+
+// Whether a sponsor of ours was evicted before anyone heard whom it had admitted. Once that
+// eviction is settled, the report's sender will never accept this replica.
+fn Tracker.is_stranded(self, report: Report) -> Bool {
+  if report.roster.has(@me()) { return false }
+  @sponsors.last_where(sponsor => report.roster.has(sponsor)) is some(nearest)
+    and report.view_of(nearest) is none
+}
+
+// Whether the others believe that we know more than we do, as after a restore from an old save.
+// They may have forgotten what we now lack, and we would use the same stamps again.
+fn Tracker.has_lost_state(self, report: Report) -> Bool {
+  me = report.roster.position(@me()) else return false
+  made = @seen(@me())
+  if report.views.any(slot => slot is some(view) and view.seen.at(me) > made) { return true }
+
+  believed = report.views[me] else return false
+  for column in 0..report.roster.size {
+    member = report.roster.key_at(column)
+    if believed.seen.at(column) > @seen(member) { return true }
+    if believed.has_evicted(column) and not @is_evicted(member) { return true }
+  }
+
+  false
+}
+
+// This sticks, so that a program that only logs the refusal can't go on making operations.
+fn Tracker.drop_out(edit self) {
+  @matrix.evict(@matrix.me)
+  fail Refusal.must_rejoin
+}
+
+fn Tracker.check_still_member(self) {
+  if @matrix.own.has_evicted(@matrix.me) { fail Refusal.must_rejoin }
+}
+
+fn Tracker.check_sender(self, sender: Member) {
+  @check_still_member()
+  if @matrix.own.has_evicted(@column_of(sender)) { fail Refusal.evicted(sender) }
+}
+
+// Once an eviction is settled, another operation of that member's could be concurrent with what has
+// been released. Only a replica that had forgotten the eviction would pass one on.
+fn Tracker.check_not_settled(self, author: Member) {
+  if @roster.position(author) is some(column) and @matrix.view_of(column) is none {
+    fail Refusal.evicted(author)
+  }
+}
+
+// Returns a member's column, which is added if the member is new here.
+fn Tracker.enroll(edit self, member: Member) -> Column {
+  if @roster.position(member) is some(column) { return column }
+  @roster.add(member)
+  @matrix.add_member()
+  @shelves.push(Shelf.new())
+  @roster.size - 1
+}
+
+fn Tracker.enroll_all(edit self, members: Set<Member>) -> List<Column> {
+  claim result.size == members.size and every column in result { column < @roster.size }
+
+  var columns = List<Column>()
+  for next in 0..members.size { columns.push(@enroll(members.key_at(next))) }
+  columns
+}
+
+fn Tracker.column_of(self, member: Member) -> Column {
+  @roster.position(member) else fail Refusal.unknown_member(member)
+}
