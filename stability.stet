@@ -71,6 +71,18 @@ pub type Tracker<Item: Owned> {
   sponsors: List<Member>,
 }
   claim @matrix.rows.size == @roster.size and @shelves.size == @roster.size
+  // The safe point never moves backward.
+  claim every pub method {
+    every stamp: Stamp {
+      if (old self).is_safe(stamp) { @is_safe(stamp) }
+    }
+  }
+  // An eviction is for good.
+  claim every pub method {
+    every member: Member {
+      if (old self).is_evicted(member) { @is_evicted(member) }
+    }
+  }
 
 pub Tracker<Item: Json + Copy + Owned> is Json
 pub Tracker<Item: Bytes<For> + Copy + Owned> is Bytes
@@ -100,6 +112,8 @@ pub fn Tracker.seen_by(self, reader: Member, author: Member) -> Counter? {
 
 // Numbers a new operation of this replica's. Send the stamp along with the operation.
 pub fn Tracker.stamp(edit self) -> Stamp fails Refusal {
+  claim fails == (old self).is_evicted(@me())
+
   @check_still_member()
   counter =
     @matrix.own.seen.at(@matrix.me).checked_add(1) else panic("no member makes 2^63 operations")
@@ -111,6 +125,7 @@ pub fn Tracker.stamp(edit self) -> Stamp fails Refusal {
 // operations have to be received in order. The sender is the member who passed this one on, who
 // needn't be its author. An evicted member's operations are still accepted from current members.
 pub fn Tracker.receive(edit self, stamp: Stamp, sender: Member) -> Arrival fails Refusal {
+  claim if (old self).is_cut_off_from(sender) { fails and identical(self, old self) }
   claim if fails { identical(self, old self) or @is_evicted(@me()) }
 
   @check_sender(sender)

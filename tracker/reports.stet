@@ -51,6 +51,7 @@ pub fn Tracker.report(self) -> Report {
 // Learns what a report's sender knew, both firsthand and from others, including who has joined and
 // who has been evicted. If it says that this replica is out, this fails with :must_rejoin.
 pub fn Tracker.absorb(edit self, report: Report) fails Refusal {
+  claim if (old self).is_cut_off_from(report.sender()) { fails and identical(self, old self) }
   claim if fails { identical(self, old self) or @is_evicted(@me()) }
 
   @check_sender(report.sender())
@@ -67,6 +68,7 @@ pub fn Tracker.absorb(edit self, report: Report) fails Refusal {
 // same moment. This absorbs the report, and counts every operation that its sender had as received.
 // Merge the data only if it succeeds.
 pub fn Tracker.receive_state(edit self, report: Report) fails Refusal {
+  claim if (old self).is_cut_off_from(report.sender()) { fails and identical(self, old self) }
   claim if fails { identical(self, old self) or @is_evicted(@me()) }
 
   @check_sender(report.sender())
