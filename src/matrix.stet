@@ -77,6 +77,15 @@ pub fn Matrix.advance(edit self) {
     @safe.at(author) == (old @safe).at(author) or @all_confirm(author, @safe.at(author))
   }
 
+  // It stops short of nothing that they all confirm.
+  claim every author: Column { not @all_confirm(author, @safe.at(author) + 1) }
+
+  // It stops waiting for a member only when all that it still waits for have confirmed its
+  // eviction.
+  claim every member, slot in old @rows {
+    if slot is not none and @rows[member] is none { @all_confirm_eviction(member) }
+  }
+
   for edit slot in @rows {
     if edit slot is some(row) { row.confirm(@own) }
   }
@@ -89,6 +98,10 @@ pub fn Matrix.advance(edit self) {
 // even through another evicted member. So we wait for it until every row that stays has confirmed
 // the eviction. By then, all of its operations that will ever arrive are here.
 fn Matrix.settle_evictions(edit self) {
+  claim @rows.size == old @rows.size and every member, slot in old @rows {
+    if slot is not none and @rows[member] is none { @all_confirm_eviction(member) }
+  }
+
   stays = @rows_that_stay()
   for member, does_stay in stays {
     if not does_stay { @rows[member] = none }
@@ -98,15 +111,33 @@ fn Matrix.settle_evictions(edit self) {
 // The current members' rows stay, and so does the row of anyone whom one of those may still listen
 // to, and so on.
 fn Matrix.rows_that_stay(self) -> List<Bool> {
+  claim result.size == @rows.size
+  claim every member, does_stay in result { does_stay or @own.has_evicted(member) }
+  claim every listener, does_stay in result { not does_stay or @listens_only_to(listener, result) }
+
   var stays = List.filled_by(@rows.size, member => not @own.has_evicted(member))
   var unvisited = List<Column>()
   for member, does_stay in stays {
+    invariant every each in 0..member { not stays[each] or unvisited.has(each) }
+
     if does_stay { unvisited.push(member) }
   }
 
   while unvisited.pop() is some(listener) {
+    decreases unvisited.size + stays.count(does_stay => not does_stay)
+    invariant every each, does_stay in stays {
+      not does_stay or unvisited.has(each) or @listens_only_to(each, stays)
+    }
+
     row = @rows[listener] else continue
+    spec work = unvisited.size + stays.count(does_stay => not does_stay)
     for member in 0..stays.size {
+      invariant unvisited.size + stays.count(does_stay => not does_stay) == work
+      invariant every each in 0..member { stays[each] or row.confirmed.has_evicted(each) }
+      invariant every each, does_stay in stays {
+        not does_stay or each == listener or unvisited.has(each) or @listens_only_to(each, stays)
+      }
+
       if not stays[member] and not row.confirmed.has_evicted(member) {
         stays[member] = true
         unvisited.push(member)
@@ -119,12 +150,19 @@ fn Matrix.rows_that_stay(self) -> List<Bool> {
 
 fn Matrix.confirmed_by_all(self) -> Vector {
   claim every author: Column { @all_confirm(author, result.at(author)) }
+  claim every author: Column { not @all_confirm(author, result.at(author) + 1) }
 
   var common = @own.seen
   for next, slot in @rows {
     invariant every author: Column {
       common.at(author) <= @own.seen.at(author) and every done in @rows[..next] {
         if done is some(row) { common.at(author) <= row.confirmed.seen.at(author) }
+      }
+    }
+
+    invariant every author: Column {
+      common.at(author) == @own.seen.at(author) or any done in 0..next {
+        @rows[done] is some(row) and common.at(author) == row.confirmed.seen.at(author)
       }
     }
 
@@ -137,5 +175,19 @@ fn Matrix.confirmed_by_all(self) -> Vector {
 pub spec fn Matrix.all_confirm(self, author: Column, counter: Int) -> Bool {
   counter <= @own.seen.at(author) and every slot in @rows {
     if slot is some(row) { counter <= row.confirmed.seen.at(author) }
+  }
+}
+
+pub spec fn Matrix.all_confirm_eviction(self, member: Column) -> Bool {
+  every slot in @rows {
+    if slot is some(row) { row.confirmed.has_evicted(member) }
+  }
+}
+
+spec fn Matrix.listens_only_to(self, listener: Column, members: [Bool]) -> Bool {
+  if listener < @rows.size and @rows[listener] is some(row) {
+    every member in 0..@rows.size {
+      members.get(member) == true or row.confirmed.has_evicted(member)
+    }
   }
 }

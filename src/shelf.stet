@@ -52,6 +52,8 @@ pub fn Shelf.take_through(edit self, counter: Counter) -> List<Item> {
   }
 
   claim every entry in @items.entries() { entry.key.0 > counter }
+  claim identical(result, (old self).items_through(counter))
+  claim @is_rest_of(old self, counter)
 
   var taken = List<Item>()
   while @oldest() is some(oldest) and oldest <= counter {
@@ -66,4 +68,13 @@ pub fn Shelf.take_through(edit self, counter: Counter) -> List<Item> {
   }
 
   taken
+}
+
+pub spec fn Shelf.items_through(self, counter: Int) -> [Item] {
+  @items.entries().filter(entry => entry.key.0 <= counter).map(entry => entry.value)
+}
+
+// Whether this has just those of an earlier shelf's items that are after the counter.
+pub spec fn Shelf.is_rest_of(self, earlier: Shelf<Item>, counter: Int) -> Bool {
+  identical(@items.entries(), earlier.items.entries().filter(entry => entry.key.0 > counter))
 }

@@ -21,13 +21,58 @@ pub fn Tracker.hold(edit self, stamp: Stamp, take item: Item) fails Refusal {
 // Moves the safe point as far as it can go, and gives back the items that are now behind it. Each
 // author's items come in the order of their operations.
 pub fn Tracker.release(edit self) -> List<Item> {
+  claim every stamp: Stamp {
+    if @is_safe(stamp) and not (old self).is_safe(stamp) {
+      every member in 0..@roster.size {
+        @matrix.own.has_evicted(member) or @has_caught_up_with(member, stamp)
+      }
+    }
+  }
+
+  // Exactly the items behind the safe point come out, and the others stay.
+  claim identical(result, items_behind(old @shelves, @matrix.safe, @shelves.size))
+  claim every author, shelf in @shelves {
+    shelf.is_rest_of((old @shelves)[author], @matrix.safe.at(author))
+  }
+
   @matrix.advance()
   var released = List<Item>()
   for author in 0..@shelves.size {
+    invariant identical(released, items_behind(old @shelves, @matrix.safe, author))
+    invariant every each, shelf in @shelves {
+      if each < author {
+        shelf.is_rest_of((old @shelves)[each], @matrix.safe.at(each))
+      } else {
+        identical(shelf, (old @shelves)[each])
+      }
+    }
+
     released.append(@shelves[author].take_through(@matrix.safe.at(author)))
   }
 
   released
+}
+
+// Whether the member has seen an operation, and all that it had at some moment since is here. That
+// includes each operation of its own that's concurrent with this one.
+pub spec fn Tracker.has_caught_up_with(self, member: Size, stamp: Stamp) -> Bool {
+  author = @roster.position(stamp.author) else return false
+  if member == @matrix.me { return stamp.counter <= @seen(stamp.author) }
+  member < @roster.size
+    and @matrix.rows[member] is some(row)
+    and stamp.counter <= row.confirmed.seen.at(author) <= row.heard.seen.at(author)
+    and @matrix.own.is_at_least(row.confirmed)
+}
+
+// The items on the first few shelves that are behind a safe point.
+spec fn items_behind<Item: Owned>(
+  shelves: [Shelf<Item>],
+  safe: vector.Vector,
+  count: Int,
+) -> [Item] {
+  if count <= 0 or count > shelves.size { return [] }
+  items_behind(shelves, safe, count - 1)
+    + shelves[count - 1].items_through(safe.counters.get(count - 1) else 0)
 }
 
 // How many items are being held.
