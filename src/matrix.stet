@@ -125,15 +125,14 @@ fn Matrix.rows_that_stay(self) -> List<Bool> {
 
   while unvisited.pop() is some(listener) {
     decreases unvisited.size + stays.count(does_stay => not does_stay)
+
+    // Once a row has been visited, everyone whom it may listen to stays too.
     invariant every each, does_stay in stays {
       not does_stay or unvisited.has(each) or @listens_only_to(each, stays)
     }
 
     row = @rows[listener] else continue
-    spec work = unvisited.size + stays.count(does_stay => not does_stay)
     for member in 0..stays.size {
-      invariant unvisited.size + stays.count(does_stay => not does_stay) == work
-      invariant every each in 0..member { stays[each] or row.confirmed.has_evicted(each) }
       invariant every each, does_stay in stays {
         not does_stay or each == listener or unvisited.has(each) or @listens_only_to(each, stays)
       }
@@ -153,19 +152,7 @@ fn Matrix.confirmed_by_all(self) -> Vector {
   claim every author: Column { not @all_confirm(author, result.at(author) + 1) }
 
   var common = @own.seen
-  for next, slot in @rows {
-    invariant every author: Column {
-      common.at(author) <= @own.seen.at(author) and every done in @rows[..next] {
-        if done is some(row) { common.at(author) <= row.confirmed.seen.at(author) }
-      }
-    }
-
-    invariant every author: Column {
-      common.at(author) == @own.seen.at(author) or any done in 0..next {
-        @rows[done] is some(row) and common.at(author) == row.confirmed.seen.at(author)
-      }
-    }
-
+  for slot in @rows {
     if slot is some(row) { common.intersect(row.confirmed.seen) }
   }
 

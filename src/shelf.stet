@@ -58,6 +58,8 @@ pub fn Shelf.take_through(edit self, counter: Counter) -> List<Item> {
   var taken = List<Item>()
   while @oldest() is some(oldest) and oldest <= counter {
     decreases @items.size
+
+    // The items are in order, so what's taken is the front of the shelf.
     invariant taken.size <= before.size and identical(@items.entries(), before[taken.size..])
     invariant every i, item in taken {
       identical(item, before[i].value) and before[i].key.0 <= counter

@@ -40,13 +40,7 @@ pub fn Vector.raise(edit self, column: Column, counter: Counter) {
 pub fn Vector.merge(edit self, other: Vector) {
   claim every column: Column { @at(column) == max((old self).at(column), other.at(column)) }
 
-  for next, counter in other.counters {
-    invariant every column: Column {
-      @at(column) == max((old self).at(column), if column < next { other.at(column) } else { 0 })
-    }
-
-    @raise(next, counter)
-  }
+  for next, counter in other.counters { @raise(next, counter) }
 }
 
 pub fn Vector.intersect(edit self, other: Vector) {

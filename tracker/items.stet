@@ -38,7 +38,6 @@ pub fn Tracker.release(edit self) -> List<Item> {
   @matrix.advance()
   var released = List<Item>()
   for author in 0..@shelves.size {
-    invariant identical(released, items_behind(old @shelves, @matrix.safe, author))
     invariant every each, shelf in @shelves {
       if each < author {
         shelf.is_rest_of((old @shelves)[each], @matrix.safe.at(each))
