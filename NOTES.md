@@ -17,3 +17,16 @@
 4. The safe point never moves backward.
 5. An evicted member gets back in only from a fresh copy.
 6. While an item is held up, some current member is named for it, and nobody is named without cause.
+
+## Other rules
+- Each author's operations are received in order. Ordering those of different authors is left to the
+  program.
+- Founders who disagree about the group's name or its founders refuse each other.
+- A sponsor refuses a name that a current member has. If a newcomer's copy is lost on its way, evict
+  the newcomer and admit it again.
+- Two sponsors who admit one name at the same time make two members with that name.
+- A newcomer whose sponsor is evicted stays a member only if a remaining member heard of it first.
+  Otherwise it has to rejoin.
+- Nothing makes a silent member time out. It holds items up until somebody evicts it.
+- A refused call changes nothing, except that after `:must_rejoin` the replica counts itself as
+  evicted, and its reports tell the others so.
