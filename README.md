@@ -72,8 +72,8 @@ These are proved of one tracker, with items of type Int.
 - The safe point never moves backward.
 - A release passes an operation only if the matrix shows that every current member has seen it, and
   that all the member had at some moment since has arrived here.
-- A release returns exactly the held items behind the safe point, and keeps the rest. Nothing can be
-  held behind the safe point, so no operation's items come out twice.
+- A release returns exactly the held items behind the safe point, and keeps the rest. No other call
+  loses one. Nothing can be held behind the safe point, so no operation's items come out twice.
 - A release stops waiting for an evicted member only when the matrix shows that everyone who is still
   waited for knows of the eviction, and that all they had by then has arrived here.
 - An eviction is never undone. Whatever the evicted member sends is refused and changes nothing, and

@@ -77,6 +77,16 @@ pub type Tracker<Item: Owned> {
       if (old self).is_safe(stamp) { @is_safe(stamp) }
     }
   }
+  // No other call loses or adds an item.
+  claim every pub method except [hold, release] {
+    @shelves.size >= old @shelves.size and every author, shelf in @shelves {
+      if author < old @shelves.size {
+        identical(shelf, (old @shelves)[author])
+      } else {
+        shelf.items.entries().size == 0
+      }
+    }
+  }
   // An eviction is for good.
   claim every pub method {
     every member: Member {

@@ -80,3 +80,12 @@ pub spec fn Shelf.items_through(self, counter: Int) -> [Item] {
 pub spec fn Shelf.is_rest_of(self, earlier: Shelf<Item>, counter: Int) -> Bool {
   identical(@items.entries(), earlier.items.entries().filter(entry => entry.key.0 > counter))
 }
+
+// Whether this has all of an earlier shelf's items, and one more.
+pub spec fn Shelf.has_gained(self, earlier: Shelf<Item>, counter: Counter, item: Item) -> Bool {
+  @items.size == earlier.items.size + 1
+    and identical(@items.get((counter, earlier.next_serial)), some(item))
+    and every entry in earlier.items.entries() {
+      identical(@items.get(entry.key), some(entry.value))
+    }
+}
