@@ -111,6 +111,7 @@ fn Matrix.settle_evictions(edit self) {
 // The current members' rows stay, and so does the row of anyone whom one of those may still listen
 // to, and so on.
 fn Matrix.rows_that_stay(self) -> List<Bool> {
+  claim terminates
   claim result.size == @rows.size
   claim every member, does_stay in result { does_stay or @own.has_evicted(member) }
   claim every listener, does_stay in result { not does_stay or @listens_only_to(listener, result) }
@@ -132,7 +133,10 @@ fn Matrix.rows_that_stay(self) -> List<Bool> {
     }
 
     row = @rows[listener] else continue
+    spec work = unvisited.size + stays.count(does_stay => not does_stay)
     for member in 0..stays.size {
+      // A member is queued only as it's marked to stay, so the search ends.
+      invariant unvisited.size + stays.count(does_stay => not does_stay) == work
       invariant every each, does_stay in stays {
         not does_stay or each == listener or unvisited.has(each) or @listens_only_to(each, stays)
       }
