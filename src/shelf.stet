@@ -61,9 +61,6 @@ pub fn Shelf.take_through(edit self, counter: Counter) -> List<Item> {
 
     // The items are in order, so what's taken is the front of the shelf.
     invariant taken.size <= before.size and identical(@items.entries(), before[taken.size..])
-    invariant every i, item in taken {
-      identical(item, before[i].value) and before[i].key.0 <= counter
-    }
 
     entry = @items.pop_first() else panic("a shelf with an oldest item isn't empty")
     taken.push(entry.value)

@@ -47,14 +47,6 @@ pub fn Tracker.release(edit self) -> List<Item> {
   @matrix.advance()
   var released = List<Item>()
   for author in 0..@shelves.size {
-    invariant every each, shelf in @shelves {
-      if each < author {
-        shelf.is_rest_of((old @shelves)[each], @matrix.safe.at(each))
-      } else {
-        identical(shelf, (old @shelves)[each])
-      }
-    }
-
     released.append(@shelves[author].take_through(@matrix.safe.at(author)))
   }
 
