@@ -1,5 +1,6 @@
 // The ways in which a replica that nobody evicted finds that it has to rejoin.
 
+import stability { Member, Tracker }
 import ./helpers { names, one_of_three, one_of_two }
 
 test "a newcomer whose sponsor was evicted before vouching for it has to rejoin" {
@@ -54,4 +55,41 @@ test "a replica that hears of its own lost operation has to rejoin" {
   var restored = copy bob
   _ = ann.receive(bob.stamp(), bob.me())
   expect restored.receive_state(ann.report()) fails :must_rejoin
+}
+
+test "a replica that hears secondhand of its own lost operation has to rejoin" {
+  var ann = one_of_three("ann"), bob = one_of_three("bob"), cy = one_of_three("cy")
+  var restored = copy bob
+  _ = cy.receive(bob.stamp(), bob.me())
+  ann.absorb(cy.report())
+  expect ann.seen(bob.me()) == 0 and ann.seen_by(bob.me(), bob.me()) == 0
+  expect restored.absorb(ann.report()) fails :must_rejoin
+}
+
+// Has Ann evict a member, and settle that with the one other member.
+fn settle(edit ann: Tracker<Text>, edit other: Tracker<Text>, evicted: Member) {
+  ann.evict(evicted)
+  other.absorb(ann.report())
+  ann.absorb(other.report())
+  _ = ann.release()
+}
+
+test "a newcomer whose own sponsor is gone has to rejoin, though that one's sponsor stays" {
+  var ann = one_of_two("ann"), bob = one_of_two("bob")
+  var cy = bob.admit("cy")
+  ann.absorb(bob.report())
+  var dee = cy.admit("dee")
+  settle(edit ann, edit bob, evicted: cy.me())
+  expect dee.absorb(ann.report()) fails :must_rejoin
+}
+
+test "a newcomer whose own sponsor stays is a member, though that one's sponsor is gone" {
+  var ann = one_of_two("ann"), bob = one_of_two("bob")
+  var cy = bob.admit("cy")
+  ann.absorb(bob.report())
+  settle(edit ann, edit cy, evicted: bob.me())
+  var dee = cy.admit("dee")
+  dee.absorb(ann.report())
+  ann.absorb(cy.report())
+  expect ann.receive(dee.stamp(), dee.me()) == :new
 }
