@@ -1,5 +1,4 @@
-import stability { Tracker }
-import ./helpers { delete, names, one_of_three, one_of_two }
+import ./helpers { delete, names, one_of_four, one_of_three, one_of_two }
 
 test "an eviction frees an item once the other members know of it" {
   var ann = one_of_three("ann"), bob = one_of_three("bob")
@@ -29,10 +28,6 @@ test "an evicted member's operation that reached someone is waited for, and late
   expect ann.receive(last, bob.me()) == :new
   expect ann.release() == ["milk"]
   expect ann.receive(cy.stamp(), bob.me()) fails :evicted(_)
-}
-
-fn one_of_four(name: Str) -> Tracker<Text> {
-  Tracker<Text>.new("notes", name, ["ann", "bob", "cy", "dee"])
 }
 
 test "an evicted member is waited for while another could smuggle its operations in" {

@@ -6,6 +6,10 @@ pub fn one_of_three(name: Str) -> Tracker<Text> {
   Tracker<Text>.new("notes", name, ["ann", "bob", "cy"])
 }
 
+pub fn one_of_four(name: Str) -> Tracker<Text> {
+  Tracker<Text>.new("notes", name, ["ann", "bob", "cy", "dee"])
+}
+
 pub fn names(tracker: Tracker<Text>) -> List<Text> { tracker.members().map(member => member.name) }
 
 // Makes an operation, and holds its marker.

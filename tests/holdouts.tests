@@ -1,5 +1,5 @@
 import stability { Holdout }
-import ./helpers { delete, one_of_three, one_of_two }
+import ./helpers { delete, one_of_four, one_of_three, one_of_two }
 
 fn described(holdouts: [Holdout]) -> List<Text> {
   holdouts.map(holdout => "{holdout.member} {holdout.reason.name} {holdout.items}")
@@ -50,4 +50,24 @@ test "an unsettled eviction doesn't hold up what the evicted member had seen" {
   for report in [bob.report(), cy.report()] { ann.absorb(report) }
   ann.evict(cy.me())
   expect ann.holdouts() == [] and ann.release() == ["milk"]
+}
+
+test "a member who knows of an eviction isn't named along with one who doesn't" {
+  var ann = one_of_four("ann"), bob = one_of_four("bob"), cy = one_of_four("cy")
+  milk = delete(edit ann, "milk")
+  _ = bob.receive(milk, ann.me())
+  _ = cy.receive(milk, ann.me())
+  bob.evict(one_of_four("dee").me())
+  for report in [bob.report(), cy.report()] { ann.absorb(report) }
+  expect described(ann.holdouts()) == ["cy unaware_of_eviction 1"]
+}
+
+test "nobody is named for an eviction that an item isn't waiting on" {
+  var ann = one_of_four("ann"), bob = one_of_four("bob"), dee = one_of_four("dee")
+  milk = delete(edit ann, "milk")
+  _ = bob.receive(milk, ann.me())
+  _ = dee.receive(milk, ann.me())
+  for report in [bob.report(), dee.report()] { ann.absorb(report) }
+  ann.evict(dee.me())
+  expect described(ann.holdouts()) == ["cy not_seen 1"]
 }

@@ -25,3 +25,10 @@ test "an operation of another group is refused" {
   stamp = stranger.stamp()
   expect ann.receive(stamp, each(stranger.me(), one_of_two("bob").me())) fails :unknown_member(_)
 }
+
+test "nobody has seen anything of a stranger's" {
+  ann = one_of_two("ann")
+  stranger = one_of_three("cy").me()
+  expect ann.seen(stranger) == 0 and ann.seen_by(ann.me(), stranger) == 0
+  expect ann.seen_by(stranger, ann.me()) is none
+}
