@@ -1,10 +1,10 @@
 import random
-import ./world { Message, World }
+import ./world { Format, Message, World }
 
 const names: [Str] = ["ann", "bob", "cy", "dee", "eve"]
 
 fn play(seed: u64) -> World {
-  var rng = random.new(seed), network = List<Message>()
+  var rng = random.new(seed), restarts = random.new(~seed), network = List<Message>()
   var world = World.new(names[..2 + rng.below(3)])
 
   // Some histories have a fixed membership, and in others it changes all the time.
@@ -30,6 +30,7 @@ fn play(seed: u64) -> World {
     }
 
     if rng.below(3) > 0 { world.release(at) }
+    if restarts.below(8) == 0 { world.reload(other, Format.all[restarts.below(2)]) }
     world.check()
   }
 

@@ -1,6 +1,8 @@
 // A group of replicas on a network that loses, repeats and reorders messages. Beside each tracker
 // it keeps what has really happened, in plain sets, and holds the tracker to the rules in NOTES.md.
 
+import bytes
+import json
 import stability { Member, Reason, Report, Stamp, Tracker }
 
 pub data Replica {
@@ -69,6 +71,21 @@ pub fn World.evict(edit self, at: Int, target: Int) {
   if replica.is_out() or not replica.known.has(member) { return }
   replica.tracker.evict(member)
   replica.evicted.add(member)
+}
+
+pub type Format = json | bytes
+
+// Saves a replica's tracker and carries on with what's read back, as after a restart.
+pub fn World.reload(edit self, at: Int, format: Format) {
+  edit tracker = @replicas[at].tracker
+  saved = json.encode(tracker)
+  reloaded = match format {
+    :json => json.try_decode<Tracker<Stamp>>(saved)
+    :bytes => bytes.try_decode<Tracker<Stamp>>(bytes.encode(tracker))
+  }
+
+  tracker = reloaded else panic("a tracker can't read its own save: {saved}")
+  expect json.encode(tracker) == saved
 }
 
 pub fn World.message_from(self, at: Int) -> Message {
