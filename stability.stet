@@ -71,6 +71,10 @@ pub type Tracker<Item: Owned> {
   sponsors: List<Member>,
 }
   claim @matrix.rows.size == @roster.size and @shelves.size == @roster.size
+  // An item is held only for an operation that has arrived, and whose items haven't been released.
+  claim every author, shelf in @shelves {
+    shelf.is_between(@matrix.safe.at(author), @matrix.own.seen.at(author))
+  }
   // The safe point never moves backward.
   claim every pub method {
     every stamp: Stamp {

@@ -39,6 +39,15 @@ pub fn Shelf.add(edit self, counter: Counter, take item: Item) {
 // The counter of the earliest operation that has an item.
 pub fn Shelf.oldest(self) -> Counter? { @items.first()?.key.0 }
 
+// Whether every item's operation is after the first counter, and no later than the second.
+pub fn Shelf.is_between(self, after: Counter, through: Counter) -> Bool {
+  claim result == every entry in @items.entries() { after < entry.key.0 <= through }
+
+  oldest = @items.first() else return true
+  newest = @items.last() else return true
+  after < oldest.key.0 and newest.key.0 <= through
+}
+
 // Each item's counter, in ascending order.
 pub fn Shelf.counters(self) -> List<Counter> { @items.keys().map(key => key.0) }
 
