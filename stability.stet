@@ -71,6 +71,9 @@ pub type Tracker<Item: Owned> {
   sponsors: List<Member>,
 }
   claim @matrix.rows.size == @roster.size and @shelves.size == @roster.size
+  claim every sponsor in @sponsors {
+    @roster.position(sponsor) is some(column) and column < @matrix.me
+  }
   // An item is held only for an operation that has arrived, and whose items haven't been released.
   claim every author, shelf in @shelves {
     shelf.is_between(@matrix.safe.at(author), @matrix.own.seen.at(author))
@@ -82,15 +85,7 @@ pub type Tracker<Item: Owned> {
     }
   }
   // No other call loses or adds an item.
-  claim every pub method except [hold, release] {
-    @shelves.size >= old @shelves.size and every author, shelf in @shelves {
-      if author < old @shelves.size {
-        identical(shelf, (old @shelves)[author])
-      } else {
-        shelf.items.entries().size == 0
-      }
-    }
-  }
+  claim every pub method except [hold, release] { are_same_items(@shelves, old @shelves) }
   // An eviction is for good.
   claim every pub method {
     every member: Member {

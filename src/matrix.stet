@@ -3,7 +3,7 @@
 import bytes { Bytes }
 import json { Json }
 import ./row { Row, View }
-import ./vector { Column, Counter, Vector }
+import ./vector { Column, Counter, Vector, are_distinct }
 
 pub type Matrix {
   pub readonly me: Column,
@@ -20,6 +20,11 @@ pub type Matrix {
     if slot is some(row) { @own.is_at_least(row.confirmed) }
   }
   claim @own.seen.is_at_least(@safe)
+  // Otherwise the next newcomer would start with operations that it never made, or as evicted.
+  claim @own.fits(@rows.size)
+  claim every slot in @rows {
+    if slot is some(row) { @could_have_heard(row.heard) }
+  }
 
 pub Matrix is Json, Bytes
 
@@ -38,12 +43,39 @@ pub fn Matrix.view_of(self, member: Column) -> read View? {
   if member == @me { @own } else { @rows[member]?.heard }
 }
 
+// Nobody has more of our operations than we've made, and we know of each eviction that we hear of.
+pub spec fn Matrix.could_have_heard(self, view: View) -> Bool {
+  view.seen.is_within(@rows.size)
+    and view.seen.at(@me) <= @own.seen.at(@me)
+    and @own.evicted.is_at_least(view.evicted)
+}
+
 // Records that an author's operations have arrived, up to this counter.
-pub fn Matrix.see(edit self, author: Column, counter: Counter) { @own.seen.raise(author, counter) }
+pub fn Matrix.see(edit self, author: Column, counter: Counter) {
+  require author < @rows.size
+
+  @own.seen.raise(author, counter)
+}
+
+// Records that all of these operations have arrived.
+pub fn Matrix.see_all(edit self, seen: Vector) {
+  proved require seen.is_within(@rows.size)
+
+  @own.seen.merge(seen)
+}
 
 // Records what another member knew at some moment.
 pub fn Matrix.hear(edit self, member: Column, view: View) {
   require member < @rows.size
+  proved require @could_have_heard(view)
+  claim @differs_only_in_rows(old self)
+  claim every other, slot in old @rows {
+    if other == member and slot is some(earlier) {
+      @rows[other] is some(row) and row.has_heard(earlier, view)
+    } else {
+      @rows[other] == slot
+    }
+  }
 
   if edit @rows[member] is some(row) {
     // What we've already caught up with has to be confirmed before newer news replaces it.
@@ -52,12 +84,40 @@ pub fn Matrix.hear(edit self, member: Column, view: View) {
   }
 }
 
-// Starts to wait for a newcomer, who gets the next column.
-pub fn Matrix.add_member(edit self) { @rows.push(Row.new()) }
+// Records the views in another replica's report, given our column for each of theirs.
+pub fn Matrix.hear_all(edit self, views: [View?], columns: [Column]) {
+  require views.size == columns.size
+  proved require are_distinct(columns) and every column in columns { column < @rows.size }
+  proved require every slot in views {
+    if slot is some(view) {
+      view.seen.at_ours(columns, @me) <= @own.seen.at(@me) and every column: Column {
+        view.evicted.at_ours(columns, column) <= @own.evicted.at(column)
+      }
+    }
+  }
+
+  claim @differs_only_in_rows(old self)
+
+  for theirs, slot in views {
+    invariant @differs_only_in_rows(old self)
+
+    if slot is some(view) { @hear(columns[theirs], view.renumbered(columns)) }
+  }
+}
+
+pub spec fn Matrix.differs_only_in_rows(self, other: Matrix) -> Bool {
+  @me == other.me and @own == other.own and @safe == other.safe and @rows.size == other.rows.size
+}
+
+// Starts to wait for newcomers, who get the next columns.
+pub fn Matrix.grow_to(edit self, size: Size) { @rows.grow_to(size, Row.new()) }
 
 // Turns a copy of a sponsor's matrix into its newcomer's.
 pub fn Matrix.hand_to(edit self, newcomer: Column) {
   require newcomer < @rows.size
+  proved require every slot in @rows {
+    if slot is some(row) { row.heard.seen.at(newcomer) <= @own.seen.at(newcomer) }
+  }
 
   var sponsor = Row.new()
   sponsor.hear(@own)
@@ -66,7 +126,17 @@ pub fn Matrix.hand_to(edit self, newcomer: Column) {
   @me = newcomer
 }
 
-pub fn Matrix.evict(edit self, member: Column) { @own.evicted.raise(member, 1) }
+pub fn Matrix.evict(edit self, member: Column) {
+  require member < @rows.size
+
+  @own.evicted.raise(member, 1)
+}
+
+pub fn Matrix.evict_all(edit self, evicted: Vector) {
+  proved require every column: Column { evicted.at(column) <= Int(column < @rows.size) }
+
+  @own.evicted.merge(evicted)
+}
 
 // Moves the safe point as far as it can go.
 pub fn Matrix.advance(edit self) {

@@ -2,7 +2,7 @@
 
 import bytes { Bytes }
 import json { Json }
-import ./vector { Column, Vector }
+import ./vector { Column, Vector, are_distinct }
 
 // What one member knew at one moment.
 pub data View {
@@ -14,6 +14,13 @@ pub fn View.has_evicted(self, member: Column) -> Bool { @evicted.at(member) > 0 
 
 pub spec fn View.is_at_least(self, other: View) -> Bool {
   @seen.is_at_least(other.seen) and @evicted.is_at_least(other.evicted)
+}
+
+// Whether it could be a view of a group of this size.
+pub spec fn View.fits(self, size: Size) -> Bool {
+  @seen.is_within(size)
+    and @evicted.is_within(size)
+    and every column in 0..@evicted.counters.size { @evicted.at(column) <= 1 }
 }
 
 pub fn View.covers(self, other: View) -> Bool {
@@ -30,6 +37,8 @@ pub fn View.merge(edit self, other: View) {
 }
 
 pub fn View.renumbered(self, columns: [Column]) -> View {
+  proved require are_distinct(columns)
+
   View { seen: @seen.renumbered(columns), evicted: @evicted.renumbered(columns) }
 }
 
@@ -54,6 +63,19 @@ pub fn Row.hear(edit self, view: View) {
   claim @heard.is_at_least(view) and @confirmed == old @confirmed
 
   @heard.merge(view)
+}
+
+// Whether this is an earlier row with the news of one more view.
+pub spec fn Row.has_heard(self, earlier: Row, view: View) -> Bool {
+  earlier.has_view(@awaited) and earlier.has_view(@confirmed) and every column: Column {
+    @heard.seen.at(column) == max(earlier.heard.seen.at(column), view.seen.at(column))
+      and @heard.evicted.at(column)
+        == max(earlier.heard.evicted.at(column), view.evicted.at(column))
+  }
+}
+
+pub spec fn Row.has_view(self, view: View) -> Bool {
+  view == @heard or view == @awaited or view == @confirmed
 }
 
 // Confirms the latest view that this replica's own view covers.

@@ -17,6 +17,11 @@ pub spec fn Vector.is_at_least(self, other: Vector) -> Bool {
   every column in 0..other.counters.size { @at(column) >= other.at(column) }
 }
 
+// Whether it counts nothing for any column after the first few.
+pub spec fn Vector.is_within(self, size: Size) -> Bool {
+  every column in size..@counters.size { @at(column) == 0 }
+}
+
 pub fn Vector.covers(self, other: Vector) -> Bool {
   claim result == @is_at_least(other)
 
@@ -51,7 +56,27 @@ pub fn Vector.intersect(edit self, other: Vector) {
 
 // Converts a vector from another replica's numbering, given our column for each of theirs.
 pub fn Vector.renumbered(self, columns: [Column]) -> Vector {
+  proved require are_distinct(columns)
+  claim every column: Column { result.at(column) == @at_ours(columns, column) }
+
   var ours = Vector { counters: List.filled(columns.size, 0) }
-  for theirs, column in columns { ours.raise(column, @at(theirs)) }
+  for theirs, column in columns {
+    invariant every each: Column {
+      ours.at(each)
+        == if columns.find(each) is some(done) and done < theirs { @at(done) } else { 0 }
+    }
+
+    ours.raise(column, @at(theirs))
+  }
+
   ours
+}
+
+// What another replica's vector counts for one of our columns.
+pub spec fn Vector.at_ours(self, columns: [Column], column: Column) -> Int {
+  if columns.find(column) is some(theirs) { @at(theirs) } else { 0 }
+}
+
+pub spec fn are_distinct(columns: [Column]) -> Bool {
+  every theirs, column in columns { columns.find(column) == theirs }
 }

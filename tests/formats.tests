@@ -55,6 +55,9 @@ test "a report that makes no sense can't be read" {
     ("null", "null,null"),
     ("[1]", "[-1]"),
     ("bob", "ann"),
+    ("[0,1]", "[0,2]"),
+    ("[0,1]", "[]"),
+    ("[0,1]}},null", "[1,1]}},null"),
   )
 
   expect json.try_decode<Report>(sample_report()) is not none

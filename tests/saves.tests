@@ -2,7 +2,7 @@
 
 import json
 import stability { Tracker }
-import ./helpers { delete, one_of_two }
+import ./helpers { delete, one_of_three, one_of_two }
 
 // Ann has made two operations. Bob is known to have seen the first, and its item is released.
 fn sample_save() -> Text {
@@ -43,4 +43,38 @@ test "the safe point can't be raised past a held item" {
 test "an item can't be held for an operation that never arrived" {
   shelves = each(`"eggs"]],[[9,"ham"]]`, `"eggs"]],[[1,"ham"]]`, `"eggs"],[3,"ham"]],[]`)
   expect not is_readable_with([(`"eggs"]],[]`, shelves)])
+}
+
+fn view(field: Str, seen: Str, evicted: Str) -> Text {
+  `"FIELD":{"seen":{"counters":SEEN},"evicted":{"counters":EVICTED}}`
+    .replace("FIELD", field)
+    .replace("SEEN", seen)
+    .replace("EVICTED", evicted)
+}
+
+fn is_own_view_readable(seen: Str, evicted: Str) -> Bool {
+  is_readable_with([(view("own", "[2]", "[]"), view("own", seen, evicted))])
+}
+
+test is_own_view_readable {
+  "[3,4,0]", "[0,1]" => true
+  "[2,0,1]", "[]"    => false  // There is no third member.
+  "[2]", "[0,0,1]"   => false
+  "[2]", "[0,2]"     => false
+}
+
+fn is_bobs_view_readable(seen: Str, evicted: Str) -> Bool {
+  is_readable_with([(view("heard", "[1]", "[]"), view("heard", seen, evicted))])
+}
+
+test is_bobs_view_readable {
+  "[2,4]", "[0]"  => true
+  "[1,0,1]", "[]" => false
+  "[3]", "[]"     => false  // Ann would use that stamp again.
+  "[1]", "[0,1]"  => false  // Ann would have evicted him on hearing that.
+}
+
+test "a sponsor has to be a member who was there first" {
+  sponsor = json.encode(each(one_of_two("ann"), one_of_two("bob"), one_of_three("cy")).me())
+  expect not is_readable_with([(`"sponsors":[]`, `"sponsors":[` + sponsor + "]")])
 }

@@ -64,6 +64,17 @@ pub spec fn Tracker.has_caught_up_with(self, member: Size, stamp: Stamp) -> Bool
     and @matrix.own.is_at_least(row.confirmed)
 }
 
+// Whether these are the earlier shelves, followed by empty ones.
+spec fn are_same_items<Item: Owned>(shelves: [Shelf<Item>], earlier: [Shelf<Item>]) -> Bool {
+  shelves.size >= earlier.size and every author, shelf in shelves {
+    if author < earlier.size {
+      identical(shelf, earlier[author])
+    } else {
+      shelf.items.entries().size == 0
+    }
+  }
+}
+
 // The items on the first few shelves that are behind a safe point.
 spec fn items_behind<Item: Owned>(
   shelves: [Shelf<Item>],

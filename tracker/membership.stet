@@ -43,7 +43,14 @@ pub fn Tracker.admit<Item: Owned + Copy>(edit self, name: Str) -> Tracker<Item> 
     panic("two incarnations of one name don't get the same fingerprint")
   }
 
-  column = @enroll(member)
+  column = @roster.size
+  @roster.add(member)
+  @shelves.push(Shelf.new())
+  @matrix.grow_to(column + 1)
+  prove every slot in @matrix.rows {
+    if slot is some(row) { row.heard.seen.at(column) == 0 }
+  }
+
   @matrix.hear(column, @matrix.own)
   var newcomer = copy self
   newcomer.matrix.hand_to(column)
@@ -61,6 +68,11 @@ pub fn Tracker.evict(edit self, member: Member) fails Refusal {
   @matrix.evict(@column_of(member))
 }
 
+// Drops out if a report shows that this replica can't go on as a member.
+fn Tracker.check_standing(edit self, report: Report) {
+  if report.evicts(@me()) or @is_stranded(report) or @has_lost_state(report) { @drop_out() }
+}
+
 // Whether a sponsor of ours was evicted before anyone heard whom it had admitted. Once that
 // eviction is settled, the report's sender will never accept this replica.
 fn Tracker.is_stranded(self, report: Report) -> Bool {
@@ -72,6 +84,8 @@ fn Tracker.is_stranded(self, report: Report) -> Bool {
 // Whether the others believe that we know more than we do, as after a restore from an old save.
 // They may have forgotten what we now lack, and we would use the same stamps again.
 fn Tracker.has_lost_state(self, report: Report) -> Bool {
+  claim result or report.credits_at_most(@me(), @seen(@me()))
+
   me = report.roster.position(@me()) else return false
   made = @seen(@me())
   if report.views.any(slot => slot is some(view) and view.seen.at(me) > made) { return true }
@@ -109,21 +123,48 @@ fn Tracker.check_not_settled(self, author: Member) {
   }
 }
 
-// Returns a member's column, which is added if the member is new here.
-fn Tracker.enroll(edit self, member: Member) -> Column {
-  if @roster.position(member) is some(column) { return column }
-  @roster.add(member)
-  @matrix.add_member()
-  @shelves.push(Shelf.new())
-  @roster.size - 1
-}
+// Adds the members who are new to a roster, and returns each member's column there.
+fn enroll(edit roster: Set<Member>, members: Set<Member>) -> List<Column> {
+  claim roster.size >= old roster.size and result.size == members.size
+  claim vector.are_distinct(result) and every column in result { column < roster.size }
+  claim every member: Member {
+    roster.has(member) == ((old roster).has(member) or members.has(member))
+  }
 
-fn Tracker.enroll_all(edit self, members: Set<Member>) -> List<Column> {
-  claim result.size == members.size and every column in result { column < @roster.size }
+  claim every member: Member { keeps_column(old roster, roster, member) }
+  claim every member: Member {
+    if roster.position(member) is some(column) { result.find(column) == members.position(member) }
+  }
 
   var columns = List<Column>()
-  for next in 0..members.size { columns.push(@enroll(members.key_at(next))) }
+  for next in 0..members.size {
+    invariant roster.size >= old roster.size and columns.size == next
+    invariant every theirs, column in columns { roster.position(members.key_at(theirs)) == column }
+    invariant every member: Member { keeps_column(old roster, roster, member) }
+    invariant every member: Member {
+      if roster.has(member) { (old roster).has(member) or members.has(member) }
+    }
+
+    member = members.key_at(next)
+    if roster.position(member) is some(column) {
+      columns.push(column)
+    } else {
+      columns.push(roster.size)
+      roster.add(member)
+    }
+  }
+
   columns
+}
+
+// Whether a member's column is the same in a later roster, or else is one of the new columns.
+spec fn keeps_column(earlier: Set<Member>, later: Set<Member>, member: Member) -> Bool {
+  earlier.position(member)
+    == if later.position(member) is some(column) and column < earlier.size {
+      some(column)
+    } else {
+      none
+    }
 }
 
 fn Tracker.column_of(self, member: Member) -> Column {

@@ -13,6 +13,16 @@ pub type Report {
 }
   claim @views.size == @roster.size
   claim @sender_column < @views.size and @views[@sender_column] is not none
+  // The sender knows of every eviction that it passes on, and drops only evicted members' views.
+  claim @views[@sender_column] is some(own)
+    and own.fits(@views.size)
+    and every column, slot in @views {
+      if slot is some(view) {
+        own.evicted.is_at_least(view.evicted)
+      } else {
+        own.has_evicted(column)
+      }
+    }
 
 pub Report is Json, Bytes
 
@@ -24,17 +34,12 @@ fn Report.sender_view(self) -> read View {
 
 fn Report.view_of(self, member: Member) -> read View? { @views[try @roster.position(member)] }
 
-// The last operation that the sender had from each author.
-fn Report.latest_stamps(self) -> List<Stamp> {
-  var stamps = List<Stamp>()
-  for column in 0..@roster.size {
-    counter = @sender_view().seen.at(column)
-    if counter > 0 {
-      stamps.push(Stamp { author: @roster.key_at(column), counter })
-    }
+// Whether no view in it has more than this many of an author's operations.
+spec fn Report.credits_at_most(self, author: Member, count: Int) -> Bool {
+  column = @roster.position(author) else return true
+  every slot in @views {
+    if slot is some(view) { view.seen.at(column) <= count }
   }
-
-  stamps
 }
 
 fn Report.evicts(self, member: Member) -> Bool {
@@ -55,13 +60,8 @@ pub fn Tracker.absorb(edit self, report: Report) fails Refusal {
   claim if fails { identical(self, old self) or @is_evicted(@me()) }
 
   @check_sender(report.sender())
-  if report.evicts(@me()) or @is_stranded(report) or @has_lost_state(report) { @drop_out() }
-
-  columns = @enroll_all(report.roster)
-  for theirs, slot in report.views {
-    if report.sender_view().has_evicted(theirs) { @matrix.evict(columns[theirs]) }
-    if slot is some(view) { @matrix.hear(columns[theirs], view.renumbered(columns)) }
-  }
+  @check_standing(report)
+  _ = @learn(report)
 }
 
 // For replicas that send their whole data instead of operations, along with a report made at the
@@ -72,8 +72,42 @@ pub fn Tracker.receive_state(edit self, report: Report) fails Refusal {
   claim if fails { identical(self, old self) or @is_evicted(@me()) }
 
   @check_sender(report.sender())
-  arrivals = report.latest_stamps().filter(stamp => stamp.counter > @seen(stamp.author))
-  for stamp in arrivals { @check_not_settled(stamp.author) }
-  @absorb(report)
-  for stamp in arrivals { @matrix.see(@enroll(stamp.author), stamp.counter) }
+  seen = report.sender_view().seen
+  for column in 0..report.roster.size {
+    author = report.roster.key_at(column)
+    if seen.at(column) > @seen(author) { @check_not_settled(author) }
+  }
+
+  @check_standing(report)
+  columns = @learn(report)
+  @matrix.see_all(seen.renumbered(columns))
+}
+
+// Takes in an acceptable report, and returns our column for each of its own.
+fn Tracker.learn(edit self, report: Report) -> List<Column> {
+  proved require report.credits_at_most(@me(), @seen(@me()))
+  claim vector.are_distinct(result) and every column in result { column < @roster.size }
+  claim every stamp: Stamp { @is_safe(stamp) == (old self).is_safe(stamp) }
+  claim every member: Member {
+    if (old self).is_evicted(member) { @is_evicted(member) }
+  }
+
+  claim are_same_items(@shelves, old @shelves)
+
+  columns = enroll(edit @roster, report.roster)
+  add_shelves(edit @shelves, @roster.size)
+  @matrix.grow_to(@roster.size)
+  @matrix.evict_all(report.sender_view().evicted.renumbered(columns))
+  @matrix.hear_all(report.views, columns)
+  columns
+}
+
+fn add_shelves<Item: Owned>(edit shelves: List<Shelf<Item>>, size: Size) {
+  claim shelves.size == max(size, old shelves.size) and are_same_items(shelves, old shelves)
+
+  while shelves.size < size {
+    invariant shelves.size <= max(size, old shelves.size) and are_same_items(shelves, old shelves)
+
+    shelves.push(Shelf.new())
+  }
 }
