@@ -27,6 +27,10 @@
 - Two sponsors who admit one name at the same time make two members with that name.
 - A newcomer whose sponsor is evicted stays a member only if a remaining member heard of it first.
   Otherwise it has to rejoin.
+- A newcomer who lacks something that has been released here is evicted as soon as it's heard of. That
+  only happens if its sponsor had gone back to an old save.
+- A save or a report that contradicts itself can't be read. Damage that leaves it consistent, such as
+  a changed item, isn't noticed.
 - Nothing makes a silent member time out. It holds items up until somebody evicts it.
 - A refused call changes nothing, except that after `:must_rejoin` the replica counts itself as
   evicted, and its reports tell the others so.

@@ -74,6 +74,10 @@ pub type Tracker<Item: Owned> {
   claim every sponsor in @sponsors {
     @roster.position(sponsor) is some(column) and column < @matrix.me
   }
+  // Every current member is known to have seen all that's behind the safe point.
+  claim every member in 0..@roster.size {
+    @matrix.own.has_evicted(member) or not @matrix.is_stale(member)
+  }
   // An item is held only for an operation that has arrived, and whose items haven't been released.
   claim every author, shelf in @shelves {
     shelf.is_between(@matrix.safe.at(author), @matrix.own.seen.at(author))

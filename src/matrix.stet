@@ -97,11 +97,39 @@ pub fn Matrix.hear_all(edit self, views: [View?], columns: [Column]) {
   }
 
   claim @differs_only_in_rows(old self)
+  claim every member, slot in @rows { has_heard(slot, (old @rows)[member], views, columns, member) }
 
   for theirs, slot in views {
     invariant @differs_only_in_rows(old self)
+    invariant every member, now in @rows {
+      if columns.find(member) is some(position) and position < theirs {
+        has_heard(now, (old @rows)[member], views, columns, member)
+      } else {
+        now == (old @rows)[member]
+      }
+    }
 
     if slot is some(view) { @hear(columns[theirs], view.renumbered(columns)) }
+  }
+}
+
+// Whether a member's row is an earlier one with whatever a report says of that member.
+spec fn has_heard(
+  slot: Row?,
+  earlier: Row?,
+  views: [View?],
+  columns: [Column],
+  member: Column,
+) -> Bool {
+  before = earlier else return slot is none
+  row = slot else return false
+  theirs = columns.find(member) else return row == before
+  some(some(view)) = views.get(theirs) else return row == before
+  before.has_view(row.awaited) and before.has_view(row.confirmed) and every column: Column {
+    row.heard.seen.at(column)
+        == max(before.heard.seen.at(column), view.seen.at_ours(columns, column))
+      and row.heard.evicted.at(column)
+        == max(before.heard.evicted.at(column), view.evicted.at_ours(columns, column))
   }
 }
 
@@ -138,6 +166,25 @@ pub fn Matrix.evict_all(edit self, evicted: Vector) {
   @own.evicted.merge(evicted)
 }
 
+// Evicts each newcomer, from this column on, who isn't known to have all that's behind the safe
+// point. Its sponsor must have gone back to an old save, so it could bring deleted data back.
+pub fn Matrix.evict_stale(edit self, first_newcomer: Column) {
+  claim @me == old @me and @rows == old @rows and @safe == old @safe and @own.seen == old @own.seen
+  claim every member: Column {
+    @own.has_evicted(member)
+      == ((old @own).has_evicted(member) or (member >= first_newcomer and @is_stale(member)))
+  }
+
+  for member in first_newcomer..@rows.size {
+    if @rows[member] is some(row) and not row.heard.seen.covers(@safe) { @evict(member) }
+  }
+}
+
+// Whether a member isn't known to have seen all that's behind the safe point.
+pub spec fn Matrix.is_stale(self, member: Column) -> Bool {
+  member < @rows.size and @rows[member] is some(row) and not row.heard.seen.is_at_least(@safe)
+}
+
 // Moves the safe point as far as it can go.
 pub fn Matrix.advance(edit self) {
   claim every author: Column { @safe.at(author) >= (old @safe).at(author) }
@@ -156,6 +203,14 @@ pub fn Matrix.advance(edit self) {
     if slot is not none and @rows[member] is none { @all_confirm_eviction(member) }
   }
 
+  // It learns nothing.
+  claim @me == old @me and @own == old @own and @rows.size == old @rows.size
+  claim every member, slot in @rows {
+    if slot is some(row) {
+      (old @rows)[member] is some(earlier) and row.has_caught_up(earlier, @own)
+    }
+  }
+
   for edit slot in @rows {
     if edit slot is some(row) { row.confirm(@own) }
   }
@@ -171,6 +226,9 @@ fn Matrix.settle_evictions(edit self) {
   claim @rows.size == old @rows.size and every member, slot in old @rows {
     if slot is not none and @rows[member] is none { @all_confirm_eviction(member) }
   }
+
+  claim @differs_only_in_rows(old self)
+  claim every member, slot in @rows { slot is none or slot == (old @rows)[member] }
 
   stays = @rows_that_stay()
   for member, does_stay in stays {

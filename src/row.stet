@@ -74,6 +74,15 @@ pub spec fn Row.has_heard(self, earlier: Row, view: View) -> Bool {
   }
 }
 
+// Whether this is an earlier row with no news, whose latest view is confirmed if it has all
+// arrived.
+pub spec fn Row.has_caught_up(self, earlier: Row, own: View) -> Bool {
+  @heard == earlier.heard
+    and earlier.has_view(@awaited)
+    and earlier.has_view(@confirmed)
+    and if own.is_at_least(@heard) { @confirmed == @heard }
+}
+
 pub spec fn Row.has_view(self, view: View) -> Bool {
   view == @heard or view == @awaited or view == @confirmed
 }

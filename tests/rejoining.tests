@@ -1,7 +1,7 @@
 // The ways in which a replica that nobody evicted finds that it has to rejoin.
 
 import stability { Member, Tracker }
-import ./helpers { names, one_of_three, one_of_two }
+import ./helpers { delete, names, one_of_three, one_of_two }
 
 test "a newcomer whose sponsor was evicted before vouching for it has to rejoin" {
   var ann = one_of_three("ann"), bob = one_of_three("bob"), cy = one_of_three("cy")
@@ -92,4 +92,23 @@ test "a newcomer whose own sponsor stays is a member, though that one's sponsor 
   dee.absorb(ann.report())
   ann.absorb(cy.report())
   expect ann.receive(dee.stamp(), dee.me()) == :new
+}
+
+test "a newcomer who was admitted from an old save, and lacks a released item, has to rejoin" {
+  var ann = one_of_two("ann"), bob = one_of_two("bob")
+  var restored = copy bob
+  _ = bob.receive(delete(edit ann, "milk"), ann.me())
+  ann.absorb(bob.report())
+  expect ann.release() == ["milk"]
+
+  var cy = restored.admit("cy")
+  if each(false, true) {
+    ann.absorb(restored.report())
+  } else {
+    ann.receive_state(restored.report())
+  }
+
+  expect names(ann) == ["ann", "bob"]
+  expect ann.receive(cy.stamp(), cy.me()) fails :evicted(_)
+  expect cy.absorb(ann.report()) fails :must_rejoin
 }

@@ -40,6 +40,11 @@ test "the safe point can't be raised past a held item" {
   expect not is_readable_with([(`"safe":{"counters":[1]}`, `"safe":{"counters":[2]}`)])
 }
 
+test "the safe point can't be raised past what a member has seen, though nothing is held" {
+  raised = (`"safe":{"counters":[1]}`, `"safe":{"counters":[2]}`)
+  expect not is_readable_with([raised, (`[2,"eggs"]`, "")])
+}
+
 test "an item can't be held for an operation that never arrived" {
   shelves = each(`"eggs"]],[[9,"ham"]]`, `"eggs"]],[[1,"ham"]]`, `"eggs"],[3,"ham"]],[]`)
   expect not is_readable_with([(`"eggs"]],[]`, shelves)])

@@ -45,6 +45,12 @@ pub fn Tracker.release(edit self) -> List<Item> {
   }
 
   @matrix.advance()
+  prove every member, slot in @matrix.rows {
+    if slot is some(row) and not @matrix.own.has_evicted(member) {
+      not (old @matrix).is_stale(member) and row.heard.seen.is_at_least(@matrix.safe)
+    }
+  }
+
   var released = List<Item>()
   for author in 0..@shelves.size {
     released.append(@shelves[author].take_through(@matrix.safe.at(author)))

@@ -94,11 +94,13 @@ fn Tracker.learn(edit self, report: Report) -> List<Column> {
 
   claim are_same_items(@shelves, old @shelves)
 
+  first_newcomer = @roster.size
   columns = enroll(edit @roster, report.roster)
   add_shelves(edit @shelves, @roster.size)
   @matrix.grow_to(@roster.size)
   @matrix.evict_all(report.sender_view().evicted.renumbered(columns))
   @matrix.hear_all(report.views, columns)
+  @matrix.evict_stale(first_newcomer)
   columns
 }
 
