@@ -8,7 +8,7 @@ pub module
 
 must only panic explicitly
 
-part tracker/items, tracker/membership, tracker/reports
+part tracker/items, tracker/membership, tracker/reports, tracker/terms
 
 import bytes { Bytes }
 import json { Json }
@@ -90,6 +90,12 @@ pub type Tracker<Item: Owned> {
   }
   // No other call loses or adds an item.
   claim every pub method except [hold, release] { are_same_items(@shelves, old @shelves) }
+  // What has arrived stays arrived, so no operation is :new twice, and no stamp is made twice.
+  claim every pub method {
+    @me() == (old self).me()
+      and @sponsors == old @sponsors
+      and every author: Member { @seen(author) >= (old self).seen(author) }
+  }
   // An eviction is for good.
   claim every pub method {
     every member: Member {
@@ -126,6 +132,10 @@ pub fn Tracker.seen_by(self, reader: Member, author: Member) -> Counter? {
 // Numbers a new operation of this replica's. Send the stamp along with the operation.
 pub fn Tracker.stamp(edit self) -> Stamp fails Refusal {
   claim fails == (old self).is_evicted(@me())
+  claim if fails { identical(self, old self) }
+  claim if succeeds {
+    result.author == @me() and @has_only_received(old self, result)
+  }
 
   @check_still_member()
   counter =
@@ -138,8 +148,26 @@ pub fn Tracker.stamp(edit self) -> Stamp fails Refusal {
 // operations have to be received in order. The sender is the member who passed this one on, who
 // needn't be its author. An evicted member's operations are still accepted from current members.
 pub fn Tracker.receive(edit self, stamp: Stamp, sender: Member) -> Arrival fails Refusal {
+  spec is_known = stamp.counter <= (old self).seen(stamp.author)
+  spec is_next = stamp.counter == (old self).seen(stamp.author) + 1
+    and (old self).waits_for(stamp.author)
+    and stamp.author != (old self).me()
+    and sender != (old self).me()
+
   claim if (old self).is_cut_off_from(sender) { fails and identical(self, old self) }
-  claim if fails { identical(self, old self) or @is_evicted(@me()) }
+  claim succeeds == ((old self).listens_to(sender) and (is_known or is_next))
+  claim if succeeds and is_known { result == :duplicate and identical(self, old self) }
+  claim if succeeds and not is_known { result == :new and @has_only_received(old self, stamp) }
+  claim if fails :must_rejoin {
+    @has_only_evicted(old self, @me())
+  } else if fails {
+    identical(self, old self)
+  }
+
+  // It drops out only if it's shown an operation that it once had.
+  claim if @is_evicted(@me()) and not (old self).is_evicted(@me()) {
+    not is_known and (stamp.author == @me() or sender == @me())
+  }
 
   @check_sender(sender)
   author = @column_of(stamp.author)

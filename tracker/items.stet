@@ -10,6 +10,7 @@ pub data Holdout { member: Member, reason: Reason, items: Int }
 pub fn Tracker.hold(edit self, stamp: Stamp, take item: Item) fails Refusal {
   claim succeeds == (stamp.counter <= @seen(stamp.author) and not @is_safe(stamp))
   claim if fails { identical(self, old self) }
+  claim identical(@roster, old @roster) and @matrix == old @matrix
   claim if succeeds {
     @shelves.size == old @shelves.size and every author, shelf in old @shelves {
       if @roster.position(stamp.author) == author {

@@ -4,6 +4,10 @@ part of stability
 
 // The current members as far as this replica knows.
 pub fn Tracker.members(self) -> List<Member> {
+  claim every member: Member {
+    result.has(member) == (@knows_of(member) and not @is_evicted(member))
+  }
+
   @roster.keys().filter(member => not @is_evicted(member))
 }
 
@@ -62,7 +66,8 @@ pub fn Tracker.admit<Item: Owned + Copy>(edit self, name: Str) -> Tracker<Item> 
 // from reports, and what the member was holding up is released once they all have. To leave the
 // group, a replica hands over its operations, evicts itself, and sends a last report.
 pub fn Tracker.evict(edit self, member: Member) fails Refusal {
-  claim if succeeds { @is_evicted(member) } else { identical(self, old self) }
+  claim succeeds == ((old self).knows_of(member) and not (old self).is_evicted(@me()))
+  claim if succeeds { @has_only_evicted(old self, member) } else { identical(self, old self) }
 
   @check_still_member()
   @matrix.evict(@column_of(member))
