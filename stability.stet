@@ -17,7 +17,7 @@ import ./src/matrix { Matrix }
 import ./src/member as membership
 import ./src/row { View }
 import ./src/shelf { Shelf }
-import ./src/vector { Column }
+import ./src/vector { Column, Vector }
 
 pub type Member = membership.Member
 pub type Reason = delays.Reason
@@ -124,6 +124,9 @@ pub fn Tracker.seen(self, author: Member) -> Counter {
 // How many of an author's operations a reader is known to have seen. It's none if the reader isn't
 // a current member.
 pub fn Tracker.seen_by(self, reader: Member, author: Member) -> Counter? {
+  claim (result is not none) == (@knows_of(reader) and not @is_evicted(reader))
+  claim if result is some(count) { count == @heard_seen(reader, author) }
+
   if @is_evicted(reader) { return none }
   view = try @matrix.view_of(try @roster.position(reader))
   if @roster.position(author) is some(column) { view.seen.at(column) } else { 0 }

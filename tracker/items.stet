@@ -83,11 +83,7 @@ spec fn are_same_items<Item: Owned>(shelves: [Shelf<Item>], earlier: [Shelf<Item
 }
 
 // The items on the first few shelves that are behind a safe point.
-spec fn items_behind<Item: Owned>(
-  shelves: [Shelf<Item>],
-  safe: vector.Vector,
-  count: Int,
-) -> [Item] {
+spec fn items_behind<Item: Owned>(shelves: [Shelf<Item>], safe: Vector, count: Int) -> [Item] {
   if count <= 0 or count > shelves.size { return [] }
   items_behind(shelves, safe, count - 1)
     + shelves[count - 1].items_through(safe.counters.get(count - 1) else 0)

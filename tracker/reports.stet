@@ -49,6 +49,18 @@ fn Report.evicts(self, member: Member) -> Bool {
 // What this replica knows about every member, itself included. Send one to some other member now
 // and then, even if this replica makes no operations.
 pub fn Tracker.report(self) -> Report {
+  claim result.sender() == @me()
+  claim every member: Member {
+    result.knows_of(member) == @knows_of(member) and result.waits_for(member) == @waits_for(member)
+  }
+
+  claim every reader: Member {
+    every member: Member {
+      result.heard_seen(reader, member) == @heard_seen(reader, member)
+        and result.heard_evicted(reader, member) == @heard_evicted(reader, member)
+    }
+  }
+
   views = List<View?>.filled_by(@roster.size, member => @matrix.view_of(member))
   Report { roster: @roster, sender_column: @matrix.me, views }
 }
@@ -58,6 +70,10 @@ pub fn Tracker.report(self) -> Report {
 pub fn Tracker.absorb(edit self, report: Report) fails Refusal {
   claim if (old self).is_cut_off_from(report.sender()) { fails and identical(self, old self) }
   claim if fails { identical(self, old self) or @is_evicted(@me()) }
+  claim if succeeds { @has_absorbed(old self, report) }
+
+  // Hearing of an operation isn't receiving it.
+  claim every author: Member { @seen(author) == (old self).seen(author) }
 
   @check_sender(report.sender())
   @check_standing(report)
@@ -70,6 +86,11 @@ pub fn Tracker.absorb(edit self, report: Report) fails Refusal {
 pub fn Tracker.receive_state(edit self, report: Report) fails Refusal {
   claim if (old self).is_cut_off_from(report.sender()) { fails and identical(self, old self) }
   claim if fails { identical(self, old self) or @is_evicted(@me()) }
+  claim if succeeds { @has_absorbed(old self, report) }
+  claim every author: Member {
+    sent = if succeeds { report.heard_seen(report.sender(), author) } else { 0 }
+    @seen(author) == max((old self).seen(author), sent)
+  }
 
   @check_sender(report.sender())
   seen = report.sender_view().seen
@@ -87,11 +108,18 @@ pub fn Tracker.receive_state(edit self, report: Report) fails Refusal {
 fn Tracker.learn(edit self, report: Report) -> List<Column> {
   proved require report.credits_at_most(@me(), @seen(@me()))
   claim vector.are_distinct(result) and every column in result { column < @roster.size }
-  claim every stamp: Stamp { @is_safe(stamp) == (old self).is_safe(stamp) }
   claim every member: Member {
-    if (old self).is_evicted(member) { @is_evicted(member) }
+    if @roster.position(member) is some(column) {
+      result.find(column) == report.roster.position(member)
+    }
   }
 
+  claim @has_enrolled(old self, report)
+  claim @has_heard(old self, report)
+  claim @has_taken_evictions(old self, report)
+  claim every stamp: Stamp { @is_safe(stamp) == (old self).is_safe(stamp) }
+  claim every author: Member { @seen(author) == (old self).seen(author) }
+  claim @me() == (old self).me() and @sponsors == old @sponsors
   claim are_same_items(@shelves, old @shelves)
 
   first_newcomer = @roster.size

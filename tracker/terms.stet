@@ -41,3 +41,97 @@ spec fn Tracker.differs_only_in_own_view(self, other: Tracker<Item>) -> Bool {
     and @matrix.rows == other.matrix.rows
     and @matrix.safe == other.matrix.safe
 }
+
+// A member's counter in a vector that's numbered by this roster.
+spec fn count_of(member: Member, counts: Vector, roster: Set<Member>) -> Int {
+  if roster.position(member) is some(column) { counts.at(column) } else { 0 }
+}
+
+// The latest view of a member that this replica knows of. It's empty if there is none.
+spec fn Tracker.latest_view(self, member: Member) -> View {
+  column = @roster.position(member) else return View {}
+  if column == @matrix.me { return @matrix.own }
+  if @matrix.rows.get(column) is some(some(row)) { row.heard } else { View {} }
+}
+
+// How many of an author's operations this replica has heard that a reader has seen.
+pub spec fn Tracker.heard_seen(self, reader: Member, author: Member) -> Int {
+  count_of(author, @latest_view(reader).seen, @roster)
+}
+
+// Whether this replica has heard that a reader knows of a member's eviction.
+pub spec fn Tracker.heard_evicted(self, reader: Member, member: Member) -> Bool {
+  count_of(member, @latest_view(reader).evicted, @roster) > 0
+}
+
+// These say the same of a report's sender, at the time when it made the report.
+
+pub spec fn Report.knows_of(self, member: Member) -> Bool { @roster.has(member) }
+
+pub spec fn Report.waits_for(self, member: Member) -> Bool {
+  @roster.position(member) is some(column) and @views.get(column) is some(some(_))
+}
+
+spec fn Report.latest_view(self, member: Member) -> View {
+  column = @roster.position(member) else return View {}
+  if @views.get(column) is some(some(view)) { view } else { View {} }
+}
+
+pub spec fn Report.heard_seen(self, reader: Member, author: Member) -> Int {
+  count_of(author, @latest_view(reader).seen, @roster)
+}
+
+pub spec fn Report.heard_evicted(self, reader: Member, member: Member) -> Bool {
+  count_of(member, @latest_view(reader).evicted, @roster) > 0
+}
+
+// Whether this replica has heard of just those whom it had earlier, and those in the report, and
+// still waits for the same members as well as the new ones.
+spec fn Tracker.has_enrolled(self, earlier: Tracker<Item>, report: Report) -> Bool {
+  every member: Member {
+    @knows_of(member) == (earlier.knows_of(member) or report.knows_of(member))
+      and @waits_for(member)
+        == if earlier.knows_of(member) {
+          earlier.waits_for(member)
+        } else {
+          report.knows_of(member)
+        }
+  }
+}
+
+// Whether each of the other members' counters is the higher of what it was and what the report
+// says.
+spec fn Tracker.has_heard(self, earlier: Tracker<Item>, report: Report) -> Bool {
+  every reader: Member {
+    if @waits_for(reader) and reader != @me() {
+      every member: Member {
+        @heard_seen(reader, member)
+            == max(earlier.heard_seen(reader, member), report.heard_seen(reader, member))
+          and @heard_evicted(reader, member)
+            == (earlier.heard_evicted(reader, member) or report.heard_evicted(reader, member))
+      }
+    }
+  }
+}
+
+// Whether it has newly evicted just those whom the report's sender had, and any newcomer who lacks
+// an operation that's safe here.
+spec fn Tracker.has_taken_evictions(self, earlier: Tracker<Item>, report: Report) -> Bool {
+  every member: Member {
+    @is_evicted(member)
+      == (earlier.is_evicted(member)
+        or report.heard_evicted(report.sender(), member)
+        or (not earlier.knows_of(member) and @is_stale(member)))
+  }
+}
+
+spec fn Tracker.is_stale(self, member: Member) -> Bool {
+  @roster.position(member) is some(column) and @matrix.is_stale(column)
+}
+
+pub spec fn Tracker.has_absorbed(self, earlier: Tracker<Item>, report: Report) -> Bool {
+  @has_enrolled(earlier, report)
+    and @has_heard(earlier, report)
+    and @has_taken_evictions(earlier, report)
+    and every stamp: Stamp { @is_safe(stamp) == earlier.is_safe(stamp) }
+}
