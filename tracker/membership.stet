@@ -81,6 +81,8 @@ fn Tracker.check_standing(edit self, report: Report) {
 // Whether a sponsor of ours was evicted before anyone heard whom it had admitted. Once that
 // eviction is settled, the report's sender will never accept this replica.
 fn Tracker.is_stranded(self, report: Report) -> Bool {
+  claim result == @is_orphan_in(report)
+
   if report.roster.has(@me()) { return false }
   @sponsors.last_where(sponsor => report.roster.has(sponsor)) is some(nearest)
     and report.view_of(nearest) is none
@@ -89,7 +91,16 @@ fn Tracker.is_stranded(self, report: Report) -> Bool {
 // Whether the others believe that we know more than we do, as after a restore from an old save.
 // They may have forgotten what we now lack, and we would use the same stamps again.
 fn Tracker.has_lost_state(self, report: Report) -> Bool {
+  claim result == @is_overrated_in(report)
   claim result or report.credits_at_most(@me(), @seen(@me()))
+
+  prove every column in 0..report.roster.size {
+    member = report.roster.key_at(column)
+    view = report.views[column] else View {}
+    report.heard_seen(member, @me()) == count_of(@me(), view.seen, report.roster)
+      and report.heard_seen(@me(), member) == report.latest_view(@me()).seen.at(column)
+      and report.heard_evicted(@me(), member) == report.latest_view(@me()).has_evicted(column)
+  }
 
   me = report.roster.position(@me()) else return false
   made = @seen(@me())
@@ -125,6 +136,18 @@ fn Tracker.check_sender(self, sender: Member) {
 fn Tracker.check_not_settled(self, author: Member) {
   if @roster.position(author) is some(column) and @matrix.view_of(column) is none {
     fail Refusal.evicted(author)
+  }
+}
+
+// Checks the author of each operation that the sender has and this replica lacks.
+fn Tracker.check_none_settled(self, report: Report) {
+  claim fails == @is_too_late_for(report)
+  claim never fails :must_rejoin
+
+  for column in 0..report.roster.size {
+    author = report.roster.key_at(column)
+    prove report.heard_seen(report.sender(), author) == report.sender_view().seen.at(column)
+    if report.sender_view().seen.at(column) > @seen(author) { @check_not_settled(author) }
   }
 }
 

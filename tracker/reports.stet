@@ -69,7 +69,18 @@ pub fn Tracker.report(self) -> Report {
 // who has been evicted. If it says that this replica is out, this fails with :must_rejoin.
 pub fn Tracker.absorb(edit self, report: Report) fails Refusal {
   claim if (old self).is_cut_off_from(report.sender()) { fails and identical(self, old self) }
-  claim if fails { identical(self, old self) or @is_evicted(@me()) }
+  claim if (old self).listens_to(report.sender()) {
+    if (old self).is_ousted_by(report) { fails :must_rejoin } else { succeeds }
+  } else {
+    fails and identical(self, old self)
+  }
+
+  claim if fails :must_rejoin {
+    @has_only_evicted(old self, @me())
+  } else if fails {
+    identical(self, old self)
+  }
+
   claim if succeeds { @has_absorbed(old self, report) }
 
   // Hearing of an operation isn't receiving it.
@@ -85,7 +96,18 @@ pub fn Tracker.absorb(edit self, report: Report) fails Refusal {
 // Merge the data only if it succeeds.
 pub fn Tracker.receive_state(edit self, report: Report) fails Refusal {
   claim if (old self).is_cut_off_from(report.sender()) { fails and identical(self, old self) }
-  claim if fails { identical(self, old self) or @is_evicted(@me()) }
+  claim if (old self).listens_to(report.sender()) and not (old self).is_too_late_for(report) {
+    if (old self).is_ousted_by(report) { fails :must_rejoin } else { succeeds }
+  } else {
+    fails and identical(self, old self)
+  }
+
+  claim if fails :must_rejoin {
+    @has_only_evicted(old self, @me())
+  } else if fails {
+    identical(self, old self)
+  }
+
   claim if succeeds { @has_absorbed(old self, report) }
   claim every author: Member {
     sent = if succeeds { report.heard_seen(report.sender(), author) } else { 0 }
@@ -93,15 +115,10 @@ pub fn Tracker.receive_state(edit self, report: Report) fails Refusal {
   }
 
   @check_sender(report.sender())
-  seen = report.sender_view().seen
-  for column in 0..report.roster.size {
-    author = report.roster.key_at(column)
-    if seen.at(column) > @seen(author) { @check_not_settled(author) }
-  }
-
+  @check_none_settled(report)
   @check_standing(report)
   columns = @learn(report)
-  @matrix.see_all(seen.renumbered(columns))
+  @matrix.see_all(report.sender_view().seen.renumbered(columns))
 }
 
 // Takes in an acceptable report, and returns our column for each of its own.

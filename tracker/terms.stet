@@ -135,3 +135,35 @@ pub spec fn Tracker.has_absorbed(self, earlier: Tracker<Item>, report: Report) -
     and @has_taken_evictions(earlier, report)
     and every stamp: Stamp { @is_safe(stamp) == earlier.is_safe(stamp) }
 }
+
+// Whether a report shows that this replica can't go on as a member.
+pub spec fn Tracker.is_ousted_by(self, report: Report) -> Bool {
+  report.heard_evicted(report.sender(), @me()) or @is_orphan_in(report) or @is_overrated_in(report)
+}
+
+// The sender doesn't know this replica, and has given up on the last of its sponsors that it knows.
+spec fn Tracker.is_orphan_in(self, report: Report) -> Bool {
+  not report.knows_of(@me()) and any nearest, sponsor in @sponsors {
+    report.knows_of(sponsor)
+      and not report.waits_for(sponsor)
+      and every later in nearest + 1..@sponsors.size { not report.knows_of(@sponsors[later]) }
+  }
+}
+
+// Somebody has an operation of ours that we haven't made, or we're said to know what we don't.
+spec fn Tracker.is_overrated_in(self, report: Report) -> Bool {
+  any member: Member {
+    report.heard_seen(member, @me()) > @seen(@me())
+      or report.heard_seen(@me(), member) > @seen(member)
+      or (report.heard_evicted(@me(), member) and not @is_evicted(member))
+  }
+}
+
+// Whether the sender has operations that aren't here, by an author whose eviction is settled here.
+pub spec fn Tracker.is_too_late_for(self, report: Report) -> Bool {
+  any author: Member {
+    @knows_of(author)
+      and not @waits_for(author)
+      and report.heard_seen(report.sender(), author) > @seen(author)
+  }
+}
