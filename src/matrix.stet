@@ -203,6 +203,13 @@ pub fn Matrix.advance(edit self) {
     if slot is not none and @rows[member] is none { @all_confirm_eviction(member) }
   }
 
+  // An evicted member can't hold up what the current ones have in common.
+  claim every author: Column {
+    every counter: Counter {
+      if (old self).is_common(author, counter) { counter <= @safe.at(author) }
+    }
+  }
+
   // It learns nothing.
   claim @me == old @me and @own == old @own and @rows.size == old @rows.size
   claim every member, slot in @rows {
@@ -216,6 +223,14 @@ pub fn Matrix.advance(edit self) {
   }
 
   @settle_evictions()
+
+  // This saves the prover a long search.
+  prove every author: Column {
+    every counter: Counter {
+      if (old self).is_common(author, counter) { @all_confirm(author, counter) }
+    }
+  }
+
   @safe.merge(@confirmed_by_all())
 }
 
@@ -228,6 +243,10 @@ fn Matrix.settle_evictions(edit self) {
   }
 
   claim @differs_only_in_rows(old self)
+  claim if (old self).are_evictions_confirmed() {
+    every member, slot in @rows { slot is none or not @own.has_evicted(member) }
+  }
+
   claim every member, slot in @rows { slot is none or slot == (old @rows)[member] }
 
   stays = @rows_that_stay()
@@ -243,6 +262,7 @@ fn Matrix.rows_that_stay(self) -> List<Bool> {
   claim result.size == @rows.size
   claim every member, does_stay in result { does_stay or @own.has_evicted(member) }
   claim every listener, does_stay in result { not does_stay or @listens_only_to(listener, result) }
+  claim if @are_evictions_confirmed() { @are_current(result) }
 
   var stays = List.filled_by(@rows.size, member => not @own.has_evicted(member))
   var unvisited = List<Column>()
@@ -255,6 +275,9 @@ fn Matrix.rows_that_stay(self) -> List<Bool> {
   while unvisited.pop() is some(listener) {
     decreases unvisited.size + stays.count(does_stay => not does_stay)
 
+    invariant every each in unvisited { each < stays.size and stays[each] }
+    invariant if @are_evictions_confirmed() { @are_current(stays) }
+
     // Once a row has been visited, everyone whom it may listen to stays too.
     invariant every each, does_stay in stays {
       not does_stay or unvisited.has(each) or @listens_only_to(each, stays)
@@ -263,6 +286,9 @@ fn Matrix.rows_that_stay(self) -> List<Bool> {
     row = @rows[listener] else continue
     spec work = unvisited.size + stays.count(does_stay => not does_stay)
     for member in 0..stays.size {
+      invariant stays[listener] and every each in unvisited { each < stays.size and stays[each] }
+      invariant if @are_evictions_confirmed() { @are_current(stays) }
+
       // A member is queued only as it's marked to stay, so the search ends.
       invariant unvisited.size + stays.count(does_stay => not does_stay) == work
       invariant every each, does_stay in stays {
@@ -309,4 +335,29 @@ spec fn Matrix.listens_only_to(self, listener: Column, members: [Bool]) -> Bool 
       members.get(member) == true or row.confirmed.has_evicted(member)
     }
   }
+}
+
+// Whether every current member has this operation, has none that isn't here, and knows of every
+// eviction.
+pub spec fn Matrix.is_common(self, author: Column, counter: Int) -> Bool {
+  counter <= @own.seen.at(author) and every member, slot in @rows {
+    if slot is some(row) and not @own.has_evicted(member) {
+      counter <= row.heard.seen.at(author)
+        and @own.is_at_least(row.heard)
+        and row.heard.evicted.is_at_least(@own.evicted)
+    }
+  }
+}
+
+// Whether every current member has confirmed every eviction.
+spec fn Matrix.are_evictions_confirmed(self) -> Bool {
+  every member, slot in @rows {
+    if slot is some(row) and not @own.has_evicted(member) {
+      row.confirmed.evicted.is_at_least(@own.evicted)
+    }
+  }
+}
+
+spec fn Matrix.are_current(self, members: [Bool]) -> Bool {
+  every member in 0..@rows.size { members.get(member) == not @own.has_evicted(member) }
 }

@@ -31,18 +31,41 @@ pub fn Tracker.hold(edit self, stamp: Stamp, take item: Item) fails Refusal {
 // Moves the safe point as far as it can go, and gives back the items that are now behind it. Each
 // author's items come in the order of their operations.
 pub fn Tracker.release(edit self) -> List<Item> {
+  // The safe point passes just what everyone who is still waited for has caught up with.
   claim every stamp: Stamp {
-    if @is_safe(stamp) and not (old self).is_safe(stamp) {
-      every member in 0..@roster.size {
-        @matrix.own.has_evicted(member) or @has_caught_up_with(member, stamp)
-      }
+    @is_safe(stamp) == ((old self).is_safe(stamp) or @has_all_caught_up_with(stamp))
+  }
+
+  // It stops waiting for a member only when everyone who is left has confirmed its eviction.
+  claim every member: Member {
+    if @waits_for(member) != (old self).waits_for(member) {
+      not @waits_for(member) and @is_evicted(member) and @have_all_shut_out(member)
     }
+  }
+
+  // Once the current members have an operation and are in step, it's safe, whoever was evicted.
+  claim every stamp: Stamp {
+    if (old self).is_common(stamp) { @is_safe(stamp) }
+  }
+
+  // It learns nothing.
+  claim identical(@roster, old @roster) and @matrix.own == old @matrix.own
+  claim every member: Member {
+    if @waits_for(member) { @latest_view(member) == (old self).latest_view(member) }
   }
 
   // Exactly the items behind the safe point come out, and the others stay.
   claim identical(result, items_behind(old @shelves, @matrix.safe, @shelves.size))
   claim every author, shelf in @shelves {
     shelf.is_rest_of((old @shelves)[author], @matrix.safe.at(author))
+  }
+
+  prove every stamp: Stamp {
+    if @is_common(stamp) {
+      @roster.position(stamp.author) is some(author) and @matrix.is_common(author, stamp.counter)
+    }
+  } by {
+    @common_by_columns(stamp)
   }
 
   @matrix.advance()
@@ -58,6 +81,47 @@ pub fn Tracker.release(edit self) -> List<Item> {
   }
 
   released
+}
+
+spec fn Tracker.has_all_caught_up_with(self, stamp: Stamp) -> Bool {
+  every member in 0..@roster.size {
+    (member != @matrix.me and @matrix.rows.get(member) is some(none))
+      or @has_caught_up_with(member, stamp)
+  }
+}
+
+// Whether every other member who is waited for knew of this one's eviction, at a moment when all
+// that it had is here.
+spec fn Tracker.have_all_shut_out(self, member: Member) -> Bool {
+  @roster.position(member) is some(column) and @matrix.all_confirm_eviction(column)
+}
+
+// Whether every current member is known to have an operation, to have none that isn't here, and to
+// know of every eviction.
+pub spec fn Tracker.is_common(self, stamp: Stamp) -> Bool {
+  stamp.counter <= @seen(stamp.author) and every reader: Member {
+    if @knows_of(reader) and not @is_evicted(reader) {
+      stamp.counter <= @heard_seen(reader, stamp.author) and every member: Member {
+        @heard_seen(reader, member) <= @seen(member)
+          and @heard_evicted(reader, member) == @is_evicted(member)
+      }
+    }
+  }
+}
+
+proof fn Tracker.common_by_columns(self, stamp: Stamp) {
+  require @is_common(stamp)
+  claim @roster.position(stamp.author) is some(author) and @matrix.is_common(author, stamp.counter)
+
+  prove every reader, slot in @matrix.rows {
+    if slot is some(row) {
+      @latest_view(@roster.key_at(reader)) == row.heard and every column in 0..@roster.size {
+        @heard_seen(@roster.key_at(reader), @roster.key_at(column)) == row.heard.seen.at(column)
+          and @heard_evicted(@roster.key_at(reader), @roster.key_at(column))
+            == row.heard.has_evicted(column)
+      }
+    }
+  }
 }
 
 // Whether the member has seen an operation, and all that it had at some moment since is here. That
@@ -101,6 +165,11 @@ pub fn Tracker.held_count(self) -> Int {
 
 // How many of each author's operations were safe to forget at the last release.
 pub fn Tracker.safe_point(self) -> Map<Member, Counter> {
+  claim every member: Member { result.has(member) == @knows_of(member) }
+  claim every stamp: Stamp {
+    @is_safe(stamp) == (stamp.counter <= (result.get(stamp.author) else 0))
+  }
+
   var point = Map<Member, Counter>()
   for author in 0..@roster.size { point[@roster.key_at(author)] = @matrix.safe.at(author) }
   point
