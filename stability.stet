@@ -108,6 +108,8 @@ pub Tracker<Item: Bytes<For> + Copy + Owned> is Bytes
 
 // Starts a new group. Each founder calls this once, with the same group and founders.
 pub fn Tracker.new(group: Str, me: Str, founders: [Str]) -> Tracker<Item> fails Refusal {
+  claim if succeeds { result.me().name == me and result.is_blank() }
+
   roster = Set.of(membership.founders_of(group, founders))
   column = roster.keys().find_where(member => member.name == me) else fail Refusal.not_a_founder(me)
   shelves = List.filled_by(roster.size, _ => Shelf<Item>.new())

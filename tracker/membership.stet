@@ -24,7 +24,7 @@ pub spec fn Tracker.is_cut_off_from(self, sender: Member) -> Bool {
 // to one replica, along with a copy of the data as it is now. The other members learn of the
 // newcomer from reports.
 pub fn Tracker.admit<Item: Owned + Copy>(edit self, name: Str) -> Tracker<Item> fails Refusal {
-  claim if (old self).is_evicted(@me()) { fails }
+  claim fails == ((old self).is_evicted(@me()) or (old self).has_member_called(name))
   claim if fails { identical(self, old self) }
 
   // The newcomer has never been a member, and starts with all that its sponsor has.
@@ -38,6 +38,14 @@ pub fn Tracker.admit<Item: Owned + Copy>(edit self, name: Str) -> Tracker<Item> 
 
   claim if succeeds {
     identical(result.roster, @roster) and identical(result.shelves, @shelves)
+  }
+
+  claim if succeeds {
+    result.me().name == name and result.sponsors == @sponsors + [@me()]
+  }
+
+  claim if succeeds {
+    @has_only_admitted(old self, result.me()) and result.has_only_admitted(old self, result.me())
   }
 
   @check_still_member()

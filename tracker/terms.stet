@@ -167,3 +167,35 @@ pub spec fn Tracker.is_too_late_for(self, report: Report) -> Bool {
       and report.heard_seen(report.sender(), author) > @seen(author)
   }
 }
+
+spec fn Tracker.has_member_called(self, name: Str) -> Bool {
+  any member: Member {
+    @knows_of(member) and not @is_evicted(member) and member.name == name
+  }
+}
+
+// Whether this knows what a sponsor did earlier, and of one newcomer, who has all that the sponsor
+// had.
+pub spec fn Tracker.has_only_admitted(self, sponsor: Tracker<Item>, newcomer: Member) -> Bool {
+  (every stamp: Stamp { @is_safe(stamp) == sponsor.is_safe(stamp) }) and every member: Member {
+    model = if member == newcomer { sponsor.me() } else { member }
+    @knows_of(member) == sponsor.knows_of(model)
+      and @waits_for(member) == sponsor.waits_for(model)
+      and @seen(member) == sponsor.seen(member)
+      and @is_evicted(member) == sponsor.is_evicted(member)
+      and every other: Member {
+        @heard_seen(member, other) == sponsor.heard_seen(model, other)
+          and @heard_evicted(member, other) == sponsor.heard_evicted(model, other)
+      }
+  }
+}
+
+// Whether it has seen nothing and heard nothing, and waits for everyone.
+pub spec fn Tracker.is_blank(self) -> Bool {
+  @matrix.own == View {}
+    and @matrix.safe == Vector {}
+    and (every shelf in @shelves { shelf.items.entries().size == 0 })
+    and every slot in @matrix.rows {
+      if slot is some(row) { row.heard == View {} }
+    }
+}
