@@ -8,7 +8,7 @@ pub module
 
 must only panic explicitly
 
-part tracker/items, tracker/membership, tracker/reports, tracker/terms
+part tracker/items, tracker/membership, tracker/reports, tracker/terms, proofs/facts
 
 import bytes { Bytes }
 import json { Json }
@@ -96,6 +96,12 @@ pub type Tracker<Item: Owned> {
       and @sponsors == old @sponsors
       and every author: Member { @seen(author) >= (old self).seen(author) }
   }
+  // News of another member goes only into the latest view of it.
+  claim every pub method {
+    @keeps_columns(old self) and @has_no_new_older_views(old self)
+  }
+  // A call that takes no report and admits nobody is a step that the proof about a group covers.
+  claim every pub method except [absorb, receive_state, admit] { @follows(old self, old self) }
   // An eviction is for good.
   claim every pub method {
     every member: Member {

@@ -48,6 +48,8 @@ pub fn Tracker.admit<Item: Owned + Copy>(edit self, name: Str) -> Tracker<Item> 
     @has_only_admitted(old self, result.me()) and result.has_only_admitted(old self, result.me())
   }
 
+  claim if succeeds { result.has_no_new_older_views(old self) }
+
   @check_still_member()
   if @members().any(member => member.name == name) { fail Refusal.name_taken(name) }
   member = membership.sponsored_by(@me(), @roster.size, name)

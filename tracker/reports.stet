@@ -49,17 +49,7 @@ fn Report.evicts(self, member: Member) -> Bool {
 // What this replica knows about every member, itself included. Send one to some other member now
 // and then, even if this replica makes no operations.
 pub fn Tracker.report(self) -> Report {
-  claim result.sender() == @me()
-  claim every member: Member {
-    result.knows_of(member) == @knows_of(member) and result.waits_for(member) == @waits_for(member)
-  }
-
-  claim every reader: Member {
-    every member: Member {
-      result.heard_seen(reader, member) == @heard_seen(reader, member)
-        and result.heard_evicted(reader, member) == @heard_evicted(reader, member)
-    }
-  }
+  claim result.is_from(self)
 
   views = List<View?>.filled_by(@roster.size, member => @matrix.view_of(member))
   Report { roster: @roster, sender_column: @matrix.me, views }
@@ -131,6 +121,7 @@ fn Tracker.learn(edit self, report: Report) -> List<Column> {
     }
   }
 
+  claim @keeps_columns(old self) and @has_no_new_older_views(old self)
   claim @has_enrolled(old self, report)
   claim @has_heard(old self, report)
   claim @has_taken_evictions(old self, report)

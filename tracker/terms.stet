@@ -85,6 +85,18 @@ pub spec fn Report.heard_evicted(self, reader: Member, member: Member) -> Bool {
   count_of(member, @latest_view(reader).evicted, @roster) > 0
 }
 
+// Whether a report says just what a tracker knows.
+pub spec fn Report.is_from<Item: Owned>(self, tracker: Tracker<Item>) -> Bool {
+  @sender() == tracker.me() and every reader: Member {
+    @knows_of(reader) == tracker.knows_of(reader)
+      and @waits_for(reader) == tracker.waits_for(reader)
+      and every member: Member {
+        @heard_seen(reader, member) == tracker.heard_seen(reader, member)
+          and @heard_evicted(reader, member) == tracker.heard_evicted(reader, member)
+      }
+  }
+}
+
 // Whether this replica has heard of just those whom it had earlier, and those in the report, and
 // still waits for the same members as well as the new ones.
 spec fn Tracker.has_enrolled(self, earlier: Tracker<Item>, report: Report) -> Bool {

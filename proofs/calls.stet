@@ -1,0 +1,61 @@
+// Makes each of a tracker's calls on a copy, and proves how the copy then stands to the original.
+
+import /stability { Member, Stamp, Tracker }
+
+// The items are of another type than the benchmark's and the demo's, so every claim is proved for
+// this one too.
+pub type Replica = Tracker<Text>
+
+// The calls that take no report and admit nobody. Their arguments may be anything at all.
+pub type Call = stamp | receive(Stamp, sender: Member) | hold(Stamp, Text) | release | evict(Member)
+
+// A refusal is ignored, as a careless program would.
+pub fn after_call(before: Replica, call: Call) -> Replica {
+  claim result.me() == before.me() and result.follows(before, before)
+
+  var after = copy before
+  match call {
+    :stamp => _ = after.stamp() catch _ {}
+    :receive(stamp, sender) => _ = after.receive(stamp, sender) catch _ {}
+    :hold(stamp, item) => after.hold(stamp, item) catch _ {}
+    :release => _ = after.release()
+    :evict(member) => after.evict(member) catch _ {}
+  }
+
+  after
+}
+
+// Gives a replica the sender's report, or its whole state. This also says whether it was accepted.
+pub fn after_report(before: Replica, sender: Replica, has_state: Bool) -> (Replica, Bool) {
+  claim result.0.me() == before.me()
+  claim if result.1 {
+    before.listens_to(sender.me()) and result.0.follows(before, sender)
+  } else {
+    result.0.follows(before, before)
+  }
+
+  var after = copy before
+  report = sender.report()
+  (if has_state { after.receive_state(report) } else { after.absorb(report) }) catch _ {
+    proof after.dropping_out_follows(before)
+    return (after, false)
+  }
+
+  proof after.absorbing_follows(before, sender, report)
+  (after, true)
+}
+
+pub data Admission { sponsor: Replica, newcomer: Replica }
+
+pub fn after_admission(before: Replica, name: Str) -> Admission? {
+  claim if result is some(after) {
+    after.newcomer.is_newcomer_of(before)
+      and after.sponsor.me() == before.me()
+      and after.sponsor.follows(before, after.newcomer)
+  }
+
+  var sponsor = copy before
+  newcomer = sponsor.admit(name) catch _ { return none }
+  proof sponsor.admitting_follows(before, newcomer)
+  Admission { sponsor, newcomer }
+}
