@@ -1,0 +1,139 @@
+// Everything that can happen to a group of real trackers.
+//
+// A history keeps every state that any replica has ever been in. A message is the report of one of
+// those states, so it can reach anyone, at any later time, any number of times, or never.
+
+import /stability { Member, Refusal }
+import ./calls { Call, Replica }
+
+// A replica's state after a call. The other fields are the positions of earlier events: the state
+// that the call was made on, and the one that it had news from. If it had none, they're the same.
+pub data Event { tracker: Replica, previous: Size, source: Size }
+
+// The first few events are the founders' first states.
+pub type History { pub readonly founders: Size, pub readonly events: List<Event> }
+  claim @founders <= @events.size
+  claim every at in 0..@founders { is_founding(@events, @founders, at) }
+  claim every at in @founders..@events.size { is_step(@events, at) }
+
+pub spec fn is_founding(events: [Event], founders: Int, at: Int) -> Bool {
+  require 0 <= at < founders <= events.size
+
+  events[at].tracker.is_blank() and is_first(events, at) and every member: Member {
+    events[at].tracker.knows_of(member)
+      == any founder in 0..founders { events[founder].tracker.me() == member }
+  }
+}
+
+pub spec fn is_step(events: [Event], at: Int) -> Bool {
+  opaque
+
+  require 0 <= at < events.size
+
+  Event { tracker, previous, source } = events[at]
+  if previous >= at or source >= at { return false }
+  before = events[previous].tracker
+  sender = events[source].tracker
+  if is_first(events, at) { return source == previous and tracker.is_newcomer_of(before) }
+
+  before.me() == tracker.me()
+    and is_latest(events, previous, at)
+    and tracker.follows(before, sender)
+    and (source == previous
+      or before.listens_to(sender.me())
+      or (is_first(events, source) and sender.is_newcomer_of(before)))
+}
+
+// Whether an event is its member's first.
+pub spec fn is_first(events: [Event], at: Int) -> Bool {
+  require 0 <= at < events.size
+
+  every earlier in 0..at { events[earlier].tracker.me() != events[at].tracker.me() }
+}
+
+// Whether an event is its member's last one before the end.
+pub spec fn is_latest(events: [Event], at: Int, end: Int) -> Bool {
+  require 0 <= at < end <= events.size
+
+  every later in at + 1..end { events[later].tracker.me() != events[at].tracker.me() }
+}
+
+// Starts every founder of a group.
+pub fn History.new(group: Str, names: [Str]) -> History fails Refusal {
+  var events = List<Event>(), distinct = names.sorted()
+  distinct.dedup()
+  for name in distinct {
+    invariant every event in events { event.tracker.is_blank() }
+
+    events.push(Event { tracker: Replica.new(group, name, names), previous: 0, source: 0 })
+  }
+
+  if not do_agree(events) { panic("the founders agree on who they are") }
+
+  History { founders: events.size, events }
+}
+
+fn do_agree(founders: [Event]) -> Bool {
+  proved require every event in founders { event.tracker.is_blank() }
+  claim if result {
+    every at in 0..founders.size { is_founding(founders, founders.size, at) }
+  }
+
+  members = founders.map(event => event.tracker.me())
+  every at, event in founders {
+    members.find(event.tracker.me()) == at and event.tracker.members() == members
+  }
+}
+
+// The position of a member's current state.
+pub fn History.latest(self, member: Member) -> Size? {
+  claim if result is some(at) {
+    at < @events.size
+      and @events[at].tracker.me() == member
+      and is_latest(@events, at, @events.size)
+  } else {
+    every event in @events { event.tracker.me() != member }
+  }
+
+  @events.find_last_where(event => event.tracker.me() == member)
+}
+
+pub fn History.call(edit self, member: Member, call: Call) {
+  previous = @latest(member) else return
+  tracker = calls.after_call(@events[previous].tracker, call)
+  @record(Event { tracker, previous, source: previous })
+}
+
+// Gives a member the report, or the whole state, of any event so far.
+pub fn History.deliver(edit self, member: Member, source: Size, has_state: Bool) {
+  require source < @events.size
+
+  previous = @latest(member) else return
+  (tracker, is_accepted) =
+    calls.after_report(@events[previous].tracker, @events[source].tracker, has_state)
+  @record(Event { tracker, previous, source: if is_accepted { source } else { previous } })
+}
+
+pub fn History.admit(edit self, sponsor: Member, name: Str) {
+  previous = @latest(sponsor) else return
+  after = calls.after_admission(@events[previous].tracker, name) else return
+  if @latest(after.newcomer.me()) is not none { panic("no two members get the same fingerprint") }
+
+  source = @events.size
+  @record(Event { tracker: after.newcomer, previous, source: previous })
+  @record(Event { tracker: after.sponsor, previous, source })
+}
+
+fn History.record(edit self, event: Event) {
+  proved require is_step(@events + [event], @events.size)
+  claim identical(@events, old @events + [event])
+
+  proof {
+    prove every at in @founders..@events.size { is_step(@events + [event], at) } by {
+      unfold is_step(@events, at)
+      unfold is_step(@events + [event], at)
+    }
+  }
+
+  @events.push(event)
+}

@@ -1,0 +1,49 @@
+// The rules about a history would say nothing if a History couldn't do what real replicas do.
+
+import random
+import /stability { Stamp }
+
+fn History.now(self, member: Member) -> read Replica {
+  @events[@latest(member) else panic("it's a member")].tracker
+}
+
+fn History.tell(edit self, from: Member, to: Member) {
+  @deliver(to, @latest(from) else panic("it's a member"), has_state: false)
+}
+
+test "a history has deletions, admissions, evictions and releases" {
+  var history = History.new("notes", ["ann", "bob"])
+  [ann, bob] = history.now(history.events[0].tracker.me()).members() else panic("there are two")
+  milk = Stamp { author: ann, counter: 1 }
+  history.call(ann, :stamp)
+  history.call(ann, :hold(milk, "milk"))
+  history.admit(bob, "cy")
+  cy = history.now(bob).members()[2]
+  history.call(bob, :receive(milk, ann))
+  history.tell(bob, to: ann)
+  history.call(ann, :release)
+  expect history.now(ann).members() == [ann, bob, cy] and history.now(ann).held_count() == 1
+
+  history.call(ann, :evict(bob))
+  history.deliver(cy, history.events.size - 1, has_state: true)
+  history.tell(cy, to: ann)
+  history.call(ann, :release)
+  expect history.now(ann).members() == [ann, cy] and history.now(ann).held_count() == 0
+}
+
+test "founders always agree, and a newcomer is always new" (seed: u64) {
+  names: [Str] = ["dee", "ann", "cy", "bob"]
+  var rng = random.new(seed)
+  var history = History.new("notes", names[..1 + rng.below(names.size)])
+  for _ in 0..60 {
+    source = rng.below(history.events.size)
+    member = history.events[rng.below(history.events.size)].tracker.me()
+    match rng.below(3) {
+      0 => history.admit(member, names[rng.below(names.size)])
+      1 => history.call(member, :evict(history.events[source].tracker.me()))
+      else => history.deliver(member, source, has_state: false)
+    }
+  }
+
+  expect history.events.size > history.founders
+}
