@@ -3,7 +3,9 @@
 // A history keeps every state that any replica has ever been in. A message is the report of one of
 // those states, so it can reach anyone, at any later time, any number of times, or never.
 
-import /stability { Member, Refusal }
+part truth
+
+import /stability { Counter, Fact, Member, Refusal }
 import ./calls { Call, Replica }
 
 // A replica's state after a call. The other fields are the positions of earlier events: the state
