@@ -3,7 +3,7 @@
 // A history keeps every state that any replica has ever been in. A message is the report of one of
 // those states, so it can reach anyone, at any later time, any number of times, or never.
 
-part truth
+part truth, grounds
 
 import /stability { Counter, Fact, Member, Refusal }
 import ./calls { Call, Replica }

@@ -1,0 +1,150 @@
+// Whatever a replica counts on, every member that it waits for knew before doing anything that the
+// replica hasn't heard of. Newcomers are the hard part, since the replica never had their word.
+
+part of history
+
+// Whether a holder is right to count on all that it does.
+pub spec fn History.is_justified(self, holder: Int) -> Bool {
+  require @has(holder)
+
+  every fact: Fact {
+    every member: Member {
+      if @state(holder).counts_on(fact) and @state(holder).waits_for(member) {
+        @is_true(holder, member, fact, @state(holder).seen(member))
+      }
+    }
+  }
+}
+
+// Whether an event knows all that a holder counts on.
+spec fn History.is_informed(self, event: Int, holder: Int) -> Bool {
+  @has(event) and @has(holder) and every fact: Fact {
+    if @state(holder).counts_on(fact) { @state(event).knows(fact) }
+  }
+}
+
+// Whether everyone who is known of at an event, and not to the holder, was informed from the start.
+spec fn History.has_informed_strangers(self, event: Int, holder: Int) -> Bool {
+  @has(event) and @has(holder) and every member: Member {
+    if @state(event).knows_of(member) and not @state(holder).knows_of(member) {
+      @is_informed(@start_of(member), holder)
+    }
+  }
+}
+
+// A member that the holder waits for was informed before it met anyone whom the holder doesn't
+// know.
+proof fn History.informed_before_news(self, holder: Int, before: Int, after: Int) {
+  require @has(holder) and @has(before) and @has(after) and before < after
+  require @who(before) == @who(after) and is_latest(@events, before, after)
+  require @is_justified(holder) and @state(holder).waits_for(@who(after))
+  require not @is_no_news(after, to: holder)
+  claim @is_informed(before, holder)
+
+  member = @who(after)
+  made = @state(holder).seen(member)
+  prove every fact: Fact {
+    if @state(holder).counts_on(fact) { @state(before).knows(fact) }
+  } by {
+    event = @witness(holder, member, fact, made)
+    unfold @bears_out(event, holder, member, fact, made)
+    if event >= after { @never_forgets(after, event) } else { @never_forgets(event, before) }
+  }
+}
+
+// No uninformed stranger can become known to a member that the holder waits for. A member hears of
+// a stranger only by admitting it, or from someone it hasn't evicted. By then that member is
+// informed. So its own newcomer is too, and it no longer listens to anyone whom the holder has
+// stopped waiting for.
+proof fn History.strangers_are_informed(self, holder: Int, at: Int) {
+  require @has(holder) and @has(at) and @is_justified(holder)
+  require if @state(holder).knows_of(@who(at)) {
+    @state(holder).waits_for(@who(at))
+  } else {
+    @has_informed_strangers(@start_of(@who(at)), holder)
+  }
+
+  decreases at
+  claim @has_informed_strangers(at, holder)
+
+  member = @who(at)
+  start = @start_of(member)
+  is_known = @state(holder).knows_of(member)
+  if @is_no_news(at, to: holder) { return }
+  if is_first(@events, at) {
+    if is_known { @knows_of_start(holder, member) }
+    return
+  }
+
+  unfold is_step(@events, at)
+  Event { previous, source, .. } = @events[at]
+  @strangers_are_informed(holder, previous)
+  @state(previous).basics()
+  if source == previous { return }
+
+  if is_known {
+    @informed_before_news(holder, previous, at)
+  } else {
+    prove @is_informed(start, holder)
+    @never_forgets(start, previous)
+  }
+
+  prove @is_informed(previous, holder)
+  sender = @who(source)
+  if @state(previous).listens_to(sender) {
+    @state(holder).basics()
+    prove not @state(holder).counts_on(:evicted(sender))
+    @knows_of_start(previous, sender)
+    @strangers_are_informed(holder, source)
+  } else {
+    prove @start_of(sender) == source and @is_informed(source, holder)
+  }
+}
+
+pub proof fn History.always_justified(self, at: Int) {
+  require @has(at)
+  decreases at
+  claim @is_justified(at)
+
+  if at < @founders {
+    @state(at).blank_has_no_facts()
+    return
+  }
+
+  unfold is_step(@events, at)
+  @always_justified(@events[at].previous)
+  prove every fact: Fact {
+    every member: Member {
+      if @state(at).counts_on(fact) and @state(at).waits_for(member) {
+        @is_true(at, member, fact, @state(at).seen(member))
+      }
+    }
+  } by {
+    @stays_justified(at, member, fact)
+  }
+}
+
+proof fn History.stays_justified(self, at: Int, member: Member, fact: Fact) {
+  require @founders <= at < @events.size
+  require @has(@events[at].previous) and @is_justified(@events[at].previous)
+  require @state(at).counts_on(fact) and @state(at).waits_for(member)
+  claim @is_true(at, member, fact, @state(at).seen(member))
+
+  unfold is_step(@events, at)
+  previous = @events[at].previous
+  made = @state(at).seen(member)
+  @state(at).basics()
+  @state(previous).basics()
+  if member == @who(at) {
+    @is_shown_by(at, at, member, fact, made)
+  } else if not @state(previous).counts_on(fact) {
+    @word_is_true(at, member, fact, @state(at).seen(member))
+  } else if @state(previous).knows_of(member) {
+    prove not @state(previous).counts_on(:evicted(member))
+    @passes_on(previous, at, member, fact, @state(previous).seen(member), made)
+  } else {
+    @strangers_are_informed(previous, at)
+    @knows_of_start(at, member)
+    @is_shown_by(@start_of(member), at, member, fact, made)
+  }
+}
