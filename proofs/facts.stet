@@ -159,6 +159,11 @@ internal proof fn Tracker.basics(self) {
   }
 }
 
+internal proof fn Tracker.heard_is_a_word(self, reader: Member, stamp: Stamp) {
+  require @heard_seen(reader, stamp.author) >= stamp.counter
+  claim @has_word(reader, :seen(stamp), @heard_seen(reader, reader))
+}
+
 internal proof fn Tracker.blank_has_no_facts(self) {
   require @is_blank()
   claim every member: Member { @seen(member) == 0 }

@@ -4,7 +4,7 @@
 part of history
 
 // Whether a holder is right to count on all that it does.
-pub spec fn History.is_justified(self, holder: Int) -> Bool {
+spec fn History.is_justified(self, holder: Int) -> Bool {
   require @has(holder)
 
   every fact: Fact {
@@ -101,7 +101,7 @@ proof fn History.strangers_are_informed(self, holder: Int, at: Int) {
   }
 }
 
-pub proof fn History.always_justified(self, at: Int) {
+proof fn History.always_justified(self, at: Int) {
   require @has(at)
   decreases at
   claim @is_justified(at)
@@ -147,4 +147,36 @@ proof fn History.stays_justified(self, at: Int, member: Member, fact: Fact) {
     @knows_of_start(at, member)
     @is_shown_by(@start_of(member), at, member, fact, made)
   }
+}
+
+// A member that's waited for knows what the holder counts on now, and it did by the time that it
+// made any operation that the holder lacks.
+pub proof fn History.knows_by_then(self, holder: Int, at: Int, fact: Fact) {
+  require @has(holder) and @has(at)
+
+  spec member = @who(at)
+
+  require @state(holder).counts_on(fact) and @state(holder).waits_for(member)
+  require @is_current(at) or @state(at).seen(member) > @state(holder).seen(member)
+
+  claim @state(at).knows(fact)
+
+  @always_justified(holder)
+  made = @state(holder).seen(member)
+  event = @witness(holder, member, fact, made)
+  unfold @bears_out(event, holder, member, fact, made)
+  @never_forgets(min(event, at), max(event, at))
+}
+
+// A member that the holder meets only at another of its events has always known it.
+pub proof fn History.stranger_knows(self, holder: Int, meeting: Int, at: Int, fact: Fact) {
+  require @has(holder) and @has(meeting) and @has(at) and @who(meeting) == @who(holder)
+  require @state(holder).counts_on(fact)
+  require @state(meeting).knows_of(@who(at)) and not @state(holder).knows_of(@who(at))
+  claim @state(at).knows(fact)
+
+  @state(holder).basics()
+  @always_justified(holder)
+  @strangers_are_informed(holder, meeting)
+  @never_forgets(@start_of(@who(at)), at)
 }

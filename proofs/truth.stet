@@ -17,6 +17,13 @@ pub spec fn History.who(self, at: Int) -> Member {
   @events[at].tracker.me()
 }
 
+// Whether an event is its member's state now.
+pub spec fn History.is_current(self, at: Int) -> Bool {
+  require @has(at)
+
+  is_latest(@events, at, @events.size)
+}
+
 // Whether everyone who was known of at one event is known of at another.
 spec fn History.is_no_news(self, news: Int, to: Int) -> Bool {
   require @has(news) and @has(to)
@@ -52,7 +59,7 @@ spec fn History.start_of(self, member: Member) -> Int {
 }
 
 // Whoever knows of a member also knows of everyone whom that member knew of at its start.
-pub proof fn History.knows_of_start(self, at: Int, member: Member) {
+proof fn History.knows_of_start(self, at: Int, member: Member) {
   require @has(at) and @state(at).knows_of(member)
 
   spec start = @start_of(member)
@@ -137,7 +144,7 @@ proof fn History.passes_on(
   @is_shown_by(event, to, member, fact, more)
 }
 
-pub proof fn History.word_is_true(self, at: Int, member: Member, fact: Fact, made: Counter) {
+proof fn History.word_is_true(self, at: Int, member: Member, fact: Fact, made: Counter) {
   require @has(at) and @state(at).has_word(member, fact, made)
   decreases at
   claim @is_true(at, member, fact, made)
@@ -154,4 +161,15 @@ pub proof fn History.word_is_true(self, at: Int, member: Member, fact: Fact, mad
     @word_is_true(from, member, fact, made)
     @passes_on(from, at, member, fact, made, made)
   }
+}
+
+pub proof fn History.word_holds_now(self, holder: Int, at: Int, fact: Fact, made: Counter) {
+  require @has(holder) and @has(at) and @is_current(at)
+  require @state(holder).has_word(@who(at), fact, made)
+  claim @state(at).knows(fact)
+
+  @word_is_true(holder, @who(at), fact, made)
+  event = @witness(holder, @who(at), fact, made)
+  unfold @bears_out(event, holder, @who(at), fact, made)
+  @never_forgets(event, at)
 }

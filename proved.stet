@@ -1,0 +1,85 @@
+// The package's main promises, about a whole group. This file is only here for its proofs.
+//
+// Each holds of any History (proofs/history.stet): any number of real trackers, making any calls,
+// with messages that are lost, repeated or late. A History has no false report, and no replica that
+// goes back to an old save. The numbers are positions of its events, each a replica's state.
+
+import ./proofs/history { History }
+import ./stability { Stamp }
+
+// Every member that a replica counts as current really has each operation that's safe there.
+pub proof fn members_have_what_is_safe(history: History, here: Int, there: Int, stamp: Stamp) {
+  require history.has(here) and history.has(there) and history.is_current(there)
+  require history.state(here).is_safe(stamp)
+  require history.state(here).knows_of(history.who(there))
+  require not history.state(here).is_evicted(history.who(there))
+  claim history.state(there).seen(stamp.author) >= stamp.counter
+
+  history.state(here).basics()
+  history.state(there).basics()
+  prove not history.state(here).counts_on(:evicted(history.who(there)))
+  history.knows_by_then(here, there, :seen(stamp))
+}
+
+// So does a newcomer that the replica only hears of later, and it always has.
+pub proof fn newcomers_have_what_is_safe(
+  history: History,
+  here: Int,
+  later: Int,
+  there: Int,
+  stamp: Stamp,
+) {
+  require history.has(here) and history.has(later) and history.has(there)
+  require history.state(here).is_safe(stamp) and history.who(later) == history.who(here)
+  require not history.state(here).knows_of(history.who(there))
+  require history.state(later).knows_of(history.who(there))
+  claim history.state(there).seen(stamp.author) >= stamp.counter
+
+  history.state(here).basics()
+  history.state(there).basics()
+  history.stranger_knows(here, later, there, :seen(stamp))
+}
+
+// Once an operation is safe, no concurrent one arrives. If an author had made an operation by some
+// event, and it gets here only later, then the author had the safe one by that event. The author
+// may be evicted, or a newcomer.
+pub proof fn nothing_concurrent_arrives(
+  history: History,
+  here: Int,
+  later: Int,
+  made: Int,
+  stamp: Stamp,
+) {
+  require history.has(here) and history.has(later) and history.has(made)
+  require history.state(here).is_safe(stamp) and history.who(later) == history.who(here)
+
+  spec author = history.who(made)
+
+  require history.state(here).seen(author)
+    < history.state(made).seen(author)
+    <= history.state(later).seen(author)
+
+  claim history.state(made).seen(stamp.author) >= stamp.counter
+
+  history.state(here).basics()
+  history.state(later).basics()
+  history.state(made).basics()
+  history.never_forgets(min(here, later), max(here, later))
+  if history.state(here).knows_of(author) {
+    history.knows_by_then(here, made, :seen(stamp))
+  } else {
+    history.stranger_knows(here, later, made, :seen(stamp))
+  }
+}
+
+// A replica never credits a member with an operation that the member lacks.
+pub proof fn seen_by_is_true(history: History, here: Int, there: Int, stamp: Stamp) {
+  require history.has(here) and history.has(there) and history.is_current(there)
+  require history.state(here).heard_seen(history.who(there), stamp.author) >= stamp.counter
+  claim history.state(there).seen(stamp.author) >= stamp.counter
+
+  reader = history.who(there)
+  history.state(here).heard_is_a_word(reader, stamp)
+  history.state(there).basics()
+  history.word_holds_now(here, there, :seen(stamp), history.state(here).heard_seen(reader, reader))
+}
