@@ -75,7 +75,8 @@ pub proof fn nothing_concurrent_arrives(
 // A replica never credits a member with an operation that the member lacks.
 pub proof fn seen_by_is_true(history: History, here: Int, there: Int, stamp: Stamp) {
   require history.has(here) and history.has(there) and history.is_current(there)
-  require history.state(here).heard_seen(history.who(there), stamp.author) >= stamp.counter
+  require history.state(here).seen_by(history.who(there), stamp.author) is some(count)
+    and count >= stamp.counter
   claim history.state(there).seen(stamp.author) >= stamp.counter
 
   reader = history.who(there)

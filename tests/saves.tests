@@ -1,5 +1,6 @@
 // A save that no tracker could have written is refused.
 
+import bytes
 import json
 import stability { Tracker }
 import ./helpers { delete, one_of_three, one_of_two }
@@ -82,4 +83,28 @@ test is_bobs_view_readable {
 test "a sponsor has to be a member who was there first" {
   sponsor = json.encode(each(one_of_two("ann"), one_of_two("bob"), one_of_three("cy")).me())
   expect not is_readable_with([(`"sponsors":[]`, `"sponsors":[` + sponsor + "]")])
+}
+
+test "no change to one byte of a save brings an item out twice, or before Bob has seen it" {
+  ann = json.decode<Tracker<Text>>(sample_save())
+  save = bytes.encode(ann)
+  var readable = 0
+  for at in 0..save.size {
+    for value in 0..=255 {
+      var damaged = copy save
+      damaged[at] = u8(value)
+      var tracker = bytes.try_decode<Tracker<Text>>(damaged) else continue
+      readable += 1
+
+      // The one item is for an operation of the first member's. Damage can rename either.
+      author = tracker.safe_point().keys()[0]
+      before = tracker.safe_point()[author]
+      released = tracker.release()
+      after = tracker.safe_point()[author]
+      expect released.is_empty() or after > before
+      expect tracker.members().all(reader => (tracker.seen_by(reader, author) else 0) >= after)
+    }
+  }
+
+  expect readable > save.size
 }
