@@ -15,9 +15,6 @@ pub proof fn members_have_what_is_safe(history: History, here: Int, there: Int, 
   require not history.state(here).is_evicted(history.who(there))
   claim history.state(there).seen(stamp.author) >= stamp.counter
 
-  history.state(here).basics()
-  history.state(there).basics()
-  prove not history.state(here).counts_on(:evicted(history.who(there)))
   history.knows_by_then(here, there, :seen(stamp))
 }
 
@@ -35,8 +32,6 @@ pub proof fn newcomers_have_what_is_safe(
   require history.state(later).knows_of(history.who(there))
   claim history.state(there).seen(stamp.author) >= stamp.counter
 
-  history.state(here).basics()
-  history.state(there).basics()
   history.stranger_knows(here, later, there, :seen(stamp))
 }
 
@@ -61,8 +56,6 @@ pub proof fn nothing_concurrent_arrives(
 
   claim history.state(made).seen(stamp.author) >= stamp.counter
 
-  history.state(here).basics()
-  history.state(later).basics()
   history.state(made).basics()
   history.never_forgets(min(here, later), max(here, later))
   if history.state(here).knows_of(author) {
@@ -80,7 +73,5 @@ pub proof fn seen_by_is_true(history: History, here: Int, there: Int, stamp: Sta
   claim history.state(there).seen(stamp.author) >= stamp.counter
 
   reader = history.who(there)
-  history.state(here).heard_is_a_word(reader, stamp)
-  history.state(there).basics()
   history.word_holds_now(here, there, :seen(stamp), history.state(here).heard_seen(reader, reader))
 }

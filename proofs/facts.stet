@@ -159,11 +159,6 @@ internal proof fn Tracker.basics(self) {
   }
 }
 
-internal proof fn Tracker.heard_is_a_word(self, reader: Member, stamp: Stamp) {
-  require @heard_seen(reader, stamp.author) >= stamp.counter
-  claim @has_word(reader, :seen(stamp), @heard_seen(reader, reader))
-}
-
 internal proof fn Tracker.blank_has_no_facts(self) {
   require @is_blank()
   claim every member: Member { @seen(member) == 0 }
@@ -246,17 +241,7 @@ proof fn Tracker.absorbed_words(
       }
     }
   } by {
-    unfold @has_word(member, fact, made)
-    unfold earlier.has_word(member, fact, made)
-    unfold sender.has_word(member, fact, made)
-    if @has_older_word(member, fact, made) {
-      @older_word_carries_over(earlier, member, fact, made)
-    } else {
-      prove @waits_for(member)
-      prove @heard_seen(member, member)
-        == max(earlier.heard_seen(member, member), sender.heard_seen(member, member))
-      cases fact
-    }
+    if @has_older_word(member, fact, made) { @older_word_carries_over(earlier, member, fact, made) }
   }
 }
 

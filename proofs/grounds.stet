@@ -106,12 +106,9 @@ proof fn History.always_justified(self, at: Int) {
   decreases at
   claim @is_justified(at)
 
-  if at < @founders {
-    @state(at).blank_has_no_facts()
-    return
-  }
+  // A founder starts by counting on nothing.
+  if at < @founders { return }
 
-  unfold is_step(@events, at)
   @always_justified(@events[at].previous)
   prove every fact: Fact {
     every member: Member {
@@ -164,7 +161,6 @@ pub proof fn History.knows_by_then(self, holder: Int, at: Int, fact: Fact) {
   @always_justified(holder)
   made = @state(holder).seen(member)
   event = @witness(holder, member, fact, made)
-  unfold @bears_out(event, holder, member, fact, made)
   @never_forgets(min(event, at), max(event, at))
 }
 
@@ -175,7 +171,6 @@ pub proof fn History.stranger_knows(self, holder: Int, meeting: Int, at: Int, fa
   require @state(meeting).knows_of(@who(at)) and not @state(holder).knows_of(@who(at))
   claim @state(at).knows(fact)
 
-  @state(holder).basics()
   @always_justified(holder)
   @strangers_are_informed(holder, meeting)
   @never_forgets(@start_of(@who(at)), at)

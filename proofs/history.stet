@@ -65,8 +65,6 @@ pub fn History.new(group: Str, names: [Str]) -> History fails Refusal {
   var events = List<Event>(), distinct = names.sorted()
   distinct.dedup()
   for name in distinct {
-    invariant every event in events { event.tracker.is_blank() }
-
     events.push(Event { tracker: Replica.new(group, name, names), previous: 0, source: 0 })
   }
 
@@ -130,12 +128,6 @@ fn History.record(edit self, event: Event) {
   proved require is_step(@events + [event], @events.size)
   claim identical(@events, old @events + [event])
 
-  proof {
-    prove every at in @founders..@events.size { is_step(@events + [event], at) } by {
-      unfold is_step(@events, at)
-      unfold is_step(@events + [event], at)
-    }
-  }
-
+  prove every at in @founders..@events.size { is_step(@events + [event], at) }
   @events.push(event)
 }

@@ -120,8 +120,6 @@ proof fn History.is_shown_by(self, event: Int, holder: Int, member: Member, fact
   require @is_no_news(event, to: holder)
   claim @is_true(holder, member, fact, made)
 
-  unfold @bears_out(event, holder, member, fact, made)
-  unfold @witness(holder, member, fact, made)
   prove range_list(0, @events.size)[event] == event
 }
 
@@ -138,10 +136,6 @@ proof fn History.passes_on(
   require @has(from) and @has(to) and @is_no_news(from, to) and made <= more
   require @is_true(from, member, fact, made)
   claim @is_true(to, member, fact, more)
-
-  event = @witness(from, member, fact, made)
-  unfold @bears_out(event, from, member, fact, made)
-  @is_shown_by(event, to, member, fact, more)
 }
 
 proof fn History.word_is_true(self, at: Int, member: Member, fact: Fact, made: Counter) {
@@ -150,9 +144,9 @@ proof fn History.word_is_true(self, at: Int, member: Member, fact: Fact, made: C
   claim @is_true(at, member, fact, made)
 
   if member == @who(at) {
-    @state(at).basics()
     @is_shown_by(at, at, member, fact, made)
   } else if at < @founders {
+    // A founder starts with no word of anyone.
     @state(at).blank_has_no_facts()
   } else {
     unfold is_step(@events, at)
@@ -170,6 +164,5 @@ pub proof fn History.word_holds_now(self, holder: Int, at: Int, fact: Fact, made
 
   @word_is_true(holder, @who(at), fact, made)
   event = @witness(holder, @who(at), fact, made)
-  unfold @bears_out(event, holder, @who(at), fact, made)
   @never_forgets(event, at)
 }

@@ -138,7 +138,14 @@ pub spec fn Matrix.differs_only_in_rows(self, other: Matrix) -> Bool {
 }
 
 // Starts to wait for newcomers, who get the next columns.
-pub fn Matrix.grow_to(edit self, size: Size) { @rows.grow_to(size, Row.new()) }
+pub fn Matrix.grow_to(edit self, size: Size) {
+  // Nobody has seen anything of theirs yet.
+  claim every slot in @rows {
+    if slot is some(row) { row.heard.seen.at(old @rows.size) == 0 }
+  }
+
+  @rows.grow_to(size, Row.new())
+}
 
 // Turns a copy of a sponsor's matrix into its newcomer's.
 pub fn Matrix.hand_to(edit self, newcomer: Column) {
@@ -224,7 +231,11 @@ pub fn Matrix.advance(edit self) {
 
   @settle_evictions()
 
-  // This saves the prover a long search.
+  // These save the prover a long search.
+  prove every member, slot in old @rows {
+    if slot is not none and @rows[member] is none { @all_confirm_eviction(member) }
+  }
+
   prove every author: Column {
     every counter: Counter {
       if (old self).is_common(author, counter) { @all_confirm(author, counter) }

@@ -60,14 +60,7 @@ pub fn Vector.renumbered(self, columns: [Column]) -> Vector {
   claim every column: Column { result.at(column) == @at_ours(columns, column) }
 
   var ours = Vector { counters: List.filled(columns.size, 0) }
-  for theirs, column in columns {
-    invariant every each: Column {
-      ours.at(each)
-        == if columns.find(each) is some(done) and done < theirs { @at(done) } else { 0 }
-    }
-
-    ours.raise(column, @at(theirs))
-  }
+  for theirs, column in columns { ours.raise(column, @at(theirs)) }
 
   ours
 }

@@ -112,16 +112,6 @@ pub spec fn Tracker.is_common(self, stamp: Stamp) -> Bool {
 proof fn Tracker.common_by_columns(self, stamp: Stamp) {
   require @is_common(stamp)
   claim @roster.position(stamp.author) is some(author) and @matrix.is_common(author, stamp.counter)
-
-  prove every reader, slot in @matrix.rows {
-    if slot is some(row) {
-      @latest_view(@roster.key_at(reader)) == row.heard and every column in 0..@roster.size {
-        @heard_seen(@roster.key_at(reader), @roster.key_at(column)) == row.heard.seen.at(column)
-          and @heard_evicted(@roster.key_at(reader), @roster.key_at(column))
-            == row.heard.has_evicted(column)
-      }
-    }
-  }
 }
 
 // Whether the member has seen an operation, and all that it had at some moment since is here. That

@@ -61,9 +61,6 @@ pub fn Tracker.admit<Item: Owned + Copy>(edit self, name: Str) -> Tracker<Item> 
   @roster.add(member)
   @shelves.push(Shelf.new())
   @matrix.grow_to(column + 1)
-  prove every slot in @matrix.rows {
-    if slot is some(row) { row.heard.seen.at(column) == 0 }
-  }
 
   @matrix.hear(column, @matrix.own)
   var newcomer = copy self
@@ -156,7 +153,6 @@ fn Tracker.check_none_settled(self, report: Report) {
 
   for column in 0..report.roster.size {
     author = report.roster.key_at(column)
-    prove report.heard_seen(report.sender(), author) == report.sender_view().seen.at(column)
     if report.sender_view().seen.at(column) > @seen(author) { @check_not_settled(author) }
   }
 }
@@ -178,10 +174,6 @@ fn enroll(edit roster: Set<Member>, members: Set<Member>) -> List<Column> {
   for next in 0..members.size {
     invariant roster.size >= old roster.size and columns.size == next
     invariant every theirs, column in columns { roster.position(members.key_at(theirs)) == column }
-    invariant every member: Member { keeps_column(old roster, roster, member) }
-    invariant every member: Member {
-      if roster.has(member) { (old roster).has(member) or members.has(member) }
-    }
 
     member = members.key_at(next)
     if roster.position(member) is some(column) {

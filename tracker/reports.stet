@@ -29,6 +29,10 @@ pub Report is Json, Bytes
 pub fn Report.sender(self) -> Member { @roster.key_at(@sender_column) }
 
 fn Report.sender_view(self) -> read View {
+  claim every column in 0..@roster.size {
+    result.seen.at(column) == @heard_seen(@sender(), @roster.key_at(column))
+  }
+
   @views[@sender_column] else panic("a report has its sender's view")
 }
 
@@ -143,9 +147,5 @@ fn Tracker.learn(edit self, report: Report) -> List<Column> {
 fn add_shelves<Item: Owned>(edit shelves: List<Shelf<Item>>, size: Size) {
   claim shelves.size == max(size, old shelves.size) and are_same_items(shelves, old shelves)
 
-  while shelves.size < size {
-    invariant shelves.size <= max(size, old shelves.size) and are_same_items(shelves, old shelves)
-
-    shelves.push(Shelf.new())
-  }
+  while shelves.size < size { shelves.push(Shelf.new()) }
 }
