@@ -5,7 +5,7 @@
 // goes back to an old save. The numbers are positions of its events, each a replica's state.
 
 import ./proofs/history { History }
-import ./stability { Stamp }
+import ./stability { Member, Stamp }
 
 // Every member that a replica counts as current really has each operation that's safe there.
 pub proof fn members_have_what_is_safe(history: History, here: Int, there: Int, stamp: Stamp) {
@@ -18,7 +18,25 @@ pub proof fn members_have_what_is_safe(history: History, here: Int, there: Int, 
   history.knows_by_then(here, there, :seen(stamp))
 }
 
-// So does a newcomer that the replica only hears of later, and it always has.
+// The same, in the terms of `members` and `safe_point`.
+pub proof fn members_have_reached_the_safe_point(
+  history: History,
+  here: Int,
+  there: Int,
+  author: Member,
+) {
+  require history.has(here) and history.has(there) and history.is_current(there)
+  require history.state(here).members().has(history.who(there))
+
+  spec counter = history.state(here).safe_point().get(author) else 0
+  claim history.state(there).seen(author) >= counter
+
+  if counter > 0 {
+    members_have_what_is_safe(history, here, there, Stamp { author, counter })
+  }
+}
+
+// A newcomer that the replica only hears of later has had each of them from its start.
 pub proof fn newcomers_have_what_is_safe(
   history: History,
   here: Int,
