@@ -6,6 +6,10 @@
   agree on an eviction before it makes one.
 - **What happens to an evicted member's last operations?** Those that reached a remaining member
   before it heard of the eviction are kept, and everyone waits for them. The rest are lost.
+- **What about a newcomer whose sponsor had gone back to an old save?** It may lack an operation
+  whose items have been released. A replica that sees this evicts the newcomer, but not the sponsor,
+  whose report looks just like a late one. Operations that either of them made meanwhile can still
+  get in through other members, and break rule 2.
 
 ## Rules that must always hold
 1. Nothing is released until every current member has seen it, including a newcomer that this
@@ -17,6 +21,7 @@
 4. The safe point never moves backward.
 5. An evicted member gets back in only from a fresh copy.
 6. While an item is held up, some current member is named for it, and nobody is named without cause.
+7. A save that contradicts itself is refused, and one that a tracker wrote can always be read.
 
 ## Other rules
 - Each author's operations are received in order. Ordering those of different authors is left to the
@@ -27,10 +32,6 @@
 - Two sponsors who admit one name at the same time make two members with that name.
 - A newcomer whose sponsor is evicted stays a member only if a remaining member heard of it first.
   Otherwise it has to rejoin.
-- A newcomer who lacks something that has been released here is evicted as soon as it's heard of. That
-  only happens if its sponsor had gone back to an old save.
-- A save or a report that contradicts itself can't be read. Damage that leaves it consistent, such as
-  a changed item, isn't noticed.
 - Nothing makes a silent member time out. It holds items up until somebody evicts it.
 - A refused call changes nothing, except that after `:must_rejoin` the replica counts itself as
   evicted, and its reports tell the others so.

@@ -52,7 +52,8 @@ A `Member`, `Stamp`, `Report` or `Tracker` can be written and read by the `json`
   operations can only arrive through someone else.
 - **Save the tracker together with the data, before you send anything that came from it.** A replica
   that goes back to an older save has to rejoin. The tracker notices that when a message shows it,
-  but it can't always.
+  but it can't always. A newcomer that it admits is evicted by anyone who has released something
+  that the newcomer lacks.
 - **Trust the members, and authenticate them yourself.** A false report can cause an early release.
 - **If you merge whole states,** skip an entry that you lack and whose stamp `is_safe`, since it's
   one that you've forgotten.
@@ -68,25 +69,60 @@ A `Member`, `Stamp`, `Report` or `Tracker` can be written and read by the `json`
 | `:must_rejoin` | Send a last report, discard the tracker and the data, and ask a member to `admit` you. |
 
 ## What's proved
-These are proved of one tracker, with items of type Int.
-- The safe point never moves backward.
-- A release passes an operation only if the matrix shows that every current member has seen it, and
-  that all the member had at some moment since has arrived here.
+### Of a whole group
+proved.stet has these. They hold for any number of real trackers that make any calls in any order,
+with admissions and evictions, and with messages that are lost, repeated or late.
+- Every member that a replica counts as current really has each operation behind its safe point. A
+  newcomer that it only hears of later has had them from its start.
+- Once an operation is safe, no concurrent one arrives, even from an evicted member or a newcomer.
+- `seen_by` never credits a member with an operation that the member lacks.
+
+That proof stops at the trackers. A member "has" an operation when its tracker has counted it, so
+applying it is up to your program. It takes for granted that each report is one that a tracker made,
+that no replica goes back to an older save, that the founders agree on who they are, and that no two
+members get the same 53-bit fingerprint. Its trackers and reports never pass through a format.
+
+### Of one tracker
+- `stamp` and `receive` raise one author's count by one, and nothing else in the matrix. No count
+  ever falls, so no stamp is made twice and no operation is `:new` twice.
+- A report says just what its sender knows. Absorbing it raises each other member's counters to what
+  the report says of that same member, and no further, unless that member's eviction is settled. It
+  doesn't change what has arrived here. `receive_state` also counts just what the sender had.
+- A newcomer starts with its sponsor's knowledge, safe point and items.
+- The safe point never moves backward, and `safe_point` agrees with `is_safe`.
+- A release passes an operation exactly when the matrix confirms that every member who is waited for
+  has seen it, and that all the member had at some moment since has arrived here.
+- A release stops waiting for a member only if it's evicted, everyone who is still waited for knows
+  that, and all that they had by then has arrived here.
+- A release does pass an operation if every current member is known to have it, to have none that
+  isn't here, and to know of every eviction.
 - A release returns exactly the held items behind the safe point, and keeps the rest. No other call
   loses one. Nothing can be held behind the safe point, so no operation's items come out twice.
-- A release stops waiting for an evicted member only when the matrix shows that everyone who is still
-  waited for knows of the eviction, and that all they had by then has arrived here.
 - An eviction is never undone. Whatever the evicted member sends is refused and changes nothing, and
   a replica that knows it's evicted can't stamp, receive or admit.
+- `stamp`, `receive`, `hold`, `absorb`, `receive_state`, `admit` and `evict` succeed exactly when
+  their claims say, which includes noticing an old save or a lost sponsor. A refusal changes nothing,
+  except that after `:must_rejoin` the replica counts itself as evicted.
 
-That a newcomer's identity is new to its sponsor is checked on every call.
+The proofs are made with items of type Text, and those of one tracker's changes with Int too. Stet
+proves generic code one type at a time. The package only stores, copies and returns an item.
+
+## What's checked at run time
+- A tracker that's read from JSON or bytes is refused if it holds an item that was released or whose
+  operation never arrived, if its safe point is past what a current member is known to have seen, or
+  if its views contradict each other. A report is refused if it contradicts itself about evictions.
+  No call can make such a tracker or report, which is proved. Damage that leaves a save consistent
+  isn't noticed, so keep a checksum if your storage needs one.
+- That a newcomer's identity is new to its sponsor is checked on every call.
 
 ## What's only tested
-That the matrix is true of the other replicas is only tested. So is what follows for a whole group:
-that every member really has a released item, that no concurrent operation arrives afterward, and
-that everything is released once the members catch up. The tests play random histories with lost and
-late messages, admissions and evictions, and compare each tracker with what really happened. The
-holdouts, the formats, and noticing an old save or a lost sponsor are only tested too.
+- That the members of a group do catch up once their messages get through, so that everything is
+  released, and that nobody is evicted or told to rejoin without cause.
+- The holdouts, `held_count`, which founders `new` lists, and which reason most refusals give.
+- That what's written as JSON or bytes reads back the same.
+
+The tests play random histories with lost and late messages, admissions, evictions, and trackers
+that are saved and reloaded, and compare each tracker with what really happened.
 
 ## Cost
 A report has a counter for each current member and each author that there has ever been, so evicted
