@@ -147,5 +147,5 @@ fn Tracker.learn(edit self, report: Report) -> List<Column> {
 fn add_shelves<Item: Owned>(edit shelves: List<Shelf<Item>>, size: Size) {
   claim shelves.size == max(size, old shelves.size) and are_same_items(shelves, old shelves)
 
-  while shelves.size < size { shelves.push(Shelf.new()) }
+  for _ in shelves.size..size { shelves.push(Shelf.new()) }
 }
