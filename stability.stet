@@ -71,6 +71,7 @@ pub type Tracker<Item: Owned> {
   sponsors: List<Member>,
 }
   claim @matrix.rows.size == @roster.size and @shelves.size == @roster.size
+  claim @matrix.is_consistent()
   claim every sponsor in @sponsors {
     @roster.position(sponsor) is some(column) and column < @matrix.me
   }

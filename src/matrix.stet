@@ -20,11 +20,6 @@ pub type Matrix {
     if slot is some(row) { @own.is_at_least(row.confirmed) }
   }
   claim @own.seen.is_at_least(@safe)
-  // Otherwise the next newcomer would start with operations that it never made, or as evicted.
-  claim @own.fits(@rows.size)
-  claim every slot in @rows {
-    if slot is some(row) { @could_have_heard(row.heard) }
-  }
 
 pub Matrix is Json, Bytes
 
@@ -43,8 +38,16 @@ pub fn Matrix.view_of(self, member: Column) -> read View? {
   if member == @me { @own } else { @rows[member]?.heard }
 }
 
+// Whether its views agree with each other, and count nothing for a member who doesn't exist yet.
+// Otherwise the next newcomer would start with operations that it never made, or as evicted.
+pub spec fn Matrix.is_consistent(self) -> Bool {
+  @own.fits(@rows.size) and every slot in @rows {
+    if slot is some(row) { @could_have_heard(row.heard) }
+  }
+}
+
 // Nobody has more of our operations than we've made, and we know of each eviction that we hear of.
-pub spec fn Matrix.could_have_heard(self, view: View) -> Bool {
+spec fn Matrix.could_have_heard(self, view: View) -> Bool {
   view.seen.is_within(@rows.size)
     and view.seen.at(@me) <= @own.seen.at(@me)
     and @own.evicted.is_at_least(view.evicted)
@@ -58,17 +61,13 @@ pub fn Matrix.see(edit self, author: Column, counter: Counter) {
 }
 
 // Records that all of these operations have arrived.
-pub fn Matrix.see_all(edit self, seen: Vector) {
-  proved require seen.is_within(@rows.size)
-
-  @own.seen.merge(seen)
-}
+pub fn Matrix.see_all(edit self, seen: Vector) { @own.seen.merge(seen) }
 
 // Records what another member knew at some moment.
 pub fn Matrix.hear(edit self, member: Column, view: View) {
   require member < @rows.size
-  proved require @could_have_heard(view)
   claim @differs_only_in_rows(old self)
+  claim if (old self).is_consistent() and (old self).could_have_heard(view) { @is_consistent() }
   claim every other, slot in old @rows {
     if other == member and slot is some(earlier) {
       @rows[other] is some(row) and row.has_heard(earlier, view)
@@ -87,30 +86,42 @@ pub fn Matrix.hear(edit self, member: Column, view: View) {
 // Records the views in another replica's report, given our column for each of theirs.
 pub fn Matrix.hear_all(edit self, views: [View?], columns: [Column]) {
   require views.size == columns.size
-  proved require are_distinct(columns) and every column in columns { column < @rows.size }
-  proved require every slot in views {
-    if slot is some(view) {
-      view.seen.at_ours(columns, @me) <= @own.seen.at(@me) and every column: Column {
-        view.evicted.at_ours(columns, column) <= @own.evicted.at(column)
-      }
-    }
-  }
-
+  spec are_plausible = (old self).is_consistent() and (old self).could_hear_all(views, columns)
+  claim if are_plausible { @is_consistent() }
   claim @differs_only_in_rows(old self)
-  claim every member, slot in @rows { has_heard(slot, (old @rows)[member], views, columns, member) }
+  claim if are_distinct(columns) {
+    every member, slot in @rows { has_heard(slot, (old @rows)[member], views, columns, member) }
+  }
 
   for theirs, slot in views {
     invariant @differs_only_in_rows(old self)
-    invariant every member, now in @rows {
-      if columns.find(member) is some(position) and position < theirs {
-        has_heard(now, (old @rows)[member], views, columns, member)
-      } else {
-        now == (old @rows)[member]
+    invariant if are_plausible { @is_consistent() }
+    invariant if are_distinct(columns) {
+      every member, now in @rows {
+        if columns.find(member) is some(position) and position < theirs {
+          has_heard(now, (old @rows)[member], views, columns, member)
+        } else {
+          now == (old @rows)[member]
+        }
       }
     }
 
+    if columns[theirs] >= @rows.size { panic("each member in a report has been given a row") }
     if slot is some(view) { @hear(columns[theirs], view.renumbered(columns)) }
   }
+}
+
+// Whether each of another replica's views, in our numbering, is one that we could have heard.
+pub spec fn Matrix.could_hear_all(self, views: [View?], columns: [Column]) -> Bool {
+  are_distinct(columns)
+    and (every column in columns { column < @rows.size })
+    and every slot in views {
+      if slot is some(view) {
+        view.seen.at_ours(columns, @me) <= @own.seen.at(@me) and every column: Column {
+          view.evicted.at_ours(columns, column) <= @own.evicted.at(column)
+        }
+      }
+    }
 }
 
 // Whether a member's row is an earlier one with whatever a report says of that member.
@@ -138,21 +149,12 @@ pub spec fn Matrix.differs_only_in_rows(self, other: Matrix) -> Bool {
 }
 
 // Starts to wait for newcomers, who get the next columns.
-pub fn Matrix.grow_to(edit self, size: Size) {
-  // Nobody has seen anything of theirs yet.
-  claim every slot in @rows {
-    if slot is some(row) { row.heard.seen.at(old @rows.size) == 0 }
-  }
-
-  @rows.grow_to(size, Row.new())
-}
+pub fn Matrix.grow_to(edit self, size: Size) { @rows.grow_to(size, Row.new()) }
 
 // Turns a copy of a sponsor's matrix into its newcomer's.
 pub fn Matrix.hand_to(edit self, newcomer: Column) {
   require newcomer < @rows.size
-  proved require every slot in @rows {
-    if slot is some(row) { row.heard.seen.at(newcomer) <= @own.seen.at(newcomer) }
-  }
+  claim if (old self).is_consistent() and (old self).has_all_made_by(newcomer) { @is_consistent() }
 
   var sponsor = Row.new()
   sponsor.hear(@own)
@@ -161,17 +163,20 @@ pub fn Matrix.hand_to(edit self, newcomer: Column) {
   @me = newcomer
 }
 
+// Whether nobody is known to have an operation of this author's that isn't here.
+spec fn Matrix.has_all_made_by(self, author: Column) -> Bool {
+  every slot in @rows {
+    if slot is some(row) { row.heard.seen.at(author) <= @own.seen.at(author) }
+  }
+}
+
 pub fn Matrix.evict(edit self, member: Column) {
   require member < @rows.size
 
   @own.evicted.raise(member, 1)
 }
 
-pub fn Matrix.evict_all(edit self, evicted: Vector) {
-  proved require every column: Column { evicted.at(column) <= Int(column < @rows.size) }
-
-  @own.evicted.merge(evicted)
-}
+pub fn Matrix.evict_all(edit self, evicted: Vector) { @own.evicted.merge(evicted) }
 
 // Evicts each newcomer, from this column on, who isn't known to have all that's behind the safe
 // point. Its sponsor must have gone back to an old save, so it could bring deleted data back.
@@ -182,7 +187,11 @@ pub fn Matrix.evict_stale(edit self, first_newcomer: Column) {
       == ((old @own).has_evicted(member) or (member >= first_newcomer and @is_stale(member)))
   }
 
+  claim if (old self).is_consistent() { @is_consistent() }
+
   for member in first_newcomer..@rows.size {
+    invariant if (old self).is_consistent() { @is_consistent() }
+
     if @rows[member] is some(row) and not row.heard.seen.covers(@safe) { @evict(member) }
   }
 }

@@ -2,7 +2,7 @@
 
 import bytes { Bytes }
 import json { Json }
-import ./vector { Column, Vector, are_distinct }
+import ./vector { Column, Vector }
 
 // What one member knew at one moment.
 pub data View {
@@ -37,8 +37,6 @@ pub fn View.merge(edit self, other: View) {
 }
 
 pub fn View.renumbered(self, columns: [Column]) -> View {
-  proved require are_distinct(columns)
-
   View { seen: @seen.renumbered(columns), evicted: @evicted.renumbered(columns) }
 }
 

@@ -56,8 +56,9 @@ pub fn Vector.intersect(edit self, other: Vector) {
 
 // Converts a vector from another replica's numbering, given our column for each of theirs.
 pub fn Vector.renumbered(self, columns: [Column]) -> Vector {
-  proved require are_distinct(columns)
-  claim every column: Column { result.at(column) == @at_ours(columns, column) }
+  claim if are_distinct(columns) {
+    every column: Column { result.at(column) == @at_ours(columns, column) }
+  }
 
   var ours = Vector { counters: List.filled(columns.size, 0) }
   for theirs, column in columns { ours.raise(column, @at(theirs)) }

@@ -61,7 +61,6 @@ pub fn Tracker.admit<Item: Owned + Copy>(edit self, name: Str) -> Tracker<Item> 
   @roster.add(member)
   @shelves.push(Shelf.new())
   @matrix.grow_to(column + 1)
-
   @matrix.hear(column, @matrix.own)
   var newcomer = copy self
   newcomer.matrix.hand_to(column)

@@ -138,7 +138,11 @@ fn Tracker.learn(edit self, report: Report) -> List<Column> {
   columns = enroll(edit @roster, report.roster)
   add_shelves(edit @shelves, @roster.size)
   @matrix.grow_to(@roster.size)
+  prove @matrix.is_consistent()
   @matrix.evict_all(report.sender_view().evicted.renumbered(columns))
+
+  // The report has no eviction that its sender doesn't know of, and no lost operation of ours.
+  prove @matrix.is_consistent() and @matrix.could_hear_all(report.views, columns)
   @matrix.hear_all(report.views, columns)
   @matrix.evict_stale(first_newcomer)
   columns
