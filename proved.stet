@@ -74,7 +74,6 @@ pub proof fn nothing_concurrent_arrives(
 
   claim history.state(made).seen(stamp.author) >= stamp.counter
 
-  history.state(made).basics()
   history.never_forgets(min(here, later), max(here, later))
   if history.state(here).knows_of(author) {
     history.knows_by_then(here, made, :seen(stamp))

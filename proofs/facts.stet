@@ -255,6 +255,4 @@ proof fn Tracker.older_word_carries_over(
   require @keeps_columns(earlier) and @has_no_new_older_views(earlier)
   require @has_older_word(member, fact, made)
   claim earlier.has_word(member, fact, made)
-
-  unfold earlier.has_word(member, fact, made)
 }

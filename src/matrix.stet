@@ -94,8 +94,6 @@ pub fn Matrix.hear_all(edit self, views: [View?], columns: [Column]) {
   }
 
   for theirs, slot in views {
-    invariant @differs_only_in_rows(old self)
-    invariant if are_plausible { @is_consistent() }
     invariant if are_distinct(columns) {
       every member, now in @rows {
         if columns.find(member) is some(position) and position < theirs {
@@ -155,6 +153,9 @@ pub fn Matrix.grow_to(edit self, size: Size) { @rows.grow_to(size, Row.new()) }
 pub fn Matrix.hand_to(edit self, newcomer: Column) {
   require newcomer < @rows.size
   claim if (old self).is_consistent() and (old self).has_all_made_by(newcomer) { @is_consistent() }
+  claim every member: Column {
+    if @is_stale(member) { (old self).is_stale(member) }
+  }
 
   var sponsor = Row.new()
   sponsor.hear(@own)
@@ -190,8 +191,6 @@ pub fn Matrix.evict_stale(edit self, first_newcomer: Column) {
   claim if (old self).is_consistent() { @is_consistent() }
 
   for member in first_newcomer..@rows.size {
-    invariant if (old self).is_consistent() { @is_consistent() }
-
     if @rows[member] is some(row) and not row.heard.seen.covers(@safe) { @evict(member) }
   }
 }
@@ -240,15 +239,9 @@ pub fn Matrix.advance(edit self) {
 
   @settle_evictions()
 
-  // These save the prover a long search.
+  // This saves the prover a long search.
   prove every member, slot in old @rows {
     if slot is not none and @rows[member] is none { @all_confirm_eviction(member) }
-  }
-
-  prove every author: Column {
-    every counter: Counter {
-      if (old self).is_common(author, counter) { @all_confirm(author, counter) }
-    }
   }
 
   @safe.merge(@confirmed_by_all())
