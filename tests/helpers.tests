@@ -10,6 +10,10 @@ pub fn one_of_four(name: Str) -> Tracker<Text> {
   Tracker<Text>.new("notes", name, ["ann", "bob", "cy", "dee"])
 }
 
+pub fn one_of_five(name: Str) -> Tracker<Text> {
+  Tracker<Text>.new("notes", name, ["ann", "bob", "cy", "dee", "eve"])
+}
+
 pub fn names(tracker: Tracker<Text>) -> List<Text> { tracker.members().map(member => member.name) }
 
 // Makes an operation, and holds its marker.

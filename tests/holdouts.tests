@@ -1,5 +1,5 @@
 import stability { Holdout }
-import ./helpers { delete, one_of_four, one_of_three, one_of_two }
+import ./helpers { delete, one_of_five, one_of_four, one_of_three, one_of_two }
 
 fn described(holdouts: [Holdout]) -> List<Text> {
   holdouts.map(holdout => "{holdout.member} {holdout.reason.name} {holdout.items}")
@@ -70,4 +70,23 @@ test "nobody is named for an eviction that an item isn't waiting on" {
   for report in [bob.report(), dee.report()] { ann.absorb(report) }
   ann.evict(dee.me())
   expect described(ann.holdouts()) == ["cy not_seen 1"]
+}
+
+test "a member isn't named for missing an eviction that makes no difference" {
+  var ann = one_of_five("ann"), bob = one_of_five("bob")
+  var cy = one_of_five("cy"), eve = one_of_five("eve")
+  _ = eve.receive(delete(edit ann, "milk"), ann.me())
+  ann.evict(one_of_five("dee").me())
+  news_of_dee = ann.report()
+  bob.receive_state(news_of_dee)
+  cy.receive_state(news_of_dee)
+  for report in [bob.report(), cy.report(), eve.report()] { ann.absorb(report) }
+
+  // Bob still listens to Cy, but Cy has the deletion and has shut Dee out.
+  ann.evict(cy.me())
+  holdouts = ann.holdouts()
+  eve.absorb(news_of_dee)
+  ann.absorb(eve.report())
+  expect ann.release() == ["milk"]
+  expect described(holdouts) == ["eve unaware_of_eviction 1"]
 }
