@@ -1,7 +1,6 @@
 // Works out who is keeping operations from becoming safe, and why.
 
 import ./matrix { Matrix }
-import ./row { Row }
 import ./vector { Column, Counter, Vector }
 
 pub type Reason =
@@ -9,7 +8,8 @@ pub type Reason =
   | not_seen
   // The member has said all that's needed, but operations that it had by then aren't here yet.
   | operations_missing
-  // The items wait for an evicted member, and this one isn't known to have heard of every eviction.
+  // The items wait for an evicted member, whose operations could still get in through this one,
+  // since it isn't known to have heard of an eviction.
   | unaware_of_eviction
 
 pub data Delay { member: Column, reason: Reason }
@@ -17,24 +17,26 @@ pub data Delay { member: Column, reason: Reason }
 // Counts the items that each current member holds up for each reason. `waiting` has the items'
 // counters in ascending order, by author. The matrix has to be freshly advanced.
 pub fn count(matrix: Matrix, waiting: Map<Column, List<Counter>>) -> Map<Delay, Int> {
-  cleared = cleared_by_evicted(matrix)
+  var answers = Map<Vector, Vector>()
   var counts = Map<Delay, Int>()
   for member, slot in matrix.rows {
     row = slot else continue
     if matrix.own.has_evicted(member) { continue }
-    on_eviction = eviction_reason(row, matrix.own.evicted)
+    cleared_by_heard = cleared_by(matrix, row.heard.evicted, edit answers)
+    cleared_by_confirmed = cleared_by(matrix, row.confirmed.evicted, edit answers)
     for author, counters in waiting {
       // The items are in order, so those with one reason are together. This starts from the newest.
-      stages: [(Counter, Reason?); 3] = [
+      stages: [(Counter, Reason); 4] = [
         (row.heard.seen.at(author), :not_seen),
         (row.confirmed.seen.at(author), :operations_missing),
-        (cleared.at(author), on_eviction),
+        (cleared_by_heard.at(author), :unaware_of_eviction),
+        (cleared_by_confirmed.at(author), :operations_missing),
       ]
 
       var rest = counters[..]
-      for (limit, cause) in stages {
+      for (limit, reason) in stages {
         first_beyond = rest.partition_point(counter => counter <= limit)
-        if cause is some(reason) and first_beyond < rest.size {
+        if first_beyond < rest.size {
           edit total = counts.get_or_insert(Delay { member, reason }, 0)
           total = total.checked_add(rest.size - first_beyond) else panic("the items fit in memory")
         }
@@ -47,21 +49,26 @@ pub fn count(matrix: Matrix, waiting: Map<Column, List<Counter>>) -> Map<Delay, 
   counts
 }
 
-// The operations that don't wait for any evicted member.
-fn cleared_by_evicted(matrix: Matrix) -> Vector {
-  var cleared = matrix.own.seen
+// The operations that no evicted member holds up through someone who knows of just these evictions.
+// That one still listens to the other evicted members, and so to whomever they listen to. The
+// answers are kept, since most members know of the same evictions.
+fn cleared_by(matrix: Matrix, evicted: Vector, edit answers: Map<Vector, Vector>) -> Vector {
+  if answers.get(evicted) is some(answer) { return answer }
+
+  var cleared = matrix.own.seen, shut_out = copy evicted
+  var unreached = List<Column>()
   for member, slot in matrix.rows {
-    if slot is some(row) and matrix.own.has_evicted(member) {
-      cleared.intersect(row.confirmed.seen)
-    }
+    if slot is not none and matrix.own.has_evicted(member) { unreached.push(member) }
   }
 
-  cleared
-}
+  while unreached.find_where(member => shut_out.at(member) == 0) is some(next) {
+    decreases unreached.size
 
-// Why a member keeps these evictions from being settled, if it does.
-fn eviction_reason(row: Row, evicted: Vector) -> Reason? {
-  if not row.heard.evicted.covers(evicted) { return :unaware_of_eviction }
-  if not row.confirmed.evicted.covers(evicted) { return :operations_missing }
-  none
+    row = matrix.rows[unreached.swap_remove(next)] else panic("only members with rows are listed")
+    cleared.intersect(row.confirmed.seen)
+    shut_out.intersect(row.confirmed.evicted)
+  }
+
+  answers[evicted] = cleared
+  cleared
 }
