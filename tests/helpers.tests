@@ -1,4 +1,4 @@
-import stability { Stamp, Tracker }
+import stability { Report, Stamp, Tracker }
 
 pub fn one_of_two(name: Str) -> Tracker<Text> { Tracker<Text>.new("notes", name, ["ann", "bob"]) }
 
@@ -21,4 +21,8 @@ pub fn delete(edit tracker: Tracker<Text>, marker: Str) -> Stamp {
   stamp = tracker.stamp()
   tracker.hold(stamp, marker)
   stamp
+}
+
+pub fn take_in<Item: Owned>(edit tracker: Tracker<Item>, report: Report, has_state: Bool) {
+  if has_state { tracker.receive_state(report) } else { tracker.absorb(report) }
 }

@@ -1,7 +1,7 @@
 // The ways in which a replica that nobody evicted finds that it has to rejoin.
 
 import stability { Member, Tracker }
-import ./helpers { delete, names, one_of_three, one_of_two }
+import ./helpers { delete, names, one_of_three, one_of_two, take_in }
 
 test "a newcomer whose sponsor was evicted before vouching for it has to rejoin" {
   var ann = one_of_three("ann"), bob = one_of_three("bob"), cy = one_of_three("cy")
@@ -111,4 +111,30 @@ test "a newcomer who was admitted from an old save, and lacks a released item, h
   expect names(ann) == ["ann", "bob"]
   expect ann.receive(cy.stamp(), cy.me()) fails :evicted(_)
   expect cy.absorb(ann.report()) fails :must_rejoin
+}
+
+// Ann has released "milk". This returns her, and Bob as he was before he saw it.
+fn ann_and_restored_bob() -> (Tracker<Text>, Tracker<Text>) {
+  var ann = one_of_two("ann"), bob = one_of_two("bob")
+  restored = copy bob
+  _ = bob.receive(delete(edit ann, "milk"), ann.me())
+  ann.absorb(bob.report())
+  expect ann.release() == ["milk"]
+  (ann, restored)
+}
+
+test "a member who carries on from an old save can't get in what's concurrent with a release" {
+  var (ann, restored) = ann_and_restored_bob()
+  concurrent = if each(false, true) {
+    restored.stamp()
+  } else {
+    var newcomer = restored.admit("cy")
+    newcomer.stamp()
+  }
+
+  _ = restored.receive(concurrent, concurrent.author)
+  expect take_in(edit ann, restored.report(), has_state: each(false, true)) fails :evicted(_)
+  expect ann.receive(concurrent, restored.me()) fails :evicted(_)
+  expect ann.seen(concurrent.author) == 0 and names(ann) == ["ann"]
+  expect restored.absorb(ann.report()) fails :must_rejoin
 }

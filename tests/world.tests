@@ -4,6 +4,7 @@
 import bytes
 import json
 import stability { Member, Reason, Report, Stamp, Tracker }
+import ./helpers { take_in }
 
 pub data Replica {
   tracker: Tracker<Stamp>,  // Each operation's item is its own stamp.
@@ -136,10 +137,6 @@ pub fn World.deliver_report(edit self, at: Int, message: Message, has_state: Boo
   if has_state {
     for stamp in message.seen.difference(replica.seen) { @apply(at, stamp) }
   }
-}
-
-fn take_in(edit tracker: Tracker<Stamp>, report: Report, has_state: Bool) {
-  if has_state { tracker.receive_state(report) } else { tracker.absorb(report) }
 }
 
 // Everything that one replica has gets through to another.
