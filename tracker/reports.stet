@@ -76,6 +76,7 @@ pub fn Tracker.absorb(edit self, report: Report) fails Refusal {
   }
 
   claim if succeeds { @has_absorbed(old self, report) }
+  claim @has_no_stale_news(old self, report)
 
   // Hearing of an operation isn't receiving it.
   claim every author: Member { @seen(author) == (old self).seen(author) }
@@ -103,6 +104,7 @@ pub fn Tracker.receive_state(edit self, report: Report) fails Refusal {
   }
 
   claim if succeeds { @has_absorbed(old self, report) }
+  claim @has_no_stale_news(old self, report)
   claim every author: Member {
     sent = if succeeds { report.heard_seen(report.sender(), author) } else { 0 }
     @seen(author) == max((old self).seen(author), sent)

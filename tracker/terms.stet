@@ -148,6 +148,19 @@ pub spec fn Tracker.has_absorbed(self, earlier: Tracker<Item>, report: Report) -
     and every stamp: Stamp { @is_safe(stamp) == earlier.is_safe(stamp) }
 }
 
+// Whether this has gained a member, or an operation of a sender's, only if that sender had all that
+// was safe here. Otherwise they could bring deleted data back. The report may be anything at all.
+pub spec fn Tracker.has_no_stale_news(self, earlier: Tracker<Item>, report: Report) -> Bool {
+  sender = report.sender()
+  has_gained = @seen(sender) > earlier.seen(sender)
+    or any member: Member { @knows_of(member) and not earlier.knows_of(member) }
+  if has_gained {
+    every stamp: Stamp {
+      if earlier.is_safe(stamp) { stamp.counter <= report.heard_seen(sender, stamp.author) }
+    }
+  }
+}
+
 // Whether a report shows that this replica can't go on as a member.
 pub spec fn Tracker.is_ousted_by(self, report: Report) -> Bool {
   report.heard_evicted(report.sender(), @me()) or @is_orphan_in(report) or @is_overrated_in(report)
