@@ -6,10 +6,11 @@
   agree on an eviction before it makes one.
 - **What happens to an evicted member's last operations?** Those that reached a remaining member
   before it heard of the eviction are kept, and everyone waits for them. The rest are lost.
-- **What about a newcomer whose sponsor had gone back to an old save?** It may lack an operation
-  whose items have been released. A replica that sees this evicts the newcomer, but not the sponsor,
-  whose report looks just like a late one. Operations that either of them made meanwhile can still
-  get in through other members, and break rule 2.
+- **Must the rules survive a replica that carries on from an old save?** Today that's caught only in
+  the ways listed below. Its operations can still break rule 2, or reuse a stamp, if they come with no
+  report, through another member, or after it has caught up. If it admits a name again, two replicas
+  can be one Member. Its newcomer may hold items up until it's evicted. Closing all that would need
+  stamps that carry their history, and a fresh random number at each start.
 
 ## Rules that must always hold
 1. Nothing is released until every current member has seen it, including a newcomer that this
@@ -33,5 +34,9 @@
 - A newcomer whose sponsor is evicted stays a member only if a remaining member heard of it first.
   Otherwise it has to rejoin.
 - Nothing makes a silent member time out. It holds items up until somebody evicts it.
-- A refused call changes nothing, except that after `:must_rejoin` the replica counts itself as
-  evicted, and its reports tell the others so.
+- A replica has to rejoin if a message credits it with an operation or an eviction that it lacks.
+- A member is evicted, and its report refused, if that report lacks a safe operation and yet has a
+  new operation of the member's own, or a newcomer. A newcomer who is heard of through someone else
+  is evicted if it lacks a safe operation.
+- Any other refused call changes nothing, except that after `:must_rejoin` the replica counts itself
+  as evicted, and its reports tell the others so.

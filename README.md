@@ -51,9 +51,8 @@ A `Member`, `Stamp`, `Report` or `Tracker` can be written and read by the `json`
 - **Pass on other members' operations,** and name the true sender. An evicted member's last
   operations can only arrive through someone else.
 - **Save the tracker together with the data, before you send anything that came from it.** A replica
-  that goes back to an older save has to rejoin. The tracker notices that when a message shows it,
-  but it can't always. A newcomer that it admits is evicted by anyone who has released something
-  that the newcomer lacks.
+  that goes back to an older save has to rejoin, and so does a founder that has lost its save. The
+  trackers often notice one that carries on instead, and shut it out, but not always (NOTES.md).
 - **Trust the members, and authenticate them yourself.** A false report can cause an early release.
 - **If you merge whole states,** skip an entry that you lack and whose stamp `is_safe`, since it's
   one that you've forgotten.
@@ -102,7 +101,9 @@ members get the same 53-bit fingerprint. Its trackers and reports never pass thr
   a replica that knows it's evicted can't stamp, receive or admit.
 - `stamp`, `receive`, `hold`, `absorb`, `receive_state`, `admit` and `evict` succeed exactly when
   their claims say, which includes noticing an old save or a lost sponsor. A refusal changes nothing,
-  except that after `:must_rejoin` the replica counts itself as evicted.
+  except to evict this replica with `:must_rejoin`, or a sender who has carried on from an old save.
+- A report or a state whose sender lacks a safe operation brings in no member, and no operation of
+  that sender's, even if it came from an old save.
 
 The proofs are made with items of type Text, and those of one tracker's changes with Int too. Stet
 proves generic code one type at a time. The package only stores, copies and returns an item.

@@ -37,7 +37,7 @@ pub fn after_report(before: Replica, sender: Replica, has_state: Bool) -> (Repli
   var after = copy before
   report = sender.report()
   (if has_state { after.receive_state(report) } else { after.absorb(report) }) catch _ {
-    proof after.dropping_out_follows(before)
+    proof after.refusing_follows(before, sender.me())
     return (after, false)
   }
 

@@ -170,8 +170,10 @@ internal proof fn Tracker.blank_has_no_facts(self) {
   }
 }
 
-internal proof fn Tracker.dropping_out_follows(self, earlier: Tracker<Item>) {
-  require identical(self, earlier) or @has_only_evicted(earlier, @me())
+internal proof fn Tracker.refusing_follows(self, earlier: Tracker<Item>, sender: Member) {
+  require identical(self, earlier)
+    or @has_only_evicted(earlier, @me())
+    or @has_only_evicted(earlier, sender)
   claim @follows(earlier, earlier)
 }
 

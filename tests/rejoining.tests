@@ -95,22 +95,22 @@ test "a newcomer whose own sponsor stays is a member, though that one's sponsor 
 }
 
 test "a newcomer who was admitted from an old save, and lacks a released item, has to rejoin" {
-  var ann = one_of_two("ann"), bob = one_of_two("bob")
+  var ann = one_of_three("ann"), bob = one_of_three("bob"), cy = one_of_three("cy")
   var restored = copy bob
-  _ = bob.receive(delete(edit ann, "milk"), ann.me())
-  ann.absorb(bob.report())
+  milk = delete(edit ann, "milk")
+  _ = bob.receive(milk, ann.me())
+  _ = cy.receive(milk, ann.me())
+  for report in [bob.report(), cy.report()] { ann.absorb(report) }
   expect ann.release() == ["milk"]
 
-  var cy = restored.admit("cy")
-  if each(false, true) {
-    ann.absorb(restored.report())
-  } else {
-    ann.receive_state(restored.report())
-  }
+  // Cy has released nothing, so he passes the newcomer on.
+  var dee = restored.admit("dee")
+  cy.absorb(restored.report())
+  take_in(edit ann, cy.report(), has_state: each(false, true))
 
-  expect names(ann) == ["ann", "bob"]
-  expect ann.receive(cy.stamp(), cy.me()) fails :evicted(_)
-  expect cy.absorb(ann.report()) fails :must_rejoin
+  expect names(ann) == ["ann", "bob", "cy"]
+  expect ann.receive(dee.stamp(), dee.me()) fails :evicted(_)
+  expect dee.absorb(ann.report()) fails :must_rejoin
 }
 
 // Ann has released "milk". This returns her, and Bob as he was before he saw it.
@@ -137,4 +137,10 @@ test "a member who carries on from an old save can't get in what's concurrent wi
   expect ann.receive(concurrent, restored.me()) fails :evicted(_)
   expect ann.seen(concurrent.author) == 0 and names(ann) == ["ann"]
   expect restored.absorb(ann.report()) fails :must_rejoin
+}
+
+test "a report from before a release is only late, and evicts nobody" {
+  var (ann, earlier_bob) = ann_and_restored_bob()
+  take_in(edit ann, earlier_bob.report(), has_state: each(false, true))
+  expect names(ann) == ["ann", "bob"]
 }

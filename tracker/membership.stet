@@ -79,6 +79,42 @@ pub fn Tracker.evict(edit self, member: Member) fails Refusal {
   @matrix.evict(@column_of(member))
 }
 
+// Evicts a sender who has carried on from an old save. Just refusing its report would leave
+// `receive` open to its operations.
+fn Tracker.check_not_restored(edit self, report: Report) {
+  if not @is_sender_restored(report) { return }
+  sender = report.sender()
+  if sender == @me() { @drop_out() }
+  @matrix.evict(@column_of(sender))
+  fail Refusal.evicted(sender)
+}
+
+// A report that's only late may lack a safe operation too. But then it has no news, since all that
+// its sender did before seeing that operation was here by the time that it was released.
+fn Tracker.is_sender_restored(self, report: Report) -> Bool {
+  claim result == report.shows_restore_to(self)
+
+  has_news = report.sender_view().seen.at(report.sender_column) > @seen(report.sender())
+    or not @roster.has_all(report.roster)
+  has_news and @has_released_beyond(report)
+}
+
+fn Tracker.has_released_beyond(self, report: Report) -> Bool {
+  claim result == report.lacks_what_is_safe_at(self)
+
+  for column in 0..@roster.size {
+    author = @roster.key_at(column)
+    theirs = report.roster.position(author).map(at => report.sender_view().seen.at(at)) else 0
+    safe = @matrix.safe.at(column)
+    if theirs < safe {
+      prove @is_safe(Stamp { author, counter: safe })
+      return true
+    }
+  }
+
+  false
+}
+
 // Drops out if a report shows that this replica can't go on as a member.
 fn Tracker.check_standing(edit self, report: Report) {
   if report.evicts(@me()) or @is_stranded(report) or @has_lost_state(report) { @drop_out() }

@@ -60,21 +60,24 @@ pub fn Tracker.report(self) -> Report {
 }
 
 // Learns what a report's sender knew, both firsthand and from others, including who has joined and
-// who has been evicted. If it says that this replica is out, this fails with :must_rejoin.
+// who has been evicted. If it says that this replica is out, this fails with :must_rejoin. If it
+// shows that its sender has carried on from an old save, this evicts the sender and fails.
 pub fn Tracker.absorb(edit self, report: Report) fails Refusal {
   claim if (old self).is_cut_off_from(report.sender()) { fails and identical(self, old self) }
   claim if (old self).listens_to(report.sender()) {
-    if (old self).is_ousted_by(report) { fails :must_rejoin } else { succeeds }
+    if report.shows_restore_to(old self) {
+      (if report.sender() == @me() { fails :must_rejoin } else { fails :evicted(_) })
+        and @has_only_evicted(old self, report.sender())
+    } else if (old self).is_ousted_by(report) {
+      fails :must_rejoin and @has_only_evicted(old self, @me())
+    } else {
+      succeeds
+    }
   } else {
     fails and identical(self, old self)
   }
 
-  claim if fails :must_rejoin {
-    @has_only_evicted(old self, @me())
-  } else if fails {
-    identical(self, old self)
-  }
-
+  claim if fails :must_rejoin { @has_only_evicted(old self, @me()) }
   claim if succeeds { @has_absorbed(old self, report) }
   claim @has_no_stale_news(old self, report)
 
@@ -82,6 +85,7 @@ pub fn Tracker.absorb(edit self, report: Report) fails Refusal {
   claim every author: Member { @seen(author) == (old self).seen(author) }
 
   @check_sender(report.sender())
+  @check_not_restored(report)
   @check_standing(report)
   _ = @learn(report)
 }
@@ -92,17 +96,19 @@ pub fn Tracker.absorb(edit self, report: Report) fails Refusal {
 pub fn Tracker.receive_state(edit self, report: Report) fails Refusal {
   claim if (old self).is_cut_off_from(report.sender()) { fails and identical(self, old self) }
   claim if (old self).listens_to(report.sender()) and not (old self).is_too_late_for(report) {
-    if (old self).is_ousted_by(report) { fails :must_rejoin } else { succeeds }
+    if report.shows_restore_to(old self) {
+      (if report.sender() == @me() { fails :must_rejoin } else { fails :evicted(_) })
+        and @has_only_evicted(old self, report.sender())
+    } else if (old self).is_ousted_by(report) {
+      fails :must_rejoin and @has_only_evicted(old self, @me())
+    } else {
+      succeeds
+    }
   } else {
     fails and identical(self, old self)
   }
 
-  claim if fails :must_rejoin {
-    @has_only_evicted(old self, @me())
-  } else if fails {
-    identical(self, old self)
-  }
-
+  claim if fails :must_rejoin { @has_only_evicted(old self, @me()) }
   claim if succeeds { @has_absorbed(old self, report) }
   claim @has_no_stale_news(old self, report)
   claim every author: Member {
@@ -112,6 +118,7 @@ pub fn Tracker.receive_state(edit self, report: Report) fails Refusal {
 
   @check_sender(report.sender())
   @check_none_settled(report)
+  @check_not_restored(report)
   @check_standing(report)
   columns = @learn(report)
   @matrix.see_all(report.sender_view().seen.renumbered(columns))

@@ -161,6 +161,20 @@ pub spec fn Tracker.has_no_stale_news(self, earlier: Tracker<Item>, report: Repo
   }
 }
 
+// Whether its sender has an operation of its own or a member that's new to a tracker, and yet lacks
+// something that's safe there. Only a replica that went back to an old save can (proved.stet).
+pub spec fn Report.shows_restore_to<Item: Owned>(self, tracker: Tracker<Item>) -> Bool {
+  @lacks_what_is_safe_at(tracker)
+    and (@heard_seen(@sender(), @sender()) > tracker.seen(@sender())
+      or any member: Member { @knows_of(member) and not tracker.knows_of(member) })
+}
+
+spec fn Report.lacks_what_is_safe_at<Item: Owned>(self, tracker: Tracker<Item>) -> Bool {
+  any stamp: Stamp {
+    tracker.is_safe(stamp) and stamp.counter > @heard_seen(@sender(), stamp.author)
+  }
+}
+
 // Whether a report shows that this replica can't go on as a member.
 pub spec fn Tracker.is_ousted_by(self, report: Report) -> Bool {
   report.heard_evicted(report.sender(), @me()) or @is_orphan_in(report) or @is_overrated_in(report)
