@@ -75,6 +75,7 @@ with admissions and evictions, and with messages that are lost, repeated or late
   newcomer that it only hears of later has had them from its start.
 - Once an operation is safe, no concurrent one arrives, even from an evicted member or a newcomer.
 - `seen_by` never credits a member with an operation that the member lacks.
+- However late a report is, its sender is never taken for one who went back to an old save.
 
 That proof stops at the trackers. A member "has" an operation when its tracker has counted it, so
 applying it is up to your program. It takes for granted that each report is one that a tracker made,

@@ -5,7 +5,7 @@
 // goes back to an old save. The numbers are positions of its events, each a replica's state.
 
 import ./proofs/history { History }
-import ./stability { Member, Stamp }
+import ./stability { Member, Report, Stamp }
 
 // Every member that a replica counts as current really has each operation that's safe there.
 pub proof fn members_have_what_is_safe(history: History, here: Int, there: Int, stamp: Stamp) {
@@ -91,4 +91,21 @@ pub proof fn seen_by_is_true(history: History, here: Int, there: Int, stamp: Sta
 
   reader = history.who(there)
   history.word_holds_now(here, there, :seen(stamp), history.state(here).heard_seen(reader, reader))
+}
+
+// However late a report is, its sender isn't evicted for having gone back to an old save.
+pub proof fn late_reports_show_no_restore(history: History, here: Int, there: Int, report: Report) {
+  require history.has(here) and history.has(there) and report.is_from(history.state(there))
+  require history.state(here).listens_to(history.who(there))
+  claim not report.shows_restore_to(history.state(here))
+
+  if report.shows_restore_to(history.state(here)) {
+    prove every stamp: Stamp {
+      if history.state(here).is_safe(stamp) {
+        history.state(there).seen(stamp.author) >= stamp.counter
+      }
+    } by {
+      history.knows_by_then(here, there, :seen(stamp))
+    }
+  }
 }

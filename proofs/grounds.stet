@@ -147,14 +147,16 @@ proof fn History.stays_justified(self, at: Int, member: Member, fact: Fact) {
 }
 
 // A member that's waited for knows what the holder counts on now, and it did by the time that it
-// made any operation that the holder lacks.
+// made any operation that the holder lacks, or met anyone whom the holder doesn't know.
 pub proof fn History.knows_by_then(self, holder: Int, at: Int, fact: Fact) {
   require @has(holder) and @has(at)
 
   spec member = @who(at)
 
   require @state(holder).counts_on(fact) and @state(holder).waits_for(member)
-  require @is_current(at) or @state(at).seen(member) > @state(holder).seen(member)
+  require @is_current(at)
+    or @state(at).seen(member) > @state(holder).seen(member)
+    or not @is_no_news(at, to: holder)
 
   claim @state(at).knows(fact)
 

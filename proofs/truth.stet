@@ -25,7 +25,7 @@ pub spec fn History.is_current(self, at: Int) -> Bool {
 }
 
 // Whether everyone who was known of at one event is known of at another.
-spec fn History.is_no_news(self, news: Int, to: Int) -> Bool {
+pub spec fn History.is_no_news(self, news: Int, to: Int) -> Bool {
   require @has(news) and @has(to)
 
   every member: Member {
