@@ -1,0 +1,54 @@
+// A program that merges whole states, just as README.md says to.
+
+import stability { Stamp, Tracker }
+
+// The latest change to an entry wins.
+data Change { stamp: Stamp, time: Int, entry: Text, is_marker: Bool }
+
+fn Change.rank(self) -> (Int, Text) { (@time, @stamp.author.name) }
+
+data Store { tracker: Tracker<Stamp>, clock: Int = 0, latest: Map<Text, Change> = Map() }
+
+fn Store.new(name: Str) -> Store {
+  Store { tracker: Tracker<Stamp>.new("stores", name, ["ann", "bob", "cy"]) }
+}
+
+fn Store.write(edit self, entry: Str, is_marker: Bool) -> Change {
+  @clock += 1
+  change = Change { stamp: @tracker.stamp(), time: @clock, entry, is_marker }
+  @apply(change)
+  change
+}
+
+fn Store.apply(edit self, change: Change) {
+  if @latest.get(change.entry) is some(latest) and latest.rank() >= change.rank() { return }
+  @latest[change.entry] = change
+  if change.is_marker { @tracker.hold(change.stamp, change.stamp) }
+}
+
+fn Store.merge(edit self, other: Store) {
+  @tracker.receive_state(other.tracker.report())
+  for entry, change in other.latest {
+    if @latest.has(entry) or not @tracker.is_safe(change.stamp) { @apply(change) }
+  }
+
+  @clock = max(@clock, other.clock)
+  released = @tracker.release()
+  @latest.retain((_, change) => not released.has(change.stamp))
+}
+
+test "a late state doesn't bring back an entry that lost to a forgotten marker" {
+  var ann = Store("ann"), bob = Store("bob"), cy = Store("cy")
+  _ = ann.write("milk", is_marker: false)
+  late = copy ann
+  _ = cy.write("milk", is_marker: true)
+  ann.merge(cy)
+  bob.merge(cy)
+  cy.merge(ann)
+  cy.merge(bob)
+  expect cy.latest.is_empty()
+
+  // Ann's entry isn't safe, since Bob has never seen it.
+  cy.merge(late)
+  expect cy.latest.is_empty()
+}
