@@ -1,5 +1,6 @@
 // A program that merges whole states, just as README.md says to.
 
+import random
 import stability { Stamp, Tracker }
 
 // The latest change to an entry wins.
@@ -51,4 +52,30 @@ test "a late state doesn't bring back an entry that lost to a forgotten marker" 
   // Ann's entry isn't safe, since Bob has never seen it.
   cy.merge(late)
   expect cy.latest.is_empty()
+}
+
+test "a store has the entries that it would if it never forgot a marker" (seed: u64) {
+  entries: [Str] = ["milk", "eggs"]
+  var rng = random.new(seed), stores = [Store("ann"), Store("bob"), Store("cy")]
+  var sent = List<Store>(), changes = List<Change>()
+  for _ in 0..100 {
+    at = rng.below(stores.size)
+    sent.push(stores[rng.below(stores.size)])
+    edit store = stores[at]
+    match rng.below(4) {
+      0 => changes.push(store.write(entries[rng.below(2)], is_marker: rng.below(2) == 0))
+      1 => store.merge(sent[rng.below(sent.size)])
+      else => store.merge(sent[sent.size - 1])
+    }
+
+    arrived = changes.filter(each => each.stamp.counter <= store.tracker.seen(each.stamp.author))
+    for entry in entries {
+      winner = arrived.filter(each => each.entry == entry).max_by(each => each.rank()) else continue
+      if winner.is_marker and store.tracker.is_safe(winner.stamp) {
+        expect not store.latest.has(entry)
+      } else {
+        expect store.latest.get(entry) == winner
+      }
+    }
+  }
 }
