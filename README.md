@@ -54,8 +54,10 @@ A `Member`, `Stamp`, `Report` or `Tracker` can be written and read by the `json`
   that goes back to an older save has to rejoin, and so does a founder that has lost its save. The
   trackers often notice one that carries on instead, and shut it out, but not always (NOTES.md).
 - **Trust the members, and authenticate them yourself.** A false report can cause an early release.
-- **If you merge whole states,** skip an entry that you lack and whose stamp `is_safe`, since it's
-  one that you've forgotten.
+- **If you merge whole states,** first pick out the entries and markers whose stamp's counter is
+  above `seen(author)`. Then call `receive_state`, and if it succeeds, merge and hold just those.
+  You've had the others, so one that you lack was deleted, even if its stamp isn't safe yet.
+  tests/merging.tests has an example.
 
 | If you get | Then |
 |-|-|

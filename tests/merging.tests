@@ -28,10 +28,9 @@ fn Store.apply(edit self, change: Change) {
 }
 
 fn Store.merge(edit self, other: Store) {
+  news = other.latest.values().filter(each => each.stamp.counter > @tracker.seen(each.stamp.author))
   @tracker.receive_state(other.tracker.report())
-  for entry, change in other.latest {
-    if @latest.has(entry) or not @tracker.is_safe(change.stamp) { @apply(change) }
-  }
+  for change in news { @apply(change) }
 
   @clock = max(@clock, other.clock)
   released = @tracker.release()

@@ -92,7 +92,7 @@ pub fn Tracker.absorb(edit self, report: Report) fails Refusal {
 
 // For replicas that send their whole data instead of operations, along with a report made at the
 // same moment. This absorbs the report, and counts every operation that its sender had as received.
-// Merge the data only if it succeeds.
+// Merge the data only if it succeeds, and skip whatever `seen` had counted before the call.
 pub fn Tracker.receive_state(edit self, report: Report) fails Refusal {
   claim if (old self).is_cut_off_from(report.sender()) { fails and identical(self, old self) }
   claim if (old self).listens_to(report.sender()) and not (old self).is_too_late_for(report) {
