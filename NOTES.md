@@ -6,6 +6,11 @@
   agree on an eviction before it makes one.
 - **What happens to an evicted member's last operations?** Those that reached a remaining member
   before it heard of the eviction are kept, and everyone waits for them. The rest are lost.
+- **Should a replica believe a member that it has never heard of?** It doesn't. So one that was away
+  while everyone it knew was replaced refuses the whole group, and can't even learn that it's evicted,
+  until it's shown an old report from someone it knows. If it evicts their sponsors instead, the
+  newcomers have to rejoin, and lose what only they had. The alternative is for each report to carry
+  its sender's chain of sponsors, which changes its format.
 - **Must the rules survive a replica that carries on from an old save?** Today that's caught only in
   the ways listed below. Its operations can still break rule 2, or reuse a stamp, if they come with no
   report, through another member, or after it has caught up. If it admits a name again, two replicas

@@ -39,7 +39,7 @@ with an eviction and a rejoining.
 | `release()` | Moves the safe point, and returns the items that are now behind it. |
 | `safe_point()`, `is_safe(stamp)`, `held_count()` | Say how far releases have got. |
 | `holdouts()`, `holdouts_for(stamp)` | Name who holds up how many items, and why. |
-| `admit(name)` | Returns a newcomer's tracker. Send it with a copy of your data. |
+| `admit(name)` | Returns a newcomer's tracker. Send it with a copy of your data, to be installed only once. |
 | `evict(member)` | Shuts a member out. It can come back only through `admit`. |
 | `me()`, `members()`, `is_evicted(member)` | Say who is in the group. |
 | `seen(author)`, `seen_by(reader, author)` | Read the matrix, as to choose what to send a peer. |
@@ -53,6 +53,8 @@ A `Member`, `Stamp`, `Report` or `Tracker` can be written and read by the `json`
 - **Save the tracker together with the data, before you send anything that came from it.** A replica
   that goes back to an older save has to rejoin, and so does a founder that has lost its save. The
   trackers often notice one that carries on instead, and shut it out, but not always (NOTES.md).
+- **Give a newcomer a report that its sponsor made after `admit`,** to pass on to anyone who doesn't
+  know it. Otherwise, once the sponsor is gone, a member who was away may never accept it.
 - **Trust the members, and authenticate them yourself.** A false report can cause an early release.
 - **If you merge whole states,** first pick out the entries and markers whose stamp's counter is
   above `seen(author)`. Then call `receive_state`, and if it succeeds, merge and hold just those.
@@ -65,8 +67,8 @@ A `Member`, `Stamp`, `Report` or `Tracker` can be written and read by the `json`
 | `:operations_missing` | Fetch the operations that it has. It's this replica that is behind. |
 | `:unaware_of_eviction` | Exchange reports with it. |
 | The refusal `:out_of_order` | Fetch the operation that it names, and try again. |
-| `:unknown_member` | Try again after a report from someone who knows the newcomer. |
-| `:evicted` | Drop the message, and reply with a report, so that its sender finds out. |
+| `:unknown_member` | Try again after a known member's report that names the newcomer, such as its sponsor's. |
+| `:evicted` | Drop the message, and reply with a report, so that its sender finds out. Don't reply to a reply, since two members may have evicted each other. |
 | `:must_rejoin` | Send a last report, discard the tracker and the data, and ask a member to `admit` you. |
 
 ## What's proved

@@ -60,3 +60,24 @@ test "two sponsors who admit one name at once make two members" {
   expect names(ann) == ["ann", "bob", "cy", "cy"]
   expect ann.seen_by(bob.me(), first.me()) == 0 and ann.seen_by(bob.me(), second.me()) == 1
 }
+
+test "a newcomer whose sponsor has left can introduce itself with that sponsor's report" {
+  var ann = one_of_two("ann"), bob = one_of_two("bob")
+  var cy = ann.admit("cy")
+  introduction = ann.report()
+  ann.evict(ann.me())
+  cy.absorb(ann.report())
+  is_bob_evicted = each(false, true)
+  if is_bob_evicted { cy.evict(bob.me()) }
+
+  // Bob was away for all of that, and Ann is the only other member that he knows.
+  expect bob.absorb(cy.report()) fails :unknown_member(_)
+
+  bob.absorb(introduction)
+  if is_bob_evicted {
+    expect bob.absorb(cy.report()) fails :must_rejoin
+  } else {
+    bob.absorb(cy.report())
+    expect names(bob) == ["bob", "cy"]
+  }
+}

@@ -60,8 +60,9 @@ pub fn Tracker.report(self) -> Report {
 }
 
 // Learns what a report's sender knew, both firsthand and from others, including who has joined and
-// who has been evicted. If it says that this replica is out, this fails with :must_rejoin. If it
-// shows that its sender has carried on from an old save, this evicts the sender and fails.
+// who has been evicted. If a current member says that this replica is out, this fails with
+// :must_rejoin. If the report shows that its sender has carried on from an old save, this evicts
+// the sender and fails.
 pub fn Tracker.absorb(edit self, report: Report) fails Refusal {
   claim if (old self).is_cut_off_from(report.sender()) { fails and identical(self, old self) }
   claim if (old self).listens_to(report.sender()) {
