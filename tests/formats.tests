@@ -63,3 +63,17 @@ test "a report that makes no sense can't be read" {
   expect json.try_decode<Report>(sample_report()) is not none
   expect json.try_decode<Report>(sample_report().replace(sound, damaged)) is none
 }
+
+test "a save keeps all of an operation's items, in order" {
+  var ann = Tracker<Text>.new("notes", "ann", ["ann"])
+  stamp = delete(edit ann, "milk")
+  for item in ["eggs", "milk"] { ann.hold(stamp, item) }
+
+  var restarted = each(
+    json.decode<Tracker<Text>>(json.encode(ann)),
+    bytes.try_decode<Tracker<Text>>(bytes.encode(ann)) else panic("unreadable"),
+  )
+
+  expect restarted.held_count() == 3
+  expect restarted.release() == ["milk", "eggs", "milk"]
+}

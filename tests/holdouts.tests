@@ -90,3 +90,16 @@ test "a member isn't named for missing an eviction that makes no difference" {
   expect ann.release() == ["milk"]
   expect described(holdouts) == ["eve unaware_of_eviction 1"]
 }
+
+test "each of an operation's items counts, and the counts decide the order" {
+  var ann = one_of_four("ann"), bob = one_of_four("bob"), dee = one_of_four("dee")
+  milk = delete(edit ann, "milk")
+  bob.receive_state(ann.report())
+  _ = delete(edit ann, "eggs")
+  dee.receive_state(ann.report())
+  _ = delete(edit ann, "ham")
+  ann.hold(milk, "cream")
+  for report in [bob.report(), dee.report()] { ann.absorb(report) }
+  expect described(ann.holdouts()) == ["cy not_seen 4", "bob not_seen 2", "dee not_seen 1"]
+  expect described(ann.holdouts_for(milk)) == ["cy not_seen 1"]
+}

@@ -32,3 +32,10 @@ test "nobody has seen anything of a stranger's" {
   expect ann.seen(stranger) == 0 and ann.seen_by(ann.me(), stranger) == 0
   expect ann.seen_by(stranger, ann.me()) is none
 }
+
+test "an early operation is refused with the first one that's missing" {
+  var ann = one_of_two("ann"), bob = one_of_two("bob")
+  stamps = [ann.stamp(), ann.stamp(), ann.stamp(), ann.stamp()]
+  _ = bob.receive(stamps[0], ann.me())
+  expect bob.receive(stamps[3], ann.me()) fails :out_of_order(stability.Stamp { counter: 2, .. })
+}
