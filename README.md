@@ -126,6 +126,7 @@ proves generic code one type at a time. The package only stores, copies and retu
   released, and that nobody is evicted or told to rejoin without cause.
 - The holdouts, `held_count`, which founders `new` lists, and which reason most refusals give.
 - That what's written as JSON or bytes reads back the same.
+- That merging whole states as described above never brings a deleted entry back.
 
 The tests play random histories with lost and late messages, admissions, evictions, and trackers
 that are saved and reloaded, and compare each tracker with what really happened.
