@@ -140,4 +140,4 @@ Receiving, holding and releasing an item take about 0.1 µs in all.
 |-:|-:|-:|-:|-:|
 | 5 | 270 B | 1 µs | 4 µs | 10 ms |
 | 100 | 24 KB | 0.1 ms | 25 µs | 10 ms |
-| 1,000 | 2 MB | 15 ms | 4 ms | 110 ms |
+| 1,000 | 2 MB | 15 ms | 4 ms | 50 ms |

@@ -35,12 +35,11 @@ pub fn count(matrix: Matrix, waiting: Map<Column, List<Counter>>) -> Map<Delay, 
 
       var rest = counters[..]
       for (limit, reason) in stages {
+        newest = rest.last() else break
+        if newest <= limit { continue }
         first_beyond = rest.partition_point(counter => counter <= limit)
-        if first_beyond < rest.size {
-          edit total = counts.get_or_insert(Delay { member, reason }, 0)
-          total = total.checked_add(rest.size - first_beyond) else panic("the items fit in memory")
-        }
-
+        edit total = counts.get_or_insert(Delay { member, reason }, 0)
+        total = total.checked_add(rest.size - first_beyond) else panic("the items fit in memory")
         rest = rest[..first_beyond]
       }
     }
