@@ -3,7 +3,10 @@ import ./world { Format, Message, World }
 
 const names: [Str] = ["ann", "bob", "cy", "dee", "eve"]
 
-fn play(seed: u64) -> World {
+// How a group's members come and go.
+type Turnover = at_will | by_replacement
+
+fn play(seed: u64, turnover: Turnover = :at_will) -> World {
   var rng = random.new(seed), restarts = random.new(~seed), network = List<Message>()
   var world = World.new(names[..2 + rng.below(3)])
 
@@ -12,8 +15,14 @@ fn play(seed: u64) -> World {
   for _ in 0..120 {
     at = rng.below(world.replicas.size)
     other = rng.below(world.replicas.size)
-    if rng.below(100) < churn { world.admit(at, names[rng.below(names.size)]) }
-    if rng.below(100) < churn { world.evict(at, other) }
+    match turnover {
+      :at_will => {
+        if rng.below(100) < churn { world.admit(at, names[rng.below(names.size)]) }
+        if rng.below(100) < churn { world.evict(at, other) }
+      }
+      :by_replacement => if rng.below(40) < churn { world.replace_device(at) }
+    }
+
     match rng.below(6) {
       0 => world.operate(at)
       1 => network.push(world.message_from(at))
@@ -40,6 +49,16 @@ fn play(seed: u64) -> World {
 test "the rules hold in any history" (seed: u64) {
   var world = play(seed)
   world.heal()
+}
+
+test "however devices are replaced, the group stays whole and releases everything" (seed: u64) {
+  var world = play(seed, :by_replacement)
+  world.heal()
+  devices = Set.of(world.replicas.map(replica => replica.tracker.me()))
+  for replica in world.replicas {
+    expect Set.of(replica.tracker.members()) == devices
+    expect replica.released == Set.of(world.pasts.keys())
+  }
 }
 
 // Otherwise the rules could hold just because nothing is ever released.

@@ -25,8 +25,12 @@ pub data Message {
 
 pub data World {
   replicas: List<Replica>,
+  // The last states of replaced devices. The others may still count them as members.
+  wiped: List<Replica> = [],
   // What each operation's author had seen when it made it.
   pasts: Map<Stamp, Set<Stamp>> = Map(),
+  // Who admitted each newcomer.
+  sponsors: Map<Member, Member> = Map(),
   // Each member whose report made a newcomer give up on ever being accepted, and that newcomer.
   strangers: List<(Member, Member)> = [],
 }
@@ -35,6 +39,13 @@ pub fn Replica.is_out(self) -> Bool { @evicted.has(@tracker.me()) }
 
 fn Replica.listens_to(self, sender: Member) -> Bool {
   not @is_out() and @known.has(sender) and not @evicted.has(sender)
+}
+
+// Whom a replica judges a report by: its sender, or else the nearest sponsor that it has heard of.
+fn World.nearest_known(self, replica: Replica, sender: Member) -> Member {
+  var member = sender
+  while not replica.known.has(member) { member = @sponsors[member] }
+  member
 }
 
 pub fn World.new(founders: [Str]) -> World {
@@ -62,6 +73,7 @@ pub fn World.admit(edit self, at: Int, name: Str) {
   if sponsor.is_out() or is_taken { return }
   tracker = sponsor.tracker.admit(name)
   sponsor.known.add(tracker.me())
+  @sponsors[tracker.me()] = sponsor.tracker.me()
   newcomer = Replica { ..sponsor, tracker }
   @replicas.push(newcomer)
 }
@@ -72,6 +84,14 @@ pub fn World.evict(edit self, at: Int, target: Int) {
   if replica.is_out() or not replica.known.has(member) { return }
   replica.tracker.evict(member)
   replica.evicted.add(member)
+}
+
+// A device admits its successor, which evicts it. It's wiped before it can tell anyone.
+pub fn World.replace_device(edit self, at: Int) {
+  successor = @replicas.size
+  @admit(at, "device {@sponsors.size}")
+  @evict(successor, at)
+  @wiped.push(@replicas.swap_remove(at))
 }
 
 pub type Format = json | bytes
@@ -118,14 +138,21 @@ fn World.apply(edit self, at: Int, stamp: Stamp) {
 }
 
 pub fn World.deliver_report(edit self, at: Int, message: Message, has_state: Bool = false) {
+  voucher = @nearest_known(@replicas[at], message.sender)
   edit replica = @replicas[at]
   me = replica.tracker.me()
-  is_welcome = replica.listens_to(message.sender)
+  is_welcome = replica.listens_to(voucher)
   take_in(edit replica.tracker, message.report, has_state) catch refusal {
     if is_welcome {
       expect refusal == :must_rejoin and (message.evicted.has(me) or not message.known.has(me))
       replica.evicted.add(me)
       if not message.evicted.has(me) { @strangers.push((message.sender, me)) }
+    } else if replica.is_out() {
+      expect refusal == :must_rejoin
+    } else if voucher == message.sender {
+      expect refusal == :evicted(message.sender)
+    } else {
+      expect refusal == :unknown_member(message.sender)
     }
 
     return
@@ -161,12 +188,13 @@ pub fn World.release(edit self, at: Int) {
 // Rule 6.
 fn World.check_holdouts(self, replica: Replica) {
   tracker = replica.tracker
+  everyone = @replicas + @wiped
   var counts = Map<(Member, Reason), Int>()
   for stamp in replica.seen {
     holdouts = tracker.holdouts_for(stamp)
     expect holdouts.is_empty() == replica.released.has(stamp)
     expect holdouts.all(holdout => replica.listens_to(holdout.member))
-    for other in @replicas {
+    for other in everyone {
       member = other.tracker.me()
       holdout = holdouts.first_where(each => each.member == member) else {
         expect other.seen.has(stamp) or not replica.listens_to(member)
@@ -186,6 +214,7 @@ fn World.check_holdouts(self, replica: Replica) {
 }
 
 pub fn World.check(self) {
+  everyone = @replicas + @wiped
   for replica in @replicas {
     tracker = replica.tracker
     expect Set.of(tracker.members()) == replica.known.difference(replica.evicted)  // Rule 5.
@@ -196,7 +225,7 @@ pub fn World.check(self) {
 
     // Rule 1. This is checked for ever after, so it covers newcomers who were unheard of at the
     // time.
-    for other in @replicas {
+    for other in everyone {
       if replica.listens_to(other.tracker.me()) { expect other.seen.has_all(replica.released) }
     }
 
