@@ -33,14 +33,13 @@ test "a newcomer starts from its sponsor's safe point and held items" {
   expect cy.release() == ["eggs"]
 }
 
-test "a newcomer is refused until a member has vouched for it" {
+test "a newcomer's operations are refused until a report has introduced it" {
   var ann = one_of_two("ann"), bob = one_of_two("bob")
   var cy = bob.admit("cy")
   stamp = cy.stamp()
-  expect ann.absorb(cy.report()) fails :unknown_member(_)
-  expect ann.receive(stamp, cy.me()) fails :unknown_member(_)
+  expect ann.receive(stamp, each(cy.me(), bob.me())) fails :unknown_member(_)
 
-  ann.absorb(bob.report())
+  ann.absorb(each(bob.report(), cy.report()))
   expect ann.receive(stamp, cy.me()) == :new
 }
 
@@ -71,8 +70,6 @@ test "a newcomer whose sponsor has left can introduce itself with that sponsor's
   if is_bob_evicted { cy.evict(bob.me()) }
 
   // Bob was away for all of that, and Ann is the only other member that he knows.
-  expect bob.absorb(cy.report()) fails :unknown_member(_)
-
   bob.absorb(introduction)
   if is_bob_evicted {
     expect bob.absorb(cy.report()) fails :must_rejoin

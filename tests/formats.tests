@@ -36,7 +36,8 @@ fn sample_report() -> Text {
     `{"name":"bob","incarnation":4380524284526900},`,
     `{"name":"cy","incarnation":4800206039180718}],"sender_column":2,`,
     `"views":[{"seen":{"counters":[1]},"evicted":{"counters":[0,1]}},null,`,
-    `{"seen":{"counters":[1]},"evicted":{"counters":[0,1]}}]}`,
+    `{"seen":{"counters":[1]},"evicted":{"counters":[0,1]}}],`,
+    `"sponsors":[{"name":"ann","incarnation":4380524284526900}]}`,
   ].join("")
 }
 
@@ -62,6 +63,13 @@ test "a report that makes no sense can't be read" {
 
   expect json.try_decode<Report>(sample_report()) is not none
   expect json.try_decode<Report>(sample_report().replace(sound, damaged)) is none
+}
+
+test "a report can't be read if a sponsor is its sender, or isn't listed" {
+  sample = sample_report()
+  sponsor = each(json.decode<Report>(sample).sender(), one_of_three("ann").me())
+  damaged = sample.replace(`"sponsors":[`, `"sponsors":[` + json.encode(sponsor) + ",")
+  expect json.try_decode<Report>(damaged) is none
 }
 
 test "a save keeps all of an operation's items, in order" {

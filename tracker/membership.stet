@@ -173,6 +173,22 @@ fn Tracker.check_sender(self, sender: Member) {
   if @matrix.own.has_evicted(@column_of(sender)) { fail Refusal.evicted(sender) }
 }
 
+// A sender whom this replica has never heard of is judged by the latest sponsor that it has.
+fn Tracker.check_sender_of(edit self, report: Report) {
+  sender = report.sender()
+  if @roster.has(sender) { return @check_sender(sender) }
+  @check_still_member()
+
+  // Going by an earlier sponsor would let an evicted member in again, as its own newcomer.
+  nearest = report.sponsors.last_where(sponsor => @roster.has(sponsor))
+    else fail Refusal.unknown_member(sender)
+  if @is_evicted(nearest) { fail Refusal.unknown_member(sender) }
+
+  // Either of these means that somebody has gone back to an old save.
+  if nearest == @me() { @drop_out() }
+  if @has_released_beyond(report) { fail Refusal.unknown_member(sender) }
+}
+
 // Once an eviction is settled, another operation of that member's could be concurrent with what has
 // been released. Only a replica that had forgotten the eviction would pass one on.
 fn Tracker.check_not_settled(self, author: Member) {

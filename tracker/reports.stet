@@ -10,6 +10,8 @@ pub type Report {
   sender_column: Column,
   // The latest view of each member that the sender knows of, including its own.
   views: List<View?>,
+  // The chain of sponsors from a founder to the sender. Earlier versions' reports have none.
+  sponsors: List<Member> = [],
 }
   claim @views.size == @roster.size
   claim @sender_column < @views.size and @views[@sender_column] is not none
@@ -23,6 +25,9 @@ pub type Report {
         own.has_evicted(column)
       }
     }
+  claim every sponsor in @sponsors {
+    @roster.position(sponsor) is some(column) and column != @sender_column
+  }
 
 pub Report is Json, Bytes
 
@@ -53,19 +58,23 @@ fn Report.evicts(self, member: Member) -> Bool {
 // What this replica knows about every member, itself included. Send one to some other member now
 // and then, even if this replica makes no operations.
 pub fn Tracker.report(self) -> Report {
-  claim result.is_from(self)
+  claim result.is_from(self) and result.lineage() == @lineage()
 
   views = List<View?>.filled_by(@roster.size, member => @matrix.view_of(member))
-  Report { roster: @roster, sender_column: @matrix.me, views }
+  Report { roster: @roster, sender_column: @matrix.me, views, sponsors: @sponsors }
 }
 
 // Learns what a report's sender knew, both firsthand and from others, including who has joined and
 // who has been evicted. If a current member says that this replica is out, this fails with
 // :must_rejoin. If the report shows that its sender has carried on from an old save, this evicts
-// the sender and fails.
+// the sender and fails. A sender whom this replica has never heard of is accepted if the latest of
+// its sponsors that's known here is another current member, and it has all that's safe here.
 pub fn Tracker.absorb(edit self, report: Report) fails Refusal {
   claim if (old self).is_cut_off_from(report.sender()) { fails and identical(self, old self) }
-  claim if (old self).listens_to(report.sender()) {
+  claim (fails :unknown_member(_)) == report.is_from_outsider_to(old self)
+  claim if (old self).has_forgotten_admission_in(report) {
+    fails :must_rejoin
+  } else if (old self).heeds(report) {
     if report.shows_restore_to(old self) {
       (if report.sender() == @me() { fails :must_rejoin } else { fails :evicted(_) })
         and @has_only_evicted(old self, report.sender())
@@ -85,7 +94,7 @@ pub fn Tracker.absorb(edit self, report: Report) fails Refusal {
   // Hearing of an operation isn't receiving it.
   claim every author: Member { @seen(author) == (old self).seen(author) }
 
-  @check_sender(report.sender())
+  @check_sender_of(report)
   @check_not_restored(report)
   @check_standing(report)
   _ = @learn(report)
@@ -96,7 +105,10 @@ pub fn Tracker.absorb(edit self, report: Report) fails Refusal {
 // Merge the data only if it succeeds, and skip whatever `seen` had counted before the call.
 pub fn Tracker.receive_state(edit self, report: Report) fails Refusal {
   claim if (old self).is_cut_off_from(report.sender()) { fails and identical(self, old self) }
-  claim if (old self).listens_to(report.sender()) and not (old self).is_too_late_for(report) {
+  claim (fails :unknown_member(_)) == report.is_from_outsider_to(old self)
+  claim if (old self).has_forgotten_admission_in(report) {
+    fails :must_rejoin
+  } else if (old self).heeds(report) and not (old self).is_too_late_for(report) {
     if report.shows_restore_to(old self) {
       (if report.sender() == @me() { fails :must_rejoin } else { fails :evicted(_) })
         and @has_only_evicted(old self, report.sender())
@@ -117,7 +129,7 @@ pub fn Tracker.receive_state(edit self, report: Report) fails Refusal {
     @seen(author) == max((old self).seen(author), sent)
   }
 
-  @check_sender(report.sender())
+  @check_sender_of(report)
   @check_none_settled(report)
   @check_not_restored(report)
   @check_standing(report)

@@ -16,6 +16,44 @@ pub spec fn Tracker.listens_to(self, sender: Member) -> Bool {
   @knows_of(sender) and not @is_evicted(sender) and not @is_evicted(@me())
 }
 
+// The chain of sponsors from a founder to this replica.
+pub spec fn Tracker.lineage(self) -> [Member] { @sponsors }
+
+// Whether the sponsor at this position is the latest in a lineage that this replica has heard of.
+pub spec fn Tracker.goes_by(self, lineage: [Member], position: Int) -> Bool {
+  0 <= position < lineage.size
+    and @knows_of(lineage[position])
+    and every later in position + 1..lineage.size { not @knows_of(lineage[later]) }
+}
+
+// Whether this replica listens to the latest sponsor in a lineage that it has heard of.
+pub spec fn Tracker.trusts(self, lineage: [Member]) -> Bool {
+  any position, sponsor in lineage { @goes_by(lineage, position) and @listens_to(sponsor) }
+}
+
+// Whether this replica treats a report as a current member's.
+pub spec fn Tracker.heeds(self, report: Report) -> Bool {
+  if @knows_of(report.sender()) { return @listens_to(report.sender()) }
+  @trusts(report.sponsors) and not report.lacks_what_is_safe_at(self)
+}
+
+// Whether a report's sender descends from an admission that this replica made, and doesn't know of.
+pub spec fn Tracker.has_forgotten_admission_in(self, report: Report) -> Bool {
+  not @is_evicted(@me())
+    and not @knows_of(report.sender())
+    and any position, sponsor in report.sponsors {
+      @goes_by(report.sponsors, position) and sponsor == @me()
+    }
+}
+
+// Whether a tracker that's still a member has no grounds to take the sender for one.
+pub spec fn Report.is_from_outsider_to<Item: Owned>(self, tracker: Tracker<Item>) -> Bool {
+  not tracker.is_evicted(tracker.me())
+    and not tracker.knows_of(@sender())
+    and not tracker.has_forgotten_admission_in(self)
+    and not tracker.heeds(self)
+}
+
 // Whether all that has changed since an earlier moment is that an author's next operation arrived.
 pub spec fn Tracker.has_only_received(self, earlier: Tracker<Item>, stamp: Stamp) -> Bool {
   @differs_only_in_own_view(earlier)
@@ -67,6 +105,8 @@ pub spec fn Tracker.heard_evicted(self, reader: Member, member: Member) -> Bool 
 // These say the same of a report's sender, at the time when it made the report.
 
 pub spec fn Report.knows_of(self, member: Member) -> Bool { @roster.has(member) }
+
+pub spec fn Report.lineage(self) -> [Member] { @sponsors }
 
 pub spec fn Report.waits_for(self, member: Member) -> Bool {
   @roster.position(member) is some(column) and @views.get(column) is some(some(_))
