@@ -11,7 +11,7 @@ pub type Call = stamp | receive(Stamp, sender: Member) | hold(Stamp, Text) | rel
 
 // A refusal is ignored, as a careless program would.
 pub fn after_call(before: Replica, call: Call) -> Replica {
-  claim result.me() == before.me() and result.follows(before, before)
+  claim result.is_same_member(before) and result.follows(before, before)
 
   var after = copy before
   match call {
@@ -27,9 +27,9 @@ pub fn after_call(before: Replica, call: Call) -> Replica {
 
 // Gives a replica the sender's report, or its whole state. This also says whether it was accepted.
 pub fn after_report(before: Replica, sender: Replica, has_state: Bool) -> (Replica, Bool) {
-  claim result.0.me() == before.me()
+  claim result.0.is_same_member(before)
   claim if result.1 {
-    before.listens_to(sender.me()) and result.0.follows(before, sender)
+    before.is_open_to(sender) and result.0.follows(before, sender)
   } else {
     result.0.follows(before, before)
   }
@@ -50,7 +50,7 @@ pub data Admission { sponsor: Replica, newcomer: Replica }
 pub fn after_admission(before: Replica, name: Str) -> Admission? {
   claim if result is some(after) {
     after.newcomer.is_newcomer_of(before)
-      and after.sponsor.me() == before.me()
+      and after.sponsor.is_same_member(before)
       and after.sponsor.follows(before, after.newcomer)
   }
 

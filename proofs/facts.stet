@@ -131,7 +131,20 @@ internal spec fn Tracker.has_grounds_since(self, earlier: Tracker<Item>) -> Bool
 
 // Whether this is a newcomer that starts from a sponsor's state.
 internal spec fn Tracker.is_newcomer_of(self, sponsor: Tracker<Item>) -> Bool {
-  not sponsor.knows_of(@me()) and @seen(@me()) == 0 and @follows(sponsor, sponsor)
+  not sponsor.knows_of(@me())
+    and @seen(@me()) == 0
+    and @follows(sponsor, sponsor)
+    and @lineage() == sponsor.lineage() + [sponsor.me()]
+}
+
+// Whether two states are of one member, with the same sponsors.
+internal spec fn Tracker.is_same_member(self, other: Tracker<Item>) -> Bool {
+  @me() == other.me() and @lineage() == other.lineage()
+}
+
+// Whether this may take news from a sender, in its own right or through its sponsors.
+internal spec fn Tracker.is_open_to(self, sender: Tracker<Item>) -> Bool {
+  if @knows_of(sender.me()) { @listens_to(sender.me()) } else { @trusts(sender.lineage()) }
 }
 
 // What's true of any tracker.
@@ -179,6 +192,7 @@ internal proof fn Tracker.refusing_follows(self, earlier: Tracker<Item>, sender:
 
 internal proof fn Tracker.admitting_follows(self, earlier: Tracker<Item>, newcomer: Tracker<Item>) {
   require @me() == earlier.me() and not earlier.knows_of(newcomer.me())
+  require newcomer.lineage() == earlier.lineage() + [earlier.me()]
   require @has_only_admitted(earlier, newcomer.me())
     and newcomer.has_only_admitted(earlier, newcomer.me())
   require @keeps_columns(earlier) and @has_no_new_older_views(earlier)

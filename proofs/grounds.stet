@@ -32,6 +32,17 @@ spec fn History.has_informed_strangers(self, event: Int, holder: Int) -> Bool {
   }
 }
 
+// Whether the holder waits for a member, or else it's a stranger who started among informed ones.
+spec fn History.is_accounted_for(self, member: Member, holder: Int) -> Bool {
+  require @has(holder)
+
+  if @state(holder).knows_of(member) {
+    @state(holder).waits_for(member)
+  } else {
+    @has_informed_strangers(@start_of(member), holder)
+  }
+}
+
 // A member that the holder waits for was informed before it met anyone whom the holder doesn't
 // know.
 proof fn History.informed_before_news(self, holder: Int, before: Int, after: Int) {
@@ -53,18 +64,13 @@ proof fn History.informed_before_news(self, holder: Int, before: Int, after: Int
 }
 
 // No uninformed stranger can become known to a member that the holder waits for. A member hears of
-// a stranger only by admitting it, or from someone it hasn't evicted. By then that member is
-// informed. So its own newcomer is too, and it no longer listens to anyone whom the holder has
-// stopped waiting for.
+// a stranger only by admitting it, from someone it hasn't evicted, or from such a one's descendant.
+// By then that member is informed. So its own newcomer is too, and it no longer listens to anyone
+// whom the holder has stopped waiting for, or goes by such a sponsor.
 proof fn History.strangers_are_informed(self, holder: Int, at: Int) {
   require @has(holder) and @has(at) and @is_justified(holder)
-  require if @state(holder).knows_of(@who(at)) {
-    @state(holder).waits_for(@who(at))
-  } else {
-    @has_informed_strangers(@start_of(@who(at)), holder)
-  }
-
-  decreases at
+  require @is_accounted_for(@who(at), holder)
+  decreases (at, 0)
   claim @has_informed_strangers(at, holder)
 
   member = @who(at)
@@ -91,14 +97,62 @@ proof fn History.strangers_are_informed(self, holder: Int, at: Int) {
 
   prove @is_informed(previous, holder)
   sender = @who(source)
-  if @state(previous).listens_to(sender) {
+  if is_first(@events, source) and @state(source).is_newcomer_of(@state(previous)) {
+    prove @start_of(sender) == source and @is_informed(source, holder)
+  } else if @state(previous).listens_to(sender) {
     @state(holder).basics()
     prove not @state(holder).counts_on(:evicted(sender))
     @knows_of_start(previous, sender)
     @strangers_are_informed(holder, source)
   } else {
-    prove @start_of(sender) == source and @is_informed(source, holder)
+    lineage = @state(source).lineage()
+    prove @state(previous).trusts(lineage) and not @state(previous).knows_of(sender)
+    nearest = lineage.find_last_where(sponsor => @state(previous).knows_of(sponsor)) else -1
+    prove @state(previous).goes_by(lineage, nearest)
+      and @state(previous).listens_to(lineage[nearest])
+    @was_admitted(source)
+    prove @admission_of(sender) < at
+    @descendant_is_accounted_for(holder, previous, source, nearest)
+    @strangers_are_informed(holder, source)
   }
+}
+
+// An informed listener goes only by a sponsor who is accounted for, and the holder can't have given
+// up on anyone later in the lineage, or the listener would know of them. So each of those was
+// admitted by one who is accounted for.
+proof fn History.descendant_is_accounted_for(
+  self,
+  holder: Int,
+  listener: Int,
+  at: Int,
+  nearest: Int,
+) {
+  require @has(holder) and @has(listener) and @has(at) and @is_justified(holder)
+  require @is_informed(listener, holder) and @has_informed_strangers(listener, holder)
+
+  spec lineage = @state(at).lineage()
+
+  require @state(listener).goes_by(lineage, nearest)
+    and @state(listener).listens_to(lineage[nearest])
+  require not @state(listener).knows_of(@who(at))
+  decreases (@admission_of(@who(at)), 1)
+
+  claim @is_accounted_for(@who(at), holder)
+
+  admission = @admission_of(@who(at))
+  @was_admitted(at)
+  sponsor = @who(admission)
+  @state(holder).basics()
+  @state(listener).basics()
+  prove not @state(holder).counts_on(:evicted(@who(at)))
+  if nearest == lineage.size - 1 {
+    prove not @state(holder).counts_on(:evicted(sponsor))
+    @knows_of_start(listener, sponsor)
+  } else {
+    @descendant_is_accounted_for(holder, listener, admission, nearest)
+  }
+
+  @strangers_are_informed(holder, admission)
 }
 
 proof fn History.always_justified(self, at: Int) {

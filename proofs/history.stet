@@ -3,7 +3,7 @@
 // A history keeps every state that any replica has ever been in. A message is the report of one of
 // those states, so it can reach anyone, at any later time, any number of times, or never.
 
-part truth, grounds
+part truth, lineage, grounds
 
 import /stability { Counter, Fact, Member, Refusal }
 import ./calls { Call, Replica }
@@ -17,6 +17,7 @@ pub type History { pub readonly founders: Size, pub readonly events: List<Event>
   claim @founders <= @events.size
   claim every at in 0..@founders { is_founding(@events, @founders, at) }
   claim every at in @founders..@events.size { is_step(@events, at) }
+  claim every at in @founders..@events.size { is_acknowledged(@events, at) }
 
 pub spec fn is_founding(events: [Event], founders: Int, at: Int) -> Bool {
   require 0 <= at < founders <= events.size
@@ -38,12 +39,25 @@ pub spec fn is_step(events: [Event], at: Int) -> Bool {
   sender = events[source].tracker
   if is_first(events, at) { return source == previous and tracker.is_newcomer_of(before) }
 
-  before.me() == tracker.me()
+  tracker.is_same_member(before)
     and is_latest(events, previous, at)
     and tracker.follows(before, sender)
     and (source == previous
-      or before.listens_to(sender.me())
+      or before.is_open_to(sender)
       or (is_first(events, source) and sender.is_newcomer_of(before)))
+}
+
+// If an event is a newcomer's first, then the next is its sponsor's, which has news from it.
+pub spec fn is_acknowledged(events: [Event], at: Int) -> Bool {
+  opaque
+
+  require 0 <= at < events.size
+
+  if is_first(events, at) {
+    at + 1 < events.size
+      and events[at + 1].source == at
+      and events[at + 1].previous == events[at].previous
+  }
 }
 
 // Whether an event is its member's first.
@@ -101,7 +115,7 @@ pub fn History.latest(self, member: Member) -> Size? {
 pub fn History.call(edit self, member: Member, call: Call) {
   previous = @latest(member) else return
   tracker = calls.after_call(@events[previous].tracker, call)
-  @record(Event { tracker, previous, source: previous })
+  @record([Event { tracker, previous, source: previous }])
 }
 
 // Gives a member the report, or the whole state, of any event so far.
@@ -111,7 +125,7 @@ pub fn History.deliver(edit self, member: Member, source: Size, has_state: Bool)
   previous = @latest(member) else return
   (tracker, is_accepted) =
     calls.after_report(@events[previous].tracker, @events[source].tracker, has_state)
-  @record(Event { tracker, previous, source: if is_accepted { source } else { previous } })
+  @record([Event { tracker, previous, source: if is_accepted { source } else { previous } }])
 }
 
 pub fn History.admit(edit self, sponsor: Member, name: Str) {
@@ -119,15 +133,20 @@ pub fn History.admit(edit self, sponsor: Member, name: Str) {
   after = calls.after_admission(@events[previous].tracker, name) else return
   if @latest(after.newcomer.me()) is not none { panic("no two members get the same fingerprint") }
 
-  source = @events.size
-  @record(Event { tracker: after.newcomer, previous, source: previous })
-  @record(Event { tracker: after.sponsor, previous, source })
+  @record([
+    Event { tracker: after.newcomer, previous, source: previous },
+    Event { tracker: after.sponsor, previous, source: @events.size },
+  ])
 }
 
-fn History.record(edit self, event: Event) {
-  proved require is_step(@events + [event], @events.size)
-  claim identical(@events, old @events + [event])
+fn History.record(edit self, more: [Event]) {
+  proved require every at in @events.size..@events.size + more.size {
+    is_step(@events + more, at) and is_acknowledged(@events + more, at)
+  }
 
-  prove every at in @founders..@events.size { is_step(@events + [event], at) }
-  @events.push(event)
+  claim identical(@events, old @events + more)
+
+  prove every at in @founders..@events.size { is_step(@events + more, at) }
+  prove every at in @founders..@events.size { is_acknowledged(@events + more, at) }
+  @events.extend(more)
 }

@@ -38,6 +38,7 @@ pub proof fn History.never_forgets(self, earlier: Int, later: Int) {
   require @has(earlier) and @has(later) and earlier <= later and @who(earlier) == @who(later)
   decreases later
   claim @state(later).extends(@state(earlier))
+  claim @state(later).is_same_member(@state(earlier))
 
   if earlier == later { return }
   unfold is_step(@events, later)

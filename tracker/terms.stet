@@ -269,9 +269,10 @@ pub spec fn Tracker.has_only_admitted(self, sponsor: Tracker<Item>, newcomer: Me
   }
 }
 
-// Whether it has seen nothing and heard nothing, and waits for everyone.
+// Whether it's a founder that has seen nothing and heard nothing, and waits for everyone.
 pub spec fn Tracker.is_blank(self) -> Bool {
-  @matrix.own == View {}
+  @sponsors.is_empty()
+    and @matrix.own == View {}
     and @matrix.safe == Vector {}
     and (every shelf in @shelves { shelf.items.entries().size == 0 })
     and every slot in @matrix.rows {
