@@ -109,3 +109,29 @@ pub proof fn late_reports_show_no_restore(history: History, here: Int, there: In
     }
   }
 }
+
+// A newcomer's report, however late, is treated as a member's while the latest of its sponsors that
+// the replica knows is current. It isn't refused as unknown, or taken for a forgotten admission.
+pub proof fn newcomers_are_heeded(history: History, here: Int, there: Int, report: Report) {
+  require history.has(here) and history.has(there) and history.is_current(here)
+  require report.is_from(history.state(there))
+    and report.lineage() == history.state(there).lineage()
+  require not history.state(here).knows_of(history.who(there))
+  require history.state(here).trusts(report.lineage())
+  claim history.state(here).heeds(report) and not report.is_from_outsider_to(history.state(here))
+  claim not history.state(here).has_forgotten_admission_in(report)
+
+  prove every stamp: Stamp {
+    if history.state(here).is_safe(stamp) {
+      history.state(there).seen(stamp.author) >= stamp.counter
+    }
+  } by {
+    history.descendant_knows(here, there, :seen(stamp))
+  }
+
+  prove every nearest, sponsor in report.lineage() {
+    if history.state(here).goes_by(report.lineage(), nearest) { sponsor != history.who(here) }
+  } by {
+    history.remembers_admissions(here, there, nearest)
+  }
+}

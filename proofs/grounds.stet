@@ -231,3 +231,20 @@ pub proof fn History.stranger_knows(self, holder: Int, meeting: Int, at: Int, fa
   @strangers_are_informed(holder, meeting)
   @never_forgets(@start_of(@who(at)), at)
 }
+
+// So has a stranger whose sponsor the holder trusts, whether or not they ever meet.
+pub proof fn History.descendant_knows(self, holder: Int, at: Int, fact: Fact) {
+  require @has(holder) and @has(at) and @state(holder).counts_on(fact)
+  require @state(holder).trusts(@state(at).lineage()) and not @state(holder).knows_of(@who(at))
+  claim @state(at).knows(fact)
+
+  @always_justified(holder)
+  @state(holder).basics()
+  nearest =
+    @state(at).lineage().find_last_where(sponsor => @state(holder).knows_of(sponsor)) else -1
+  @descendant_is_accounted_for(holder, holder, at, nearest)
+  start = @start_of(@who(at))
+  @state(start).basics()
+  prove @is_informed(start, holder)
+  @never_forgets(start, at)
+}

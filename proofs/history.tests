@@ -31,6 +31,16 @@ test "a history has deletions, admissions, evictions and releases" {
   expect history.now(ann).members() == [ann, cy] and history.now(ann).held_count() == 0
 }
 
+test "a history has a newcomer who introduces itself" {
+  var history = History.new("notes", ["ann", "bob"])
+  [ann, bob] = history.events[0].tracker.members() else panic("there are two")
+  history.admit(ann, "cy")
+  cy = history.now(ann).members()[2]
+  history.call(cy, :evict(ann))
+  history.tell(cy, to: bob)
+  expect history.now(bob).members() == [bob, cy]
+}
+
 test "founders always agree, and a newcomer is always new" (seed: u64) {
   names: [Str] = ["dee", "ann", "cy", "bob"]
   var rng = random.new(seed)

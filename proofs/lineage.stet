@@ -25,3 +25,23 @@ proof fn History.was_admitted(self, at: Int) {
   unfold is_step(@events, admission)
   prove not is_first(@events, admission)
 }
+
+// A member never goes by itself for a stranger, since it knows whom it admitted.
+pub proof fn History.remembers_admissions(self, holder: Int, at: Int, nearest: Int) {
+  require @has(holder) and @has(at) and @is_current(holder)
+
+  spec lineage = @state(at).lineage()
+
+  require @state(holder).goes_by(lineage, nearest) and not @state(holder).knows_of(@who(at))
+  decreases lineage.size
+
+  claim lineage[nearest] != @who(holder)
+
+  admission = @admission_of(@who(at))
+  @was_admitted(at)
+  if @who(admission) == @who(holder) {
+    @never_forgets(admission, holder)
+  } else if nearest < lineage.size - 1 {
+    @remembers_admissions(holder, admission, nearest)
+  }
+}
