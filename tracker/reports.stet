@@ -71,6 +71,7 @@ pub fn Tracker.report(self) -> Report {
 // its sponsors that's known here is another current member, and it has all that's safe here.
 pub fn Tracker.absorb(edit self, report: Report) fails Refusal {
   claim if (old self).is_cut_off_from(report.sender()) { fails and identical(self, old self) }
+  claim if report.is_from_intruder_to(old self) { fails and identical(self, old self) }
   claim (fails :unknown_member(_)) == report.is_from_outsider_to(old self)
   claim if (old self).has_forgotten_admission_in(report) {
     fails :must_rejoin
@@ -105,6 +106,7 @@ pub fn Tracker.absorb(edit self, report: Report) fails Refusal {
 // Merge the data only if it succeeds, and skip whatever `seen` had counted before the call.
 pub fn Tracker.receive_state(edit self, report: Report) fails Refusal {
   claim if (old self).is_cut_off_from(report.sender()) { fails and identical(self, old self) }
+  claim if report.is_from_intruder_to(old self) { fails and identical(self, old self) }
   claim (fails :unknown_member(_)) == report.is_from_outsider_to(old self)
   claim if (old self).has_forgotten_admission_in(report) {
     fails :must_rejoin

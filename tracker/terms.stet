@@ -54,6 +54,18 @@ pub spec fn Report.is_from_outsider_to<Item: Owned>(self, tracker: Tracker<Item>
     and not tracker.heeds(self)
 }
 
+// Whether its sender is a stranger who must never get in. Either it has no member in common with a
+// tracker, or it descends from an evicted sponsor with no current member in between.
+pub spec fn Report.is_from_intruder_to<Item: Owned>(self, tracker: Tracker<Item>) -> Bool {
+  is_foreign = every member: Member { not (@knows_of(member) and tracker.knows_of(member)) }
+  is_disowned = any position, sponsor in @sponsors {
+    tracker.is_evicted(sponsor)
+      and every later in position + 1..@sponsors.size { not tracker.listens_to(@sponsors[later]) }
+  }
+
+  not tracker.knows_of(@sender()) and (is_foreign or is_disowned)
+}
+
 // Whether all that has changed since an earlier moment is that an author's next operation arrived.
 pub spec fn Tracker.has_only_received(self, earlier: Tracker<Item>, stamp: Stamp) -> Bool {
   @differs_only_in_own_view(earlier)
