@@ -1,4 +1,5 @@
 import bytes
+import codec
 import json
 import stability { Report, Stamp, Tracker }
 import ./helpers { delete, one_of_three, one_of_two }
@@ -70,6 +71,21 @@ test "a report can't be read if a sponsor is its sender, or isn't listed" {
   sponsor = each(json.decode<Report>(sample).sender(), one_of_three("ann").me())
   damaged = sample.replace(`"sponsors":[`, `"sponsors":[` + json.encode(sponsor) + ",")
   expect json.try_decode<Report>(damaged) is none
+}
+
+test "nor can such a report be read from bytes" {
+  encoded = codec.hex(bytes.encode(json.decode<Report>(sample_report())))
+
+  // The sponsors come first, so this cuts out Ann's name and incarnation from among them.
+  (before, some(after)) = encoded.cut_text("43616e6e1e34c1e84910900f") else panic("Ann is there")
+  (sponsor, is_readable) = each(
+    ("43626f621e34c1e84910900f", true),   // Bob
+    ("4263791eae65d00fc30d11", false),    // Cy, the sender
+    ("436465651e34c1e84910900f", false),  // Dee, who isn't listed
+  )
+
+  changed = codec.from_hex("{before}{sponsor}{after}") else panic("it's hex")
+  expect (bytes.try_decode<Report>(changed) is not none) == is_readable
 }
 
 test "a save keeps all of an operation's items, in order" {
