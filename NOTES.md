@@ -1,33 +1,22 @@
 # Notes
 
 ## Open questions
-- **Who may evict?** SPEC.md doesn't say. Any current member may, with no vote. So two halves of a
-  partition that evict each other carry on as two groups. A program that can't have that has to
-  agree on an eviction before it makes one.
-- **What happens to an evicted member's last operations?** Those that reached a remaining member
-  before it heard of the eviction are kept, and everyone waits for them. The rest are lost.
-- **Should a replica believe a member that it has never heard of?** It doesn't. So one that was away
-  while everyone it knew was replaced refuses the whole group, and can't even learn that it's evicted,
-  until it's shown an old report from someone it knows. If it evicts their sponsors instead, the
-  newcomers have to rejoin, and lose what only they had. The alternative is for each report to carry
-  its sender's chain of sponsors, which changes its format.
-- **Must the rules survive a replica that carries on from an old save?** Today that's caught only in
-  the ways listed below. Its operations can still break rule 2, or reuse a stamp, if they come with no
-  report, through another member, or after it has caught up. If it admits a name again, two replicas
-  can be one Member. Its newcomer may hold items up until it's evicted. Closing all that would need
-  stamps that carry their history, and a fresh random number at each start.
+None.
 
 ## Rules that must always hold
 1. Nothing is released until every current member has seen it, including a newcomer that this
-   replica hasn't heard of yet.
+   replica hasn't heard of yet, however it becomes known.
 2. Once an item is released, no operation concurrent with it ever arrives here, not even one from
-   an evicted member.
+   an evicted member or a newcomer.
 3. An item is released only once, and is never lost: when the members have caught up with each
    other, it comes out.
 4. The safe point never moves backward.
 5. An evicted member gets back in only from a fresh copy.
 6. While an item is held up, some current member is named for it, and nobody is named without cause.
 7. A save that contradicts itself is refused, and one that a tracker wrote can always be read.
+8. Nobody gets in on the word of a sponsor whom this replica has evicted, or from another group.
+9. Among replicas that keep their latest save, a newcomer's report is never refused as unknown while
+   the latest of its sponsors that's known here is a current member.
 
 ## Other rules
 - Each author's operations are received in order. Ordering those of different authors is left to the
@@ -36,12 +25,27 @@
 - A sponsor refuses a name that a current member has. If a newcomer's copy is lost on its way, evict
   the newcomer and admit it again.
 - Two sponsors who admit one name at the same time make two members with that name.
-- A newcomer whose sponsor is evicted stays a member only if a remaining member heard of it first.
-  Otherwise it has to rejoin.
+- A report from a sender that a replica has never heard of is judged by the latest of the sender's
+  sponsors that it has heard of. The first of these that fits applies:
+  1. There is none, or that sponsor is evicted here: `:unknown_member`, even if an earlier sponsor
+     is current.
+  2. That sponsor is this replica, which has forgotten an admission: `:must_rejoin`.
+  3. The sender lacks an operation that's safe here: `:unknown_member`.
+  4. Otherwise it's treated as a known member's report, and so may tell this replica to rejoin.
+- A replica that knows it's evicted refuses every report with `:must_rejoin`, whoever sent it.
+- `receive` refuses an unknown sender or author until a report has introduced it.
+- A newcomer whose sponsor is evicted stays a member only if a remaining member heard of it before
+  that eviction, or in the same report. Otherwise it has to rejoin, and loses what only it had.
+- Any current member may evict, with no vote. So two halves of a partition that evict each other
+  carry on as two groups. A program that can't have that has to agree on an eviction first.
+- An evicted member's last operations are kept if a remaining member had them before it heard of the
+  eviction, and everyone waits for those. The rest are lost.
 - Nothing makes a silent member time out. It holds items up until somebody evicts it.
+- A replica that goes back to an old save has to rejoin. The rules above needn't survive one that
+  carries on instead, but each check that notices one has to stay.
 - A replica has to rejoin if a message credits it with an operation or an eviction that it lacks.
-- A member is evicted, and its report refused, if that report lacks a safe operation and yet has a
-  new operation of the member's own, or a newcomer. A newcomer who is heard of through someone else
-  is evicted if it lacks a safe operation.
+- A known member is evicted, and its report refused, if that report lacks a safe operation and yet
+  has a new operation of the member's own, or a newcomer. A newcomer who is heard of through someone
+  else is evicted if it lacks a safe operation.
 - Any other refused call changes nothing, except that after `:must_rejoin` the replica counts itself
   as evicted, and its reports tell the others so.

@@ -46,15 +46,21 @@ with an eviction and a rejoining.
 
 A `Member`, `Stamp`, `Report` or `Tracker` can be written and read by the `json` and `bytes` modules.
 
+A report names its sender's sponsor, that member's sponsor, and so on back to a founder. A replica
+that has never heard of the sender accepts it if the latest of those that it knows is a current
+member. So a newcomer introduces itself, even once its sponsor is gone. To replace a device, have
+the old one admit the new one, and the new one evict the old. A member who evicts the old one before
+it has heard of the new one refuses the new one too, unless another member introduces it.
+
+Saves and reports from before reports named sponsors still read, but such a report is accepted only
+by those who know its sender. Those versions can read today's reports as JSON, and not as bytes.
+
 ## What your program has to do
 - **Send reports now and then from every member,** even one that only reads.
 - **Pass on other members' operations,** and name the true sender. An evicted member's last
   operations can only arrive through someone else.
 - **Save the tracker together with the data, before you send anything that came from it.** A replica
-  that goes back to an older save has to rejoin, and so does a founder that has lost its save. The
-  trackers often notice one that carries on instead, and shut it out, but not always (NOTES.md).
-- **Give a newcomer a report that its sponsor made after `admit`,** to pass on to anyone who doesn't
-  know it. Otherwise, once the sponsor is gone, a member who was away may never accept it.
+  that goes back to an older save has to rejoin, and so does a founder that has lost its save.
 - **Trust the members, and authenticate them yourself.** A false report can cause an early release.
 - **If you merge whole states,** first pick out the entries and markers whose stamp's counter is
   above `seen(author)`. Then call `receive_state`, and if it succeeds, merge and hold just those.
@@ -67,19 +73,32 @@ A `Member`, `Stamp`, `Report` or `Tracker` can be written and read by the `json`
 | `:operations_missing` | Fetch the operations that it has. It's this replica that is behind. |
 | `:unaware_of_eviction` | Exchange reports with it. |
 | The refusal `:out_of_order` | Fetch the operation that it names, and try again. |
-| `:unknown_member` | Try again after a known member's report that names the newcomer, such as its sponsor's. |
+| `:unknown_member` | From `receive`, absorb the sender's report and try again. If a report is refused, drop it. Another member's report may yet introduce its sender. |
 | `:evicted` | Drop the message, and reply with a report, so that its sender finds out. Don't reply to a reply, since two members may have evicted each other. |
 | `:must_rejoin` | Send a last report, discard the tracker and the data, and ask a member to `admit` you. |
+
+### If a replica carries on from an old save
+The trackers often notice, and shut it out, but not always. Its operations can get through if they
+come with no report, through another member, or after it has caught up. While it goes unnoticed:
+- It may lack an operation that the others have released, or make one that's concurrent with it.
+  Either can bring deleted data back.
+- It may use a stamp again. Whoever has the first operation drops the second as a duplicate, so the
+  replicas' data can differ for good.
+- If it admits a name again, two replicas can be one `Member`, and make the same stamps.
+- Its newcomer may be refused as unknown, or hold items up until it's evicted.
 
 ## What's proved
 ### Of a whole group
 proved.stet has these. They hold for any number of real trackers that make any calls in any order,
-with admissions and evictions, and with messages that are lost, repeated or late.
+with admissions, evictions and newcomers who introduce themselves, and with messages that are lost,
+repeated or late.
 - Every member that a replica counts as current really has each operation behind its safe point. A
   newcomer that it only hears of later has had them from its start.
 - Once an operation is safe, no concurrent one arrives, even from an evicted member or a newcomer.
 - `seen_by` never credits a member with an operation that the member lacks.
 - However late a report is, its sender is never taken for one who went back to an old save.
+- While the latest of a newcomer's sponsors that a member knows is current there, the newcomer's
+  report is treated as a known member's, and never refused as unknown.
 
 That proof stops at the trackers. A member "has" an operation when its tracker has counted it, so
 applying it is up to your program. It takes for granted that each report is one that a tracker made,
@@ -92,6 +111,9 @@ members get the same 53-bit fingerprint. Its trackers and reports never pass thr
 - A report says just what its sender knows. Absorbing it raises each other member's counters to what
   the report says of that same member, and no further, unless that member's eviction is settled. It
   doesn't change what has arrived here. `receive_state` also counts just what the sender had.
+- An unknown sender's report is refused, and changes nothing, if it has no member in common with the
+  replica, or if its sender descends from a sponsor who is evicted there, with no current member in
+  between.
 - A newcomer starts with its sponsor's knowledge, safe point and items.
 - The safe point never moves backward, and `safe_point` agrees with `is_safe`.
 - A release passes an operation exactly when the matrix confirms that every member who is waited for
@@ -116,25 +138,30 @@ proves generic code one type at a time. The package only stores, copies and retu
 ## What's checked at run time
 - A tracker that's read from JSON or bytes is refused if it holds an item that was released or whose
   operation never arrived, if its safe point is past what a current member is known to have seen, or
-  if its views contradict each other. A report is refused if it contradicts itself about evictions.
-  No call can make such a tracker or report, which is proved. Damage that leaves a save consistent
-  isn't noticed, so keep a checksum if your storage needs one.
+  if its views contradict each other. A report is refused if it contradicts itself about evictions,
+  or if one of its sponsors is its sender, or isn't among its members. No call can make such a
+  tracker or report, which is proved. Damage that leaves a save consistent isn't noticed, so keep a
+  checksum if your storage needs one.
 - That a newcomer's identity is new to its sponsor is checked on every call.
 
 ## What's only tested
 - That the members of a group do catch up once their messages get through, so that everything is
   released, and that nobody is evicted or told to rejoin without cause.
 - The holdouts, `held_count`, which founders `new` lists, and which reason most refusals give.
-- That what's written as JSON or bytes reads back the same.
+- That what's written as JSON or bytes reads back the same, and that older saves and reports read.
+- That a group stays whole however its devices are replaced, and that groups with different names
+  have no member in common.
 - That merging whole states as described above never brings a deleted entry back.
 
-The tests play random histories with lost and late messages, admissions, evictions, and trackers
-that are saved and reloaded, and compare each tracker with what really happened.
+The tests play random histories with lost and late messages, admissions, evictions, replaced
+devices, and trackers that are saved and reloaded, and compare each tracker with what really
+happened.
 
 ## Cost
 A report has a counter for each current member and each author that there has ever been, so evicted
-members still cost a little. These were measured by bench/main.stet, with a million items held.
-Receiving, holding and releasing an item take about 0.1 µs in all.
+members still cost a little. So does each of its sender's sponsors. These were measured by
+bench/main.stet, with a million items held. Receiving, holding and releasing an item take about
+0.1 µs in all.
 
 | Members | A report, as bytes | Making and absorbing it | A release of nothing | `holdouts()` |
 |-:|-:|-:|-:|-:|
