@@ -144,8 +144,11 @@ proof fn History.descendant_is_accounted_for(
   sponsor = @who(admission)
   @state(holder).basics()
   @state(listener).basics()
+
+  // The listener knows of every eviction that the holder has settled, but not of this member.
   prove not @state(holder).counts_on(:evicted(@who(at)))
   if nearest == lineage.size - 1 {
+    // And it hasn't evicted this sponsor.
     prove not @state(holder).counts_on(:evicted(sponsor))
     @knows_of_start(listener, sponsor)
   } else {
@@ -239,12 +242,10 @@ pub proof fn History.descendant_knows(self, holder: Int, at: Int, fact: Fact) {
   claim @state(at).knows(fact)
 
   @always_justified(holder)
-  @state(holder).basics()
   nearest =
     @state(at).lineage().find_last_where(sponsor => @state(holder).knows_of(sponsor)) else -1
   @descendant_is_accounted_for(holder, holder, at, nearest)
   start = @start_of(@who(at))
-  @state(start).basics()
   prove @is_informed(start, holder)
   @never_forgets(start, at)
 }

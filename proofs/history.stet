@@ -146,7 +146,5 @@ fn History.record(edit self, more: [Event]) {
 
   claim identical(@events, old @events + more)
 
-  prove every at in @founders..@events.size { is_step(@events + more, at) }
-  prove every at in @founders..@events.size { is_acknowledged(@events + more, at) }
   @events.extend(more)
 }

@@ -23,7 +23,6 @@ proof fn History.was_admitted(self, at: Int) {
   unfold is_step(@events, start)
   unfold is_acknowledged(@events, start)
   unfold is_step(@events, admission)
-  prove not is_first(@events, admission)
 }
 
 // A member never goes by itself for a stranger, since it knows whom it admitted.

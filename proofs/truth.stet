@@ -71,13 +71,11 @@ proof fn History.knows_of_start(self, at: Int, member: Member) {
 
   if at < @founders {
     prove 0 <= start < @founders
-    @state(start).blank_has_no_facts()
     return
   }
 
   unfold is_step(@events, at)
   Event { previous, source, .. } = @events[at]
-  @state(previous).basics()
   if @state(previous).knows_of(member) {
     @knows_of_start(previous, member)
   } else if @state(source).knows_of(member) {
