@@ -17,6 +17,9 @@ None.
 8. Nobody gets in on the word of a sponsor whom this replica has evicted, or from another group.
 9. Among replicas that keep their latest save, a newcomer's report is never refused as unknown while
    the latest of its sponsors that's known here is a current member.
+10. Nobody is voted out unless more than half of the members who are current at the counting replica
+    really voted against it, each over an operation that it isn't known there to have.
+11. A vote alone releases nothing: its target is waited for and listened to until it's evicted.
 
 ## Other rules
 - Each author's operations are received in order. Ordering those of different authors is left to the
@@ -40,7 +43,27 @@ None.
   carry on as two groups. A program that can't have that has to agree on an eviction first.
 - An evicted member's last operations are kept if a remaining member had them before it heard of the
   eviction, and everyone waits for those. The rest are lost.
-- Nothing makes a silent member time out. It holds items up until somebody evicts it.
+- The package has no clock. A silent member holds items up until it's evicted or voted out.
+- Giving up on an operation votes against each current member who isn't known from reports to have
+  it, even its author. It returns them all, including those against whom this replica's vote already
+  stands, and those votes are kept. It's refused for the first of these that fits:
+  1. This replica has to rejoin: `:must_rejoin`.
+  2. The operation hasn't arrived here: `:not_received`.
+  3. It would cast a new vote, and so have votes standing against half or more of the current
+     members, counting itself: `:cut_off`.
+- A vote stands at a replica while its voter and its target are current there, and the target isn't
+  known there to have the operation, which needn't have arrived. No late report revives one.
+- A report carries just the votes that stand at its sender, and brings them only if it's accepted.
+  They survive a save, and a newcomer starts with its sponsor's list, none of which are its own.
+- Several of one voter's votes against a member count as one, for as long as any of them stands. The
+  list shows the first to arrive of those that do.
+- Only a count turns votes into evictions. It evicts the member with the most voters, the first on a
+  tie, if they're more than half of the current members, and then counts again among those who are
+  left. It passes over this replica, and is refused if this replica has to rejoin.
+- Voting orders members by name, and then incarnation. `members()` isn't sorted: it lists them in
+  the order that this replica heard of them.
+- A save or report can't be read if a vote is against its own voter, or if its voter, its target or
+  its operation's author isn't listed. One from an earlier version has no votes.
 - A replica that goes back to an old save has to rejoin. The rules above needn't survive one that
   carries on instead, but each check that notices one has to stay.
 - A replica has to rejoin if a message credits it with an operation or an eviction that it lacks.
