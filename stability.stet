@@ -8,7 +8,7 @@ pub module
 
 must only panic explicitly
 
-part tracker/items, tracker/membership, tracker/reports, tracker/terms, proofs/facts
+part tracker/items, tracker/membership, tracker/reports, tracker/terms, tracker/votes, proofs/facts
 
 import bytes { Bytes }
 import json { Json }
@@ -44,6 +44,7 @@ pub type Refusal =
   | out_of_order(expected: Stamp)
   | not_received(Stamp)
   | already_released(Stamp)
+  | cut_off
 
 Refusal is Shown {
   fn text(self) -> Text {
@@ -56,6 +57,8 @@ Refusal is Shown {
       :out_of_order(expected) => "operation {expected} has to arrive first"
       :not_received(stamp) => "operation {stamp} hasn't been received"
       :already_released(stamp) => "the items of operation {stamp} have already been released"
+      :cut_off =>
+        "half or more of the members are silent, so this replica may be the one that's cut off"
     }
   }
 }
@@ -69,12 +72,15 @@ pub type Tracker<Item: Owned> {
   shelves: List<Shelf<Item>>,
   // The chain of sponsors from a founder to this replica.
   sponsors: List<Member>,
+  // The votes that were cast here or have arrived, in that order. Some may have lapsed since.
+  known_votes: Set<Vote> = Set(),
 }
   claim @matrix.rows.size == @roster.size and @shelves.size == @roster.size
   claim @matrix.is_consistent()
   claim every sponsor in @sponsors {
     @roster.position(sponsor) is some(column) and column < @matrix.me
   }
+  claim every vote in @known_votes { vote.is_among(@roster) }
   // Every current member is known to have seen all that's behind the safe point.
   claim every member in 0..@roster.size {
     @matrix.own.has_evicted(member) or not @matrix.is_stale(member)

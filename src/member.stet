@@ -10,6 +10,9 @@ pub data Member { name: Text, incarnation: u64 }
 
 pub Member is Json, Bytes
 
+// By name, and then incarnation.
+Member is Ordered
+
 Member is Shown {
   fn text(self) -> Text { @name }
 }
