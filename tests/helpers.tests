@@ -1,3 +1,5 @@
+import bytes
+import json
 import stability { Report, Stamp, Tracker }
 
 pub fn one_of_two(name: Str) -> Tracker<Text> { Tracker<Text>.new("notes", name, ["ann", "bob"]) }
@@ -25,4 +27,14 @@ pub fn delete(edit tracker: Tracker<Text>, marker: Str) -> Stamp {
 
 pub fn take_in<Item: Owned>(edit tracker: Tracker<Item>, report: Report, has_state: Bool) {
   if has_state { tracker.receive_state(report) } else { tracker.absorb(report) }
+}
+
+pub type Format = json | bytes
+
+// What's read back from a tracker's save.
+pub fn reopened(tracker: Tracker<Text>, format: Format) -> Tracker<Text> {
+  match format {
+    :json => json.decode<Tracker<Text>>(json.encode(tracker))
+    :bytes => bytes.try_decode<Tracker<Text>>(bytes.encode(tracker)) else panic("unreadable")
+  }
 }

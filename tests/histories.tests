@@ -1,5 +1,6 @@
 import random
-import ./world { Format, Message, World }
+import ./helpers { Format }
+import ./world { Message, World }
 
 const names: [Str] = ["ann", "bob", "cy", "dee", "eve"]
 

@@ -4,7 +4,7 @@
 import bytes
 import json
 import stability { Member, Reason, Report, Stamp, Tracker }
-import ./helpers { take_in }
+import ./helpers { Format, take_in }
 
 pub data Replica {
   tracker: Tracker<Stamp>,  // Each operation's item is its own stamp.
@@ -93,8 +93,6 @@ pub fn World.replace_device(edit self, at: Int) {
   @evict(successor, at)
   @wiped.push(@replicas.swap_remove(at))
 }
-
-pub type Format = json | bytes
 
 // Saves a replica's tracker and carries on with what's read back, as after a restart.
 pub fn World.reload(edit self, at: Int, format: Format) {

@@ -12,6 +12,8 @@ pub type Report {
   views: List<View?>,
   // The chain of sponsors from a founder to the sender. Earlier versions' reports have none.
   sponsors: List<Member> = [],
+  // The votes that stand at the sender, whoever cast them. Earlier versions' reports have none.
+  votes: List<Vote> = [],
 }
   claim @views.size == @roster.size
   claim @sender_column < @views.size and @views[@sender_column] is not none
@@ -28,6 +30,7 @@ pub type Report {
   claim every sponsor in @sponsors {
     @roster.position(sponsor) is some(column) and column != @sender_column
   }
+  claim every vote in @votes { vote.is_among(@roster) }
 
 pub Report is Json, Bytes
 
@@ -61,14 +64,16 @@ pub fn Tracker.report(self) -> Report {
   claim result.is_from(self) and result.lineage() == @lineage()
 
   views = List<View?>.filled_by(@roster.size, member => @matrix.view_of(member))
-  Report { roster: @roster, sender_column: @matrix.me, views, sponsors: @sponsors }
+  votes = @standing_votes()
+  Report { roster: @roster, sender_column: @matrix.me, views, sponsors: @sponsors, votes }
 }
 
-// Learns what a report's sender knew, both firsthand and from others, including who has joined and
-// who has been evicted. If a current member says that this replica is out, this fails with
-// :must_rejoin. If the report shows that its sender has carried on from an old save, this evicts
-// the sender and fails. A sender whom this replica has never heard of is accepted if the latest of
-// its sponsors that's known here is another current member, and it has all that's safe here.
+// Learns what a report's sender knew, both firsthand and from others, including who has joined,
+// who has been evicted and who has voted. If a current member says that this replica is out, this
+// fails with :must_rejoin. If the report shows that its sender has carried on from an old save,
+// this evicts the sender and fails. A sender whom this replica has never heard of is accepted if
+// the latest of its sponsors that's known here is another current member, and it has all that's
+// safe here.
 pub fn Tracker.absorb(edit self, report: Report) fails Refusal {
   claim if (old self).is_cut_off_from(report.sender()) { fails and identical(self, old self) }
   claim if report.is_from_intruder_to(old self) { fails and identical(self, old self) }
@@ -99,6 +104,7 @@ pub fn Tracker.absorb(edit self, report: Report) fails Refusal {
   @check_not_restored(report)
   @check_standing(report)
   _ = @learn(report)
+  @record_votes(report.votes)
 }
 
 // For replicas that send their whole data instead of operations, along with a report made at the
@@ -137,6 +143,7 @@ pub fn Tracker.receive_state(edit self, report: Report) fails Refusal {
   @check_standing(report)
   columns = @learn(report)
   @matrix.see_all(report.sender_view().seen.renumbered(columns))
+  @record_votes(report.votes)
 }
 
 // Takes in an acceptable report, and returns our column for each of its own.
