@@ -8,7 +8,8 @@ pub module
 
 must only panic explicitly
 
-part tracker/items, tracker/membership, tracker/reports, tracker/terms, tracker/votes, proofs/facts
+part tracker/counting, tracker/items, tracker/membership, tracker/reports, tracker/votes
+part tracker/terms, proofs/facts
 
 import bytes { Bytes }
 import json { Json }

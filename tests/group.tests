@@ -39,6 +39,8 @@ pub fn Group.give_up(edit self, voters: [Str], stamp: Stamp, silent: List<Text>)
   for voter in voters { expect names_of(@at(voter).give_up(stamp)) == silent }
 }
 
+pub fn Group.count(edit self, name: Str) -> List<Text> { names_of(@at(name).count_votes()) }
+
 pub fn Group.vote(self, voter: Str, target: Str, stamp: Stamp) -> Vote {
   Vote { voter: @at(voter).me(), target: @at(target).me(), stamp }
 }

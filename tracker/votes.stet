@@ -32,9 +32,6 @@ pub fn Tracker.votes(self) -> List<Vote> {
   votes
 }
 
-// How many voters it takes to evict a member: more than half of the current members.
-pub fn Tracker.votes_needed(self) -> Int { @members().size / 2 + 1 }
-
 // Whether a member is current, and isn't known to have an operation.
 fn Tracker.may_lack(self, member: Member, stamp: Stamp) -> Bool {
   @seen_by(member, stamp.author) is some(seen) and seen < stamp.counter
