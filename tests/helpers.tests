@@ -1,4 +1,5 @@
 import bytes
+import codec
 import json
 import stability { Report, Stamp, Tracker }
 
@@ -38,3 +39,5 @@ pub fn reopened(tracker: Tracker<Text>, format: Format) -> Tracker<Text> {
     :bytes => bytes.try_decode<Tracker<Text>>(bytes.encode(tracker)) else panic("unreadable")
   }
 }
+
+pub fn unhex(hex: Str) -> List<u8> { codec.from_hex(hex) else panic("it's hex") }

@@ -1,10 +1,9 @@
 // What the version before reports named sponsors wrote for Cy, just after Ann admitted her.
 
 import bytes
-import codec
 import json
 import stability { Report, Tracker }
-import ./helpers { names, one_of_two, take_in }
+import ./helpers { names, one_of_two, take_in, unhex }
 
 const report_json = [
   `{"roster":[{"name":"ann","incarnation":4380524284526900},{"name":"bob",`,
@@ -41,8 +40,6 @@ const tracker_hex = [
   "4081d1034082e1382f9681d1034081d1034083ae57c29019f282e1382f9681d1034081d1034082e1382f9681d103",
   "4081d1034082e1382f9681d1034081d10340e0",
 ].join("")
-
-fn unhex(hex: Str) -> List<u8> { codec.from_hex(hex) else panic("it's hex") }
 
 test "an old report is accepted only by those who know its sender" {
   var ann = one_of_two("ann"), bob = one_of_two("bob")
