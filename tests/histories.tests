@@ -5,11 +5,12 @@ import ./world { Message, World }
 const names: [Str] = ["ann", "bob", "cy", "dee", "eve"]
 
 // How a group's members come and go.
-type Turnover = at_will | by_replacement
+type Turnover = at_will | by_replacement | by_vote
 
 fn play(seed: u64, turnover: Turnover = :at_will) -> World {
   var rng = random.new(seed), restarts = random.new(~seed), network = List<Message>()
-  var world = World.new(names[..2 + rng.below(3)])
+  fewest = if turnover == :by_vote { 3 } else { 2 }
+  var world = World.new(names[..fewest + rng.below(3)])
 
   // Some histories have a fixed membership, and in others it changes all the time.
   churn = rng.below(8)
@@ -22,6 +23,12 @@ fn play(seed: u64, turnover: Turnover = :at_will) -> World {
         if rng.below(100) < churn { world.evict(at, other) }
       }
       :by_replacement => if rng.below(40) < churn { world.replace_device(at) }
+      :by_vote => {
+        if rng.below(100) < churn { world.admit(at, names[rng.below(names.size)]) }
+        if rng.below(400) < churn { world.evict(at, other) }
+        if rng.choice(world.pasts.keys().last_items(6)) is some(stamp) { world.give_up(at, stamp) }
+        if rng.below(3) == 0 { world.count_votes(at) }
+      }
     }
 
     match rng.below(6) {
@@ -72,6 +79,24 @@ test "many histories release an evicted member's items before the network is men
     })
 
     if is_eventful { eventful += 1 }
+  }
+
+  expect eventful >= 10
+}
+
+test "the rules hold in any history with votes" (seed: u64) {
+  var world = play(seed, :by_vote)
+  world.heal()
+  for replica in world.replicas {
+    expect replica.is_out() or replica.tracker.votes().is_empty()
+  }
+}
+
+// Otherwise the rules could hold just because no vote ever carries.
+test "many histories vote somebody out" {
+  var eventful = 0
+  for seed in 0..50 {
+    if not play(u64(seed), :by_vote).voted_out.is_empty() { eventful += 1 }
   }
 
   expect eventful >= 10

@@ -3,7 +3,7 @@
 
 import bytes
 import json
-import stability { Member, Reason, Report, Stamp, Tracker }
+import stability { Member, Reason, Report, Stamp, Tracker, Vote }
 import ./helpers { Format, take_in }
 
 pub data Replica {
@@ -12,6 +12,10 @@ pub data Replica {
   released: Set<Stamp> = Set(),
   known: Set<Member>,
   evicted: Set<Member> = Set(),
+  // Each operation that a report has said that a member has.
+  heard: Set<(Member, Stamp)> = Set(),
+  // Every vote that has ever been cast here or arrived, even if it had lapsed.
+  votes: Set<Vote> = Set(),
 }
 
 // A sender as it was when it sent something. The receiver picks which parts of it arrive.
@@ -21,6 +25,8 @@ pub data Message {
   seen: Set<Stamp>,
   known: Set<Member>,
   evicted: Set<Member>,
+  heard: Set<(Member, Stamp)>,
+  votes: Set<Vote>,
 }
 
 pub data World {
@@ -33,12 +39,40 @@ pub data World {
   sponsors: Map<Member, Member> = Map(),
   // Each member whose report made a newcomer give up on ever being accepted, and that newcomer.
   strangers: List<(Member, Member)> = [],
+  voted_out: Set<Member> = Set(),
 }
 
 pub fn Replica.is_out(self) -> Bool { @evicted.has(@tracker.me()) }
 
 fn Replica.listens_to(self, sender: Member) -> Bool {
   not @is_out() and @known.has(sender) and not @evicted.has(sender)
+}
+
+fn Replica.members(self) -> List<Member> {
+  @known.difference(@evicted).keys().sorted_by(member => (member.name, member.incarnation))
+}
+
+fn Replica.knows_that_it_has(self, member: Member, stamp: Stamp) -> Bool {
+  if member == @tracker.me() { @seen.has(stamp) } else { @heard.has((member, stamp)) }
+}
+
+// What others learn from this replica about who has what.
+fn Replica.hearsay(self) -> Set<(Member, Stamp)> {
+  @heard.union(Set.of(@seen.map(stamp => (@tracker.me(), stamp))))
+}
+
+fn Replica.standing_votes(self) -> List<Vote> {
+  @votes.keys().filter(vote => {
+    not @evicted.has(vote.voter)
+      and not @evicted.has(vote.target)
+      and not @knows_that_it_has(vote.target, vote.stamp)
+  })
+}
+
+// One standing vote for each voter against a member.
+fn Replica.votes_against(self, target: Member) -> List<Vote> {
+  votes = @standing_votes().filter(vote => vote.target == target)
+  @members().filter_map(voter => votes.first_where(vote => vote.voter == voter))
 }
 
 // Whom a replica judges a report by: its sender, or else the nearest sponsor that it has heard of.
@@ -73,8 +107,9 @@ pub fn World.admit(edit self, at: Int, name: Str) {
   if sponsor.is_out() or is_taken { return }
   tracker = sponsor.tracker.admit(name)
   sponsor.known.add(tracker.me())
+  for stamp in sponsor.seen { sponsor.heard.add((tracker.me(), stamp)) }
   @sponsors[tracker.me()] = sponsor.tracker.me()
-  newcomer = Replica { ..sponsor, tracker }
+  newcomer = Replica { ..sponsor, tracker, heard: sponsor.hearsay() }
   @replicas.push(newcomer)
 }
 
@@ -84,6 +119,48 @@ pub fn World.evict(edit self, at: Int, target: Int) {
   if replica.is_out() or not replica.known.has(member) { return }
   replica.tracker.evict(member)
   replica.evicted.add(member)
+}
+
+pub fn World.give_up(edit self, at: Int, stamp: Stamp) {
+  edit replica = @replicas[at]
+  voter = replica.tracker.me()
+  members = replica.members()
+  silent = members.filter(member => not replica.knows_that_it_has(member, stamp))
+  opposed = members.filter(member => replica.votes_against(member).any(vote => vote.voter == voter))
+  targets = silent.filter(member => not opposed.has(member))
+  spared = members.filter(member => not opposed.has(member) and not silent.has(member))
+  if replica.is_out() {
+    expect replica.tracker.give_up(stamp) fails :must_rejoin
+  } else if not replica.seen.has(stamp) {
+    expect replica.tracker.give_up(stamp) fails :not_received(_)
+  } else if not targets.is_empty() and spared.size <= members.size - spared.size {
+    expect replica.tracker.give_up(stamp) fails :cut_off
+  } else {
+    expect replica.tracker.give_up(stamp) == silent
+    for target in targets { replica.votes.add(Vote { voter, target, stamp }) }
+  }
+}
+
+// Rule 10.
+pub fn World.count_votes(edit self, at: Int) {
+  edit replica = @replicas[at]
+  if replica.is_out() {
+    expect replica.tracker.count_votes() fails :must_rejoin
+    return
+  }
+
+  var expected = List<Member>()
+  loop {
+    others = replica.members().filter(member => member != replica.tracker.me())
+    ranking = others.sorted_by(member => -replica.votes_against(member).size)
+    first = ranking.first() else break
+    if 2 * replica.votes_against(first).size <= replica.members().size { break }
+    replica.evicted.add(first)
+    expected.push(first)
+  }
+
+  expect replica.tracker.count_votes() == expected
+  @voted_out.extend(expected)
 }
 
 // A device admits its successor, which evicts it. It's wiped before it can tell anyone.
@@ -108,8 +185,9 @@ pub fn World.reload(edit self, at: Int, format: Format) {
 }
 
 pub fn World.message_from(self, at: Int) -> Message {
-  Replica { tracker, seen, known, evicted, .. } = @replicas[at]
-  Message { sender: tracker.me(), report: tracker.report(), seen, known, evicted }
+  Replica { tracker, seen, known, evicted, votes, .. } = @replicas[at]
+  heard = @replicas[at].hearsay()
+  Message { sender: tracker.me(), report: tracker.report(), seen, known, evicted, heard, votes }
 }
 
 pub fn World.deliver_operation(edit self, at: Int, stamp: Stamp, sender: Member) {
@@ -159,6 +237,8 @@ pub fn World.deliver_report(edit self, at: Int, message: Message, has_state: Boo
   expect is_welcome and not message.evicted.has(me)
   replica.known.add_all(message.known)
   replica.evicted.add_all(message.evicted)
+  replica.heard.add_all(message.heard)
+  replica.votes.add_all(message.votes)
   if has_state {
     for stamp in message.seen.difference(replica.seen) { @apply(at, stamp) }
   }
@@ -216,6 +296,7 @@ pub fn World.check(self) {
   for replica in @replicas {
     tracker = replica.tracker
     expect Set.of(tracker.members()) == replica.known.difference(replica.evicted)  // Rule 5.
+    expect tracker.votes() == replica.members().flat_map(target => replica.votes_against(target))
     expect tracker.held_count() == replica.seen.size - replica.released.size
     for stamp in replica.seen {
       expect tracker.is_safe(stamp) == replica.released.has(stamp)  // Rule 4.
