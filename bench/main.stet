@@ -1,4 +1,5 @@
-// Times a tracker in a large group, with many items held up by one silent member.
+// Times a tracker in a large group, with many items held up by one silent member. It then times
+// the largest vote that the group could hold.
 
 import bytes
 import stability { Tracker }
@@ -13,6 +14,7 @@ fn main() -> u8 {
   numbers = Env.args().map(argument => argument.to_int())
   if numbers is [some(members), some(items)] and members >= 3 and items >= 0 {
     measure(members, items)
+    measure_voting(members)
     return 0
   }
 
@@ -20,10 +22,14 @@ fn main() -> u8 {
   2
 }
 
-fn measure(members: Int, items: Int) {
+fn group_of(members: Int) -> List<Tracker<Int>> {
   names = List.filled_by(members, number => "member {number}")
   founders = names.map(name => name[..])
-  var others = founders.map(name => Tracker<Int>.new("bench", name, founders))
+  founders.map(name => Tracker<Int>.new("bench", name, founders))
+}
+
+fn measure(members: Int, items: Int) {
+  var others = group_of(members)
   var hub = others.remove(0)
   silent = others.remove(0).me()
   var stamps = List<stability.Stamp>()
@@ -59,4 +65,33 @@ fn measure(members: Int, items: Int) {
 
   timed("release everything", () => { _ = hub.release() })
   if hub.held_count() > 0 { panic("the eviction frees every item") }
+}
+
+// A bare majority votes against all of the rest.
+fn measure_voting(members: Int) {
+  var voters = group_of(members)
+  voters.truncate(voters[0].votes_needed())
+  var hub = voters.remove(0)
+  stamp = hub.stamp()
+  for edit voter in voters {
+    _ = voter.receive(stamp, hub.me())
+    hub.absorb(voter.report())
+  }
+
+  news = hub.report()
+  for waiting in take voters {
+    var voter = take waiting
+    voter.absorb(news)
+    _ = voter.give_up(stamp)
+    hub.absorb(voter.report())
+  }
+
+  timed("give up", () => { _ = hub.give_up(stamp) })
+  Console.print(
+    "a report with {hub.votes().size} votes takes {bytes.encode(hub.report()).size} bytes"
+  )
+  timed("make and absorb it", () => hub.absorb(hub.report()))
+  timed("list the votes", () => { _ = hub.votes() })
+  timed("count the votes", () => { _ = hub.count_votes() })
+  if not hub.votes().is_empty() { panic("the count evicts every target") }
 }
