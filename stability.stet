@@ -116,6 +116,16 @@ pub type Tracker<Item: Owned> {
       if (old self).is_evicted(member) { @is_evicted(member) }
     }
   }
+  // No other call loses or adds a vote.
+  claim every pub method except [give_up, absorb, receive_state] {
+    identical(@known_votes, old @known_votes)
+  }
+  // A vote that has lapsed never stands again.
+  claim every pub method {
+    every vote: Vote {
+      if vote.is_among(old @roster) and @could_stand(vote) { (old self).could_stand(vote) }
+    }
+  }
 
 pub Tracker<Item: Json + Copy + Owned> is Json
 pub Tracker<Item: Bytes<For> + Copy + Owned> is Bytes

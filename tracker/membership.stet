@@ -49,6 +49,7 @@ pub fn Tracker.admit<Item: Owned + Copy>(edit self, name: Str) -> Tracker<Item> 
   }
 
   claim if succeeds { result.has_no_new_older_views(old self) }
+  claim if succeeds { identical(result.known_votes, old @known_votes) }
 
   @check_still_member()
   if @members().any(member => member.name == name) { fail Refusal.name_taken(name) }

@@ -62,6 +62,7 @@ fn Report.evicts(self, member: Member) -> Bool {
 // and then, even if this replica makes no operations.
 pub fn Tracker.report(self) -> Report {
   claim result.is_from(self) and result.lineage() == @lineage()
+  claim every vote: Vote { result.has_vote(vote) == @has_standing(vote) }
 
   views = List<View?>.filled_by(@roster.size, member => @matrix.view_of(member))
   votes = @standing_votes()
@@ -95,6 +96,7 @@ pub fn Tracker.absorb(edit self, report: Report) fails Refusal {
 
   claim if fails :must_rejoin { @has_only_evicted(old self, @me()) }
   claim if succeeds { @has_absorbed(old self, report) }
+  claim if succeeds { @has_taken_votes(old self, report.votes) }
   claim @has_no_stale_news(old self, report)
 
   // Hearing of an operation isn't receiving it.
@@ -131,6 +133,7 @@ pub fn Tracker.receive_state(edit self, report: Report) fails Refusal {
 
   claim if fails :must_rejoin { @has_only_evicted(old self, @me()) }
   claim if succeeds { @has_absorbed(old self, report) }
+  claim if succeeds { @has_taken_votes(old self, report.votes) }
   claim @has_no_stale_news(old self, report)
   claim every author: Member {
     sent = if succeeds { report.heard_seen(report.sender(), author) } else { 0 }

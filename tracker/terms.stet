@@ -90,6 +90,7 @@ spec fn Tracker.differs_only_in_own_view(self, other: Tracker<Item>) -> Bool {
     and @matrix.me == other.matrix.me
     and @matrix.rows == other.matrix.rows
     and @matrix.safe == other.matrix.safe
+    and identical(@known_votes, other.known_votes)
 }
 
 // A member's counter in a vector that's numbered by this roster.
@@ -284,10 +285,93 @@ pub spec fn Tracker.has_only_admitted(self, sponsor: Tracker<Item>, newcomer: Me
 // Whether it's a founder that has seen nothing and heard nothing, and waits for everyone.
 pub spec fn Tracker.is_blank(self) -> Bool {
   @sponsors.is_empty()
+    and @known_votes.is_empty()
     and @matrix.own == View {}
     and @matrix.safe == Vector {}
     and (every shelf in @shelves { shelf.items.entries().size == 0 })
     and every slot in @matrix.rows {
       if slot is some(row) { row.heard == View {} }
     }
+}
+
+// These are about votes.
+
+pub spec fn Tracker.has_member(self, member: Member) -> Bool {
+  @knows_of(member) and not @is_evicted(member)
+}
+
+// Whether a member is current here, and isn't known to have an operation.
+pub spec fn Tracker.is_silent_on(self, member: Member, stamp: Stamp) -> Bool {
+  @has_member(member) and @heard_seen(member, stamp.author) < stamp.counter
+}
+
+// Whether a vote would stand here, if it arrived.
+pub spec fn Tracker.could_stand(self, vote: Vote) -> Bool {
+  @has_member(vote.voter) and @is_silent_on(vote.target, vote.stamp)
+}
+
+pub spec fn Tracker.has_vote(self, vote: Vote) -> Bool { @known_votes.has(vote) }
+
+pub spec fn Report.has_vote(self, vote: Vote) -> Bool { @votes.has(vote) }
+
+pub spec fn Tracker.has_standing(self, vote: Vote) -> Bool {
+  @has_vote(vote) and @could_stand(vote)
+}
+
+// Whether any of a voter's votes against a member stands here.
+pub spec fn Tracker.is_against(self, voter: Member, target: Member) -> Bool {
+  any vote: Vote {
+    @has_standing(vote) and vote.voter == voter and vote.target == target
+  }
+}
+
+// Whether this has just those of its earlier votes and these others that stand now.
+spec fn Tracker.has_taken_votes(self, earlier: Tracker<Item>, votes: [Vote]) -> Bool {
+  every vote: Vote {
+    @has_vote(vote) == ((earlier.has_vote(vote) or votes.has(vote)) and @could_stand(vote))
+  }
+}
+
+// Whether giving up on an operation would cast a new vote, and so leave this replica against half
+// or more of the current members.
+spec fn Tracker.would_be_cut_off(self, stamp: Stamp) -> Bool {
+  opposed =
+    @roster.keys().count(member => @is_against(@me(), member) or @is_silent_on(member, stamp))
+  2 * opposed >= @members_left([]) and any member: Member {
+    @is_silent_on(member, stamp) and not @is_against(@me(), member)
+  }
+}
+
+// How many current members there would be if these were gone.
+pub spec fn Tracker.members_left(self, gone: [Member]) -> Int {
+  @roster.keys().count(member => @has_member(member) and not gone.has(member))
+}
+
+// How many of those would have a vote standing against a member.
+pub spec fn Tracker.voters_left(self, target: Member, gone: [Member]) -> Int {
+  @roster.keys().count(voter => @is_against(voter, target) and not gone.has(voter))
+}
+
+// Whether a member other than this replica has more than half against it, once these are gone.
+pub spec fn Tracker.is_outvoted(self, member: Member, gone: [Member]) -> Bool {
+  @has_member(member)
+    and not gone.has(member)
+    and member != @me()
+    and 2 * @voters_left(member, gone) > @members_left(gone)
+}
+
+// Whether it's the outvoted member with the most voters, and the first on a tie.
+spec fn Tracker.is_next_out(self, member: Member, gone: [Member]) -> Bool {
+  @is_outvoted(member, gone) and every other: Member {
+    if @is_outvoted(other, gone) {
+      @voters_left(other, gone) < @voters_left(member, gone)
+        or (@voters_left(other, gone) == @voters_left(member, gone) and member <= other)
+    }
+  }
+}
+
+// Whether a count evicts just these members, in this order.
+spec fn Tracker.is_outcome(self, evicted: [Member]) -> Bool {
+  (every turn, member in evicted { @is_next_out(member, evicted[..turn]) })
+    and every member: Member { not @is_outvoted(member, evicted) }
 }
