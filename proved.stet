@@ -135,3 +135,22 @@ pub proof fn newcomers_are_heeded(history: History, here: Int, there: Int, repor
     history.remembers_admissions(here, there, nearest)
   }
 }
+
+// Nobody is voted out unless more than half of the members who are left at the counting replica
+// really voted against it. `count_votes` claims to evict only those who are outvoted, with `gone`
+// as those whom it has evicted so far.
+pub proof fn majorities_are_real(history: History, here: Int, target: Member, gone: [Member]) {
+  require history.has(here) and history.state(here).is_outvoted(target, gone)
+
+  spec left = history.state(here).members().filter(member => not gone.has(member))
+  claim 2 * left.count(voter => history.has_voted_against(voter, target, here)) > left.size
+
+  history.state(here).outvoted_by_members(target, gone)
+  prove every voter: Member {
+    if history.state(here).is_against(voter, target) {
+      history.has_voted_against(voter, target, here)
+    }
+  } by {
+    history.voter_is_real(voter, target, here)
+  }
+}

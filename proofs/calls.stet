@@ -1,17 +1,36 @@
 // Makes each of a tracker's calls on a copy, and proves how the copy then stands to the original.
 
-import /stability { Member, Stamp, Tracker }
+import /stability { Member, Stamp, Tracker, Vote }
 
 // The items are of another type than the benchmark's and the demo's, so every claim is proved for
 // this one too.
 pub type Replica = Tracker<Text>
 
 // The calls that take no report and admit nobody. Their arguments may be anything at all.
-pub type Call = stamp | receive(Stamp, sender: Member) | hold(Stamp, Text) | release | evict(Member)
+pub type Call =
+  | stamp
+  | receive(Stamp, sender: Member)
+  | hold(Stamp, Text)
+  | release
+  | evict(Member)
+  | give_up(Stamp)
+  | count_votes
+
+// Whether this is the vote's own voter giving up on its operation, while its target seems to lack
+// it.
+pub spec fn Call.casts(self, vote: Vote, caller: Replica) -> Bool {
+  self is :give_up(stamp)
+    and stamp == vote.stamp
+    and caller.me() == vote.voter
+    and caller.could_stand(vote)
+}
 
 // A refusal is ignored, as a careless program would.
 pub fn after_call(before: Replica, call: Call) -> Replica {
   claim result.is_same_member(before) and result.follows(before, before)
+  claim every vote: Vote {
+    if result.has_vote(vote) { before.has_vote(vote) or call.casts(vote, before) }
+  }
 
   var after = copy before
   match call {
@@ -20,6 +39,8 @@ pub fn after_call(before: Replica, call: Call) -> Replica {
     :hold(stamp, item) => after.hold(stamp, item) catch _ {}
     :release => _ = after.release()
     :evict(member) => after.evict(member) catch _ {}
+    :give_up(stamp) => _ = after.give_up(stamp) catch _ {}
+    :count_votes => _ = after.count_votes() catch _ {}
   }
 
   after
@@ -33,6 +54,8 @@ pub fn after_report(before: Replica, sender: Replica, has_state: Bool) -> (Repli
   } else {
     result.0.follows(before, before)
   }
+
+  claim result.0.has_votes_from(before, if result.1 { sender } else { before })
 
   var after = copy before
   report = sender.report()
@@ -52,6 +75,10 @@ pub fn after_admission(before: Replica, name: Str) -> Admission? {
     after.newcomer.is_newcomer_of(before)
       and after.sponsor.is_same_member(before)
       and after.sponsor.follows(before, after.newcomer)
+  }
+
+  claim if result is some(after) {
+    after.sponsor.has_votes_from(before, before) and after.newcomer.has_votes_from(before, before)
   }
 
   var sponsor = copy before

@@ -129,6 +129,17 @@ internal spec fn Tracker.has_grounds_since(self, earlier: Tracker<Item>) -> Bool
   }
 }
 
+// It makes up no vote.
+internal spec fn Tracker.has_votes_from(
+  self,
+  earlier: Tracker<Item>,
+  source: Tracker<Item>,
+) -> Bool {
+  every vote: Vote {
+    if @has_vote(vote) { earlier.has_vote(vote) or source.has_vote(vote) }
+  }
+}
+
 // Whether this is a newcomer that starts from a sponsor's state.
 internal spec fn Tracker.is_newcomer_of(self, sponsor: Tracker<Item>) -> Bool {
   not sponsor.knows_of(@me())
@@ -271,4 +282,41 @@ proof fn Tracker.older_word_carries_over(
   require @keeps_columns(earlier) and @has_no_new_older_views(earlier)
   require @has_older_word(member, fact, made)
   claim earlier.has_word(member, fact, made)
+}
+
+// What it is to be outvoted, in the terms of `members`.
+internal proof fn Tracker.outvoted_by_members(self, target: Member, gone: [Member]) {
+  require @is_outvoted(target, gone)
+
+  spec left = @members().filter(member => not gone.has(member))
+  claim 2 * left.count(voter => @is_against(voter, target)) > left.size
+
+  everyone = @roster.keys()
+  prove identical(@members(), everyone.filter(member => not @is_evicted(member)))
+  filters_combine(everyone, member => not @is_evicted(member), member => not gone.has(member))
+  filter_same(
+    everyone,
+    member => not @is_evicted(member) and not gone.has(member),
+    member => @has_member(member) and not gone.has(member),
+  )
+  prove left.size == @members_left(gone)
+  filters_combine(
+    everyone,
+    member => @has_member(member) and not gone.has(member),
+    voter => @is_against(voter, target),
+  )
+  filter_same(
+    everyone,
+    member => @has_member(member) and not gone.has(member) and @is_against(member, target),
+    voter => @is_against(voter, target) and not gone.has(voter),
+  )
+}
+
+proof fn filters_combine(members: [Member], first: fn(Member) -> Bool, second: fn(Member) -> Bool) {
+  claim identical(
+    members.filter(first).filter(second),
+    members.filter(member => first(member) and second(member)),
+  )
+
+  if members.size > 0 { filters_combine(members[..members.size - 1], first, second) }
 }

@@ -3,14 +3,15 @@
 // A history keeps every state that any replica has ever been in. A message is the report of one of
 // those states, so it can reach anyone, at any later time, any number of times, or never.
 
-part truth, lineage, grounds
+part truth, lineage, grounds, ballots
 
-import /stability { Counter, Fact, Member, Refusal }
+import /stability { Counter, Fact, Member, Refusal, Vote }
 import ./calls { Call, Replica }
 
-// A replica's state after a call. The other fields are the positions of earlier events: the state
+// A replica's state after a call. The two numbers are the positions of earlier events: the state
 // that the call was made on, and the one that it had news from. If it had none, they're the same.
-pub data Event { tracker: Replica, previous: Size, source: Size }
+// The call is none for a founding, a delivery or an admission.
+pub data Event { tracker: Replica, previous: Size, source: Size, call: Call? = none }
 
 // The first few events are the founders' first states.
 pub type History { pub readonly founders: Size, pub readonly events: List<Event> }
@@ -18,6 +19,7 @@ pub type History { pub readonly founders: Size, pub readonly events: List<Event>
   claim every at in 0..@founders { is_founding(@events, @founders, at) }
   claim every at in @founders..@events.size { is_step(@events, at) }
   claim every at in @founders..@events.size { is_acknowledged(@events, at) }
+  claim every at in @founders..@events.size { forges_no_vote(@events, at) }
 
 pub spec fn is_founding(events: [Event], founders: Int, at: Int) -> Bool {
   require 0 <= at < founders <= events.size
@@ -33,7 +35,7 @@ pub spec fn is_step(events: [Event], at: Int) -> Bool {
 
   require 0 <= at < events.size
 
-  Event { tracker, previous, source } = events[at]
+  Event { tracker, previous, source, .. } = events[at]
   if previous >= at or source >= at { return false }
   before = events[previous].tracker
   sender = events[source].tracker
@@ -57,6 +59,22 @@ pub spec fn is_acknowledged(events: [Event], at: Int) -> Bool {
     at + 1 < events.size
       and events[at + 1].source == at
       and events[at + 1].previous == events[at].previous
+  }
+}
+
+// Each of an event's votes was there before, came with its news, or was cast by its call.
+pub spec fn forges_no_vote(events: [Event], at: Int) -> Bool {
+  opaque
+
+  require 0 <= at < events.size
+
+  Event { tracker, previous, source, call } = events[at]
+  previous < at and source < at and every vote: Vote {
+    if tracker.has_vote(vote) {
+      events[previous].tracker.has_vote(vote)
+        or events[source].tracker.has_vote(vote)
+        or (call is some(made) and made.casts(vote, events[previous].tracker))
+    }
   }
 }
 
@@ -115,7 +133,7 @@ pub fn History.latest(self, member: Member) -> Size? {
 pub fn History.call(edit self, member: Member, call: Call) {
   previous = @latest(member) else return
   tracker = calls.after_call(@events[previous].tracker, call)
-  @record([Event { tracker, previous, source: previous }])
+  @record([Event { tracker, previous, source: previous, call }])
 }
 
 // Gives a member the report, or the whole state, of any event so far.
@@ -142,6 +160,10 @@ pub fn History.admit(edit self, sponsor: Member, name: Str) {
 fn History.record(edit self, more: [Event]) {
   proved require every at in @events.size..@events.size + more.size {
     is_step(@events + more, at) and is_acknowledged(@events + more, at)
+  }
+
+  proved require every at in @events.size..@events.size + more.size {
+    forges_no_vote(@events + more, at)
   }
 
   claim identical(@events, old @events + more)

@@ -57,3 +57,17 @@ test "founders always agree, and a newcomer is always new" (seed: u64) {
 
   expect history.events.size > history.founders
 }
+
+test "a history has a member who is voted out" {
+  var history = History.new("notes", ["ann", "bob", "cy"])
+  [ann, bob, _] = history.events[0].tracker.members() else panic("there are three")
+  milk = Stamp { author: ann, counter: 1 }
+  history.call(ann, :stamp)
+  history.call(bob, :receive(milk, ann))
+  history.tell(ann, to: bob)
+  history.call(bob, :give_up(milk))
+  history.tell(bob, to: ann)
+  history.call(ann, :give_up(milk))
+  history.call(ann, :count_votes)
+  expect history.now(ann).members() == [ann, bob]
+}

@@ -145,7 +145,11 @@ pub fn Tracker.receive_state(edit self, report: Report) fails Refusal {
   @check_not_restored(report)
   @check_standing(report)
   columns = @learn(report)
+  spec seen_before = @matrix.own.seen
   @matrix.see_all(report.sender_view().seen.renumbered(columns))
+
+  // This saves the prover a long search for why the held items' operations are still here.
+  prove every author: Column { @matrix.own.seen.at(author) >= seen_before.at(author) }
   @record_votes(report.votes)
 }
 

@@ -327,6 +327,7 @@ pub spec fn Tracker.is_against(self, voter: Member, target: Member) -> Bool {
 
 // Whether this has just those of its earlier votes and these others that stand now.
 spec fn Tracker.has_taken_votes(self, earlier: Tracker<Item>, votes: [Vote]) -> Bool {
+  opaque
   every vote: Vote {
     @has_vote(vote) == ((earlier.has_vote(vote) or votes.has(vote)) and @could_stand(vote))
   }
