@@ -40,7 +40,10 @@ with an eviction and a rejoining.
 | `safe_point()`, `is_safe(stamp)`, `held_count()` | Say how far releases have got. |
 | `holdouts()`, `holdouts_for(stamp)` | Name who holds up how many items, and why. |
 | `admit(name)` | Returns a newcomer's tracker. Send it with a copy of your data, to be installed only once. |
-| `evict(member)` | Shuts a member out. It can come back only through `admit`. |
+| `evict(member)` | Shuts a member out, with no vote. It can come back only through `admit`. |
+| `give_up(stamp)` | Votes against each member who isn't known to have that operation, and returns them. |
+| `votes()`, `votes_needed()` | List the votes that stand, and say how many an eviction needs. |
+| `count_votes()` | Evicts those who have a majority against them, and returns them. |
 | `me()`, `members()`, `is_evicted(member)` | Say who is in the group. |
 | `seen(author)`, `seen_by(reader, author)` | Read the matrix, as to choose what to send a peer. |
 
@@ -52,8 +55,63 @@ member. So a newcomer introduces itself, even once its sponsor is gone. To repla
 the old one admit the new one, and the new one evict the old. A member who evicts the old one before
 it has heard of the new one refuses the new one too, unless another member introduces it.
 
-Saves and reports from before reports named sponsors still read, but such a report is accepted only
-by those who know its sender. Those versions can read today's reports as JSON, and not as bytes.
+Earlier versions' saves and reports still read, and have no votes. A report from before reports
+named sponsors is accepted only by those who know its sender. Earlier versions can read today's
+reports as JSON, though they drop the votes. They can't read them as bytes, even if nobody votes.
+
+## Voting out a silent member
+A lost phone holds up every marker until it's evicted. Don't call `evict` on a timeout, since a
+laptop that's offline too long would evict the others while they evict it. Give up on the operation
+instead, and let a majority decide.
+
+A `Vote` names its voter, its target and an operation. It stands while both are current members and
+the target isn't known to have that operation, and then it lapses for good. Standing votes travel in
+reports, and do nothing until `count_votes` finds more than half of the members against somebody. A
+count never evicts the replica that makes it. `give_up` fails with `:cut_off` if a new vote would
+put this replica against half of the members or more.
+
+The package has no clock. So have every member keep each operation's stamp in `waiting`, with the
+time when it was made or arrived, and call this whenever it has finished syncing and releasing:
+
+```stet
+const timeout = 720h
+
+fn time_out(
+  edit tracker: Tracker<Text>,
+  edit waiting: Map<Stamp, Moment>,
+  now: Moment,
+) -> List<Member> {
+  waiting.retain((stamp, _) => not tracker.is_safe(stamp))
+  for stamp, since in waiting {
+    if now - since >= timeout {
+      _ = tracker.give_up(stamp) catch :cut_off {}
+    }
+  }
+
+  // A vote needs an operation that its target lacks, so make an empty one if there is none.
+  for holdout in tracker.holdouts() {
+    has_all = waiting.all((stamp, _) => {
+      tracker.seen_by(holdout.member, stamp.author) is some(seen) and seen >= stamp.counter
+    })
+
+    if has_all { waiting[tracker.stamp()] = now }
+  }
+
+  tracker.count_votes()
+}
+```
+
+The second loop is for a holdout who has every operation so far, such as one that went silent before
+it heard of an eviction. Send the empty operation like any other, so that the others time it too.
+A member who reports having it within the timeout gets no votes. tests/timeout.tests runs this code.
+
+Voting has limits:
+- **A group of two can't vote anyone out,** and nor can a group in which half have gone silent.
+  Somebody has to decide to `evict`.
+- **Direct evictions can still break a group up.** They need no vote, and they lower the majority.
+- **So can admissions on a side that's cut off.** Its newcomers can make it a majority in its own eyes.
+- **So can counting votes that have lapsed elsewhere.** A count goes by what's known here, and the
+  target may have caught up with somebody else. Sync with everyone you can reach first.
 
 ## What your program has to do
 - **Send reports now and then from every member,** even one that only reads.
@@ -69,12 +127,13 @@ by those who know its sender. Those versions can read today's reports as JSON, a
 
 | If you get | Then |
 |-|-|
-| A holdout that's `:not_seen` | Send it your operations and ask for a report, or evict it. |
+| A holdout that's `:not_seen` | Send it your operations and ask for a report. If it stays silent, `give_up`. |
 | `:operations_missing` | Fetch the operations that it has. It's this replica that is behind. |
 | `:unaware_of_eviction` | Exchange reports with it. |
 | The refusal `:out_of_order` | Fetch the operation that it names, and try again. |
 | `:unknown_member` | From `receive`, absorb the sender's report and try again. If a report is refused, drop it. Another member's report may yet introduce its sender. |
 | `:evicted` | Drop the message, and reply with a report, so that its sender finds out. Don't reply to a reply, since two members may have evicted each other. |
+| `:cut_off` | Keep trying to reach the others, and evict nobody. The fault may be at this end. |
 | `:must_rejoin` | Send a last report, discard the tracker and the data, and ask a member to `admit` you. |
 
 ### If a replica carries on from an old save
@@ -90,8 +149,8 @@ come with no report, through another member, or after it has caught up. While it
 ## What's proved
 ### Of a whole group
 proved.stet has these. They hold for any number of real trackers that make any calls in any order,
-with admissions, evictions and newcomers who introduce themselves, and with messages that are lost,
-repeated or late.
+with admissions, evictions, votes and newcomers who introduce themselves, and with messages that are
+lost, repeated or late.
 - Every member that a replica counts as current really has each operation behind its safe point. A
   newcomer that it only hears of later has had them from its start.
 - Once an operation is safe, no concurrent one arrives, even from an evicted member or a newcomer.
@@ -99,6 +158,8 @@ repeated or late.
 - However late a report is, its sender is never taken for one who went back to an old save.
 - While the latest of a newcomer's sponsors that a member knows is current there, the newcomer's
   report is treated as a known member's, and never refused as unknown.
+- Nobody is voted out unless more than half of the members who are then current at the counting
+  replica really voted against it, each over an operation that it isn't known there to have.
 
 That proof stops at the trackers. A member "has" an operation when its tracker has counted it, so
 applying it is up to your program. It takes for granted that each report is one that a tracker made,
@@ -114,7 +175,7 @@ members get the same 53-bit fingerprint. Its trackers and reports never pass thr
 - An unknown sender's report is refused, and changes nothing, if it has no member in common with the
   replica, or if its sender descends from a sponsor who is evicted there, with no current member in
   between.
-- A newcomer starts with its sponsor's knowledge, safe point and items.
+- A newcomer starts with its sponsor's knowledge, safe point, items and votes.
 - The safe point never moves backward, and `safe_point` agrees with `is_safe`.
 - A release passes an operation exactly when the matrix confirms that every member who is waited for
   has seen it, and that all the member had at some moment since has arrived here.
@@ -125,12 +186,21 @@ members get the same 53-bit fingerprint. Its trackers and reports never pass thr
 - A release returns exactly the held items behind the safe point, and keeps the rest. No other call
   loses one. Nothing can be held behind the safe point, so no operation's items come out twice.
 - An eviction is never undone. Whatever the evicted member sends is refused and changes nothing, and
-  a replica that knows it's evicted can't stamp, receive or admit.
+  a replica that knows it's evicted can't stamp, receive, admit, give up or count.
 - `stamp`, `receive`, `hold`, `absorb`, `receive_state`, `admit` and `evict` succeed exactly when
   their claims say, which includes noticing an old save or a lost sponsor. A refusal changes nothing,
   except to evict this replica with `:must_rejoin`, or a sender who has carried on from an old save.
 - A report or a state whose sender lacks a safe operation brings in no member, and no operation of
   that sender's, even if it came from an old save.
+- `give_up` returns just the current members who aren't known to have the operation, and votes
+  against each unless its vote already stands. It's refused, and changes nothing, exactly when this
+  replica has to rejoin, lacks the operation or would be cut off, in that order.
+- A vote alone changes nobody's membership, nor who is waited for or listened to.
+- A report carries just the votes that stand. An accepted one adds those that stand here, and a
+  refused one adds none. No call loses a vote that still stands, or revives one that has lapsed.
+- A count evicts the other member with the most voters, the first on a tie, if they're more than
+  half of those who are left, and goes on until there is none. Each voter counts once. It changes
+  nothing else. `votes_needed` is the smallest such majority, and `votes` lists only votes that stand.
 
 The proofs are made with items of type Text, and those of one tracker's changes with Int too. Stet
 proves generic code one type at a time. The package only stores, copies and returns an item.
@@ -139,9 +209,10 @@ proves generic code one type at a time. The package only stores, copies and retu
 - A tracker that's read from JSON or bytes is refused if it holds an item that was released or whose
   operation never arrived, if its safe point is past what a current member is known to have seen, or
   if its views contradict each other. A report is refused if it contradicts itself about evictions,
-  or if one of its sponsors is its sender, or isn't among its members. No call can make such a
-  tracker or report, which is proved. Damage that leaves a save consistent isn't noticed, so keep a
-  checksum if your storage needs one.
+  or if one of its sponsors is its sender, or isn't among its members. Either is refused if a vote
+  is against its own voter, or names a member that isn't listed. No call can make such a tracker or
+  report, which is proved. Damage that leaves a save consistent isn't noticed, so keep a checksum if
+  your storage needs one.
 - That a newcomer's identity is new to its sponsor is checked on every call.
 
 ## What's only tested
@@ -152,8 +223,12 @@ proves generic code one type at a time. The package only stores, copies and retu
 - That a group stays whole however its devices are replaced, and that groups with different names
   have no member in common.
 - That merging whole states as described above never brings a deleted entry back.
+- That `votes` lists each voter against each target just once, and the order of that list and of
+  what `give_up` returns.
+- The timeout above. In 40 runs of 400 days, five devices that are each away for up to 45 days at a
+  time, and rejoin when they're told to, all end as one group.
 
-The tests play random histories with lost and late messages, admissions, evictions, replaced
+The tests play random histories with lost and late messages, admissions, evictions, votes, replaced
 devices, and trackers that are saved and reloaded, and compare each tracker with what really
 happened.
 
@@ -168,3 +243,12 @@ bench/main.stet, with a million items held. Receiving, holding and releasing an 
 | 5 | 270 B | 1 µs | 4 µs | 10 ms |
 | 100 | 24 KB | 0.1 ms | 25 µs | 10 ms |
 | 1,000 | 2 MB | 15 ms | 4 ms | 50 ms |
+
+Each standing vote adds about 70 bytes to a report. The largest vote is a bare majority's against
+all of the rest:
+
+| Members | Votes | A report, as bytes | Making and absorbing it | `votes()` | `count_votes()` |
+|-:|-:|-:|-:|-:|-:|
+| 5 | 6 | 630 B | 3 µs | 1 µs | 10 µs |
+| 100 | 2,499 | 190 KB | 0.6 ms | 0.9 ms | 0.5 ms |
+| 1,000 | 249,999 | 19 MB | 80 ms | 170 ms | 60 ms |
