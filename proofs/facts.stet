@@ -292,14 +292,12 @@ internal proof fn Tracker.outvoted_by_members(self, target: Member, gone: [Membe
   claim 2 * left.count(voter => @is_against(voter, target)) > left.size
 
   everyone = @roster.keys()
-  prove identical(@members(), everyone.filter(member => not @is_evicted(member)))
   filters_combine(everyone, member => not @is_evicted(member), member => not gone.has(member))
   filter_same(
     everyone,
     member => not @is_evicted(member) and not gone.has(member),
     member => @has_member(member) and not gone.has(member),
   )
-  prove left.size == @members_left(gone)
   filters_combine(
     everyone,
     member => @has_member(member) and not gone.has(member),

@@ -142,7 +142,6 @@ proof fn History.descendant_is_accounted_for(
   admission = @admission_of(@who(at))
   @was_admitted(at)
   sponsor = @who(admission)
-  @state(holder).basics()
   @state(listener).basics()
 
   // The listener knows of every eviction that the holder has settled, but not of this member.
@@ -188,7 +187,6 @@ proof fn History.stays_justified(self, at: Int, member: Member, fact: Fact) {
   previous = @events[at].previous
   made = @state(at).seen(member)
   @state(at).basics()
-  @state(previous).basics()
   if member == @who(at) {
     @is_shown_by(at, at, member, fact, made)
   } else if not @state(previous).counts_on(fact) {

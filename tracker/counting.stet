@@ -38,6 +38,7 @@ fn Tracker.voted_out(self) -> List<Member> {
   while next_to_go(tally, spared: @me()) is some(member) {
     decreases tally.size
 
+    // Striking a member off leaves the tally as a fresh one would be after that eviction.
     invariant @is_tallied_in(tally, gone)
     invariant every turn, earlier in gone { @is_next_out(earlier, gone[..turn]) }
 
