@@ -103,13 +103,13 @@ fn time_out(
 
 The second loop is for a holdout who has every operation so far, such as one that went silent before
 it heard of an eviction. Send the empty operation like any other, so that the others time it too.
-A member who reports having it within the timeout gets no votes. tests/timeout.tests runs this code.
+A member who reports having it in time gets no vote over it. tests/timeout.tests runs this code.
 
 Voting has limits:
 - **A group of two can't vote anyone out,** and nor can a group in which half have gone silent.
   Somebody has to decide to `evict`.
 - **Direct evictions can still break a group up.** They need no vote, and they lower the majority.
-- **So can admissions on a side that's cut off.** Its newcomers can make it a majority in its own eyes.
+- **So can admissions on a side that's cut off.** Its newcomers can give it a majority of its own.
 - **So can counting votes that have lapsed elsewhere.** A count goes by what's known here, and the
   target may have caught up with somebody else. Sync with everyone you can reach first.
 
@@ -200,7 +200,7 @@ members get the same 53-bit fingerprint. Its trackers and reports never pass thr
   refused one adds none. No call loses a vote that still stands, or revives one that has lapsed.
 - A count evicts the other member with the most voters, the first on a tie, if they're more than
   half of those who are left, and goes on until there is none. Each voter counts once. It changes
-  nothing else. `votes_needed` is the smallest such majority, and `votes` lists only votes that stand.
+  nothing else. `votes_needed` is the smallest such majority, and `votes` lists no lapsed vote.
 
 The proofs are made with items of type Text, and those of one tracker's changes with Int too. Stet
 proves generic code one type at a time. The package only stores, copies and returns an item.
