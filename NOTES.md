@@ -1,7 +1,11 @@
 # Notes
 
 ## Open questions
-None.
+- **Should a leaver hold items up while an operation that it had hasn't arrived?** The ticket on
+  leaving says that nothing waits for a leaver, and that nobody is named for being unaware of it.
+  But that operation could still get in through a member who hasn't heard, which would break rule 2.
+  So in just that case the items wait, and somebody is named for them, by rule 6. The lines on
+  leaving, below, say for how long and who.
 
 ## Rules that must always hold
 1. Nothing is released until every current member has seen it, including a newcomer that this
@@ -11,7 +15,7 @@ None.
 3. An item is released only once, and is never lost: when the members have caught up with each
    other, it comes out.
 4. The safe point never moves backward.
-5. An evicted member gets back in only from a fresh copy.
+5. An evicted member gets back in only from a fresh copy, and so does one who has left.
 6. While an item is held up, some current member is named for it, and nobody is named without cause.
 7. A save that contradicts itself is refused, and one that a tracker wrote can always be read.
 8. Nobody gets in on the word of a sponsor whom this replica has evicted, or from another group.
@@ -20,6 +24,7 @@ None.
 10. Nobody is voted out unless more than half of the members who are current at the counting replica
     really voted against it, each over an operation that it isn't known there to have.
 11. A vote alone releases nothing: its target is waited for and listened to until it's evicted.
+12. A member is taken to have left only if it really evicted itself.
 
 ## Other rules
 - Each author's operations are received in order. Ordering those of different authors is left to the
@@ -43,6 +48,18 @@ None.
   carry on as two groups. A program that can't have that has to agree on an eviction first.
 - An evicted member's last operations are kept if a remaining member had them before it heard of the
   eviction, and everyone waits for those. The rest are lost.
+- A member leaves by evicting itself. The news of that, with how many operations it made, is in
+  every accepted report or state, in a save and in a newcomer's tracker. It counts even where the
+  member was already evicted. Every eviction that an earlier version wrote is an ordinary one.
+- A replica with that news stops waiting for the leaver once all that the leaver made has arrived,
+  and refuses any more of its operations as `:evicted`. Until then it's an ordinary eviction, so an
+  operation that nobody got is given up on when everyone has heard.
+- A leaver needn't have heard of another member's eviction. It keeps that member waited for only if
+  it had an operation of that member's that isn't here, and somebody hasn't heard of the leaving.
+- While items wait for operations that a leaver had, those who are known to have them are named, as
+  `:operations_missing`. Only if nobody is are those who haven't heard of the leaving named.
+- A save or report can't be read if a leaver in it isn't evicted, or if its writer has left and
+  gives two counts of its own operations.
 - The package has no clock. A silent member holds items up until it's evicted or voted out.
 - Giving up on an operation votes against each current member who isn't known from reports to have
   it, even its author. It returns them all, including those against whom this replica's vote already
