@@ -16,7 +16,7 @@ internal spec fn Tracker.counts_on(self, fact: Fact) -> Bool {
   opaque
   match fact {
     :seen(stamp) => @is_safe(stamp)
-    :evicted(member) => @knows_of(member) and not @waits_for(member)
+    :evicted(member) => @knows_of(member) and not @tracks(member)
   }
 }
 
@@ -123,7 +123,7 @@ internal spec fn Tracker.has_grounds_since(self, earlier: Tracker<Item>) -> Bool
   every fact: Fact {
     if @counts_on(fact) and not earlier.counts_on(fact) {
       every member: Member {
-        if @waits_for(member) { @has_word(member, fact, @seen(member)) }
+        if @tracks(member) { @has_word(member, fact, @seen(member)) }
       }
     }
   }
@@ -160,15 +160,15 @@ internal spec fn Tracker.is_open_to(self, sender: Tracker<Item>) -> Bool {
 
 // What's true of any tracker.
 internal proof fn Tracker.basics(self) {
-  claim @knows_of(@me()) and @waits_for(@me())
+  claim @knows_of(@me()) and @tracks(@me())
   claim every fact: Fact {
     if @counts_on(fact) { @knows(fact) }
   }
 
   claim every member: Member {
-    @counts_on(:evicted(member)) == (@knows_of(member) and not @waits_for(member))
+    @counts_on(:evicted(member)) == (@knows_of(member) and not @tracks(member))
       and @knows(:evicted(member)) == @is_evicted(member)
-      and (@knows_of(member) or (@seen(member) == 0 and not @waits_for(member)))
+      and (@knows_of(member) or (@seen(member) == 0 and not @tracks(member)))
   }
 
   claim every stamp: Stamp {
@@ -239,7 +239,7 @@ internal proof fn Tracker.absorbing_follows(
   require @keeps_columns(earlier) and @has_no_new_older_views(earlier)
   require every author: Member { earlier.seen(author) <= @seen(author) }
   require every author: Member {
-    if earlier.knows_of(author) and not earlier.waits_for(author) {
+    if earlier.knows_of(author) and not earlier.tracks(author) {
       @seen(author) == earlier.seen(author)
     }
   }

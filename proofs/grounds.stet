@@ -9,7 +9,7 @@ spec fn History.is_justified(self, holder: Int) -> Bool {
 
   every fact: Fact {
     every member: Member {
-      if @state(holder).counts_on(fact) and @state(holder).waits_for(member) {
+      if @state(holder).counts_on(fact) and @state(holder).tracks(member) {
         @is_true(holder, member, fact, @state(holder).seen(member))
       }
     }
@@ -37,7 +37,7 @@ spec fn History.is_accounted_for(self, member: Member, holder: Int) -> Bool {
   require @has(holder)
 
   if @state(holder).knows_of(member) {
-    @state(holder).waits_for(member)
+    @state(holder).tracks(member)
   } else {
     @has_informed_strangers(@start_of(member), holder)
   }
@@ -48,7 +48,7 @@ spec fn History.is_accounted_for(self, member: Member, holder: Int) -> Bool {
 proof fn History.informed_before_news(self, holder: Int, before: Int, after: Int) {
   require @has(holder) and @has(before) and @has(after) and before < after
   require @who(before) == @who(after) and is_latest(@events, before, after)
-  require @is_justified(holder) and @state(holder).waits_for(@who(after))
+  require @is_justified(holder) and @state(holder).tracks(@who(after))
   require not @is_no_news(after, to: holder)
   claim @is_informed(before, holder)
 
@@ -168,7 +168,7 @@ proof fn History.always_justified(self, at: Int) {
   @always_justified(@events[at].previous)
   prove every fact: Fact {
     every member: Member {
-      if @state(at).counts_on(fact) and @state(at).waits_for(member) {
+      if @state(at).counts_on(fact) and @state(at).tracks(member) {
         @is_true(at, member, fact, @state(at).seen(member))
       }
     }
@@ -180,7 +180,7 @@ proof fn History.always_justified(self, at: Int) {
 proof fn History.stays_justified(self, at: Int, member: Member, fact: Fact) {
   require @founders <= at < @events.size
   require @has(@events[at].previous) and @is_justified(@events[at].previous)
-  require @state(at).counts_on(fact) and @state(at).waits_for(member)
+  require @state(at).counts_on(fact) and @state(at).tracks(member)
   claim @is_true(at, member, fact, @state(at).seen(member))
 
   unfold is_step(@events, at)
@@ -208,7 +208,7 @@ pub proof fn History.knows_by_then(self, holder: Int, at: Int, fact: Fact) {
 
   spec member = @who(at)
 
-  require @state(holder).counts_on(fact) and @state(holder).waits_for(member)
+  require @state(holder).counts_on(fact) and @state(holder).tracks(member)
   require @is_current(at)
     or @state(at).seen(member) > @state(holder).seen(member)
     or not @is_no_news(at, to: holder)

@@ -38,8 +38,8 @@ pub fn Tracker.release(edit self) -> List<Item> {
 
   // It stops waiting for a member only when everyone who is left has confirmed its eviction.
   claim every member: Member {
-    if @waits_for(member) != (old self).waits_for(member) {
-      not @waits_for(member) and @is_evicted(member) and @have_all_shut_out(member)
+    if @tracks(member) != (old self).tracks(member) {
+      not @tracks(member) and @is_evicted(member) and @have_all_shut_out(member)
     }
   }
 
@@ -51,7 +51,7 @@ pub fn Tracker.release(edit self) -> List<Item> {
   // It learns nothing.
   claim identical(@roster, old @roster) and @matrix.own == old @matrix.own
   claim every member: Member {
-    if @waits_for(member) { @latest_view(member) == (old self).latest_view(member) }
+    if @tracks(member) { @latest_view(member) == (old self).latest_view(member) }
   }
 
   // Exactly the items behind the safe point come out, and the others stay.

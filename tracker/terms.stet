@@ -5,8 +5,8 @@ part of stability
 // Whether this replica has heard of a member, who may have been evicted since.
 pub spec fn Tracker.knows_of(self, member: Member) -> Bool { @roster.has(member) }
 
-// Whether the safe point waits for a member. It does until that member's eviction is settled.
-pub spec fn Tracker.waits_for(self, member: Member) -> Bool {
+// Whether this replica keeps a view of a member. It does until that member's eviction is settled.
+pub spec fn Tracker.tracks(self, member: Member) -> Bool {
   column = @roster.position(member) else return false
   column == @matrix.me or @matrix.rows.get(column) is some(some(_))
 }
@@ -121,7 +121,7 @@ pub spec fn Report.knows_of(self, member: Member) -> Bool { @roster.has(member) 
 
 pub spec fn Report.lineage(self) -> [Member] { @sponsors }
 
-pub spec fn Report.waits_for(self, member: Member) -> Bool {
+pub spec fn Report.tracks(self, member: Member) -> Bool {
   @roster.position(member) is some(column) and @views.get(column) is some(some(_))
 }
 
@@ -142,7 +142,7 @@ pub spec fn Report.heard_evicted(self, reader: Member, member: Member) -> Bool {
 pub spec fn Report.is_from<Item: Owned>(self, tracker: Tracker<Item>) -> Bool {
   @sender() == tracker.me() and every reader: Member {
     @knows_of(reader) == tracker.knows_of(reader)
-      and @waits_for(reader) == tracker.waits_for(reader)
+      and @tracks(reader) == tracker.tracks(reader)
       and every member: Member {
         @heard_seen(reader, member) == tracker.heard_seen(reader, member)
           and @heard_evicted(reader, member) == tracker.heard_evicted(reader, member)
@@ -151,16 +151,12 @@ pub spec fn Report.is_from<Item: Owned>(self, tracker: Tracker<Item>) -> Bool {
 }
 
 // Whether this replica has heard of just those whom it had earlier, and those in the report, and
-// still waits for the same members as well as the new ones.
+// still tracks the same members as well as the new ones.
 spec fn Tracker.has_enrolled(self, earlier: Tracker<Item>, report: Report) -> Bool {
   every member: Member {
     @knows_of(member) == (earlier.knows_of(member) or report.knows_of(member))
-      and @waits_for(member)
-        == if earlier.knows_of(member) {
-          earlier.waits_for(member)
-        } else {
-          report.knows_of(member)
-        }
+      and @tracks(member)
+        == if earlier.knows_of(member) { earlier.tracks(member) } else { report.knows_of(member) }
   }
 }
 
@@ -168,7 +164,7 @@ spec fn Tracker.has_enrolled(self, earlier: Tracker<Item>, report: Report) -> Bo
 // says.
 spec fn Tracker.has_heard(self, earlier: Tracker<Item>, report: Report) -> Bool {
   every reader: Member {
-    if @waits_for(reader) and reader != @me() {
+    if @tracks(reader) and reader != @me() {
       every member: Member {
         @heard_seen(reader, member)
             == max(earlier.heard_seen(reader, member), report.heard_seen(reader, member))
@@ -237,7 +233,7 @@ pub spec fn Tracker.is_ousted_by(self, report: Report) -> Bool {
 spec fn Tracker.is_orphan_in(self, report: Report) -> Bool {
   not report.knows_of(@me()) and any nearest, sponsor in @sponsors {
     report.knows_of(sponsor)
-      and not report.waits_for(sponsor)
+      and not report.tracks(sponsor)
       and every later in nearest + 1..@sponsors.size { not report.knows_of(@sponsors[later]) }
   }
 }
@@ -255,7 +251,7 @@ spec fn Tracker.is_overrated_in(self, report: Report) -> Bool {
 pub spec fn Tracker.is_too_late_for(self, report: Report) -> Bool {
   any author: Member {
     @knows_of(author)
-      and not @waits_for(author)
+      and not @tracks(author)
       and report.heard_seen(report.sender(), author) > @seen(author)
   }
 }
@@ -272,7 +268,7 @@ pub spec fn Tracker.has_only_admitted(self, sponsor: Tracker<Item>, newcomer: Me
   (every stamp: Stamp { @is_safe(stamp) == sponsor.is_safe(stamp) }) and every member: Member {
     model = if member == newcomer { sponsor.me() } else { member }
     @knows_of(member) == sponsor.knows_of(model)
-      and @waits_for(member) == sponsor.waits_for(model)
+      and @tracks(member) == sponsor.tracks(model)
       and @seen(member) == sponsor.seen(member)
       and @is_evicted(member) == sponsor.is_evicted(member)
       and every other: Member {
