@@ -14,6 +14,7 @@ part tracker/terms, proofs/facts
 import bytes { Bytes }
 import json { Json }
 import ./src/delays
+import ./src/leavers { Leavers }
 import ./src/matrix { Matrix }
 import ./src/member as membership
 import ./src/row { View }
@@ -78,6 +79,7 @@ pub type Tracker<Item: Owned> {
 }
   claim @matrix.rows.size == @roster.size and @shelves.size == @roster.size
   claim @matrix.is_consistent()
+  claim @matrix.leavers.agree_with(@matrix.me, @matrix.own)
   claim every sponsor in @sponsors {
     @roster.position(sponsor) is some(column) and column < @matrix.me
   }
@@ -115,6 +117,10 @@ pub type Tracker<Item: Owned> {
     every member: Member {
       if (old self).is_evicted(member) { @is_evicted(member) }
     }
+  }
+  // No other call takes anybody to have left, or forgets who has.
+  claim every pub method except [evict, absorb, receive_state] {
+    @matrix.leavers == old @matrix.leavers
   }
   // No other call loses or adds a vote.
   claim every pub method except [give_up, absorb, receive_state] {

@@ -2,6 +2,7 @@
 
 import bytes { Bytes }
 import json { Json }
+import ./leavers { Leavers }
 import ./row { Row, View }
 import ./vector { Column, Counter, Vector, are_distinct }
 
@@ -13,6 +14,8 @@ pub type Matrix {
   pub readonly rows: List<Row?>,
   // How many of each member's operations are safe to forget.
   pub readonly safe: Vector,
+  // Those of the evicted members who evicted themselves. Earlier versions' saves have none.
+  pub readonly leavers: Leavers = Leavers {},
 }
   claim @me < @rows.size and @rows[@me] is none
   claim every column, row in @rows { row is not none or column == @me or @own.has_evicted(column) }
@@ -143,7 +146,11 @@ spec fn has_heard(
 }
 
 pub spec fn Matrix.differs_only_in_rows(self, other: Matrix) -> Bool {
-  @me == other.me and @own == other.own and @safe == other.safe and @rows.size == other.rows.size
+  @me == other.me
+    and @own == other.own
+    and @safe == other.safe
+    and @leavers == other.leavers
+    and @rows.size == other.rows.size
 }
 
 // Starts to wait for newcomers, who get the next columns.
@@ -178,6 +185,9 @@ pub fn Matrix.evict(edit self, member: Column) {
 }
 
 pub fn Matrix.evict_all(edit self, evicted: Vector) { @own.evicted.merge(evicted) }
+
+// Records that an evicted member had evicted itself, after making this many operations.
+pub fn Matrix.add_leaver(edit self, member: Column, made: Counter) { @leavers.add(member, made) }
 
 // Evicts each newcomer, from this column on, who isn't known to have all that's behind the safe
 // point. Its sponsor must have gone back to an old save, so it could bring deleted data back.

@@ -38,7 +38,8 @@ fn sample_report() -> Text {
     `{"name":"cy","incarnation":4800206039180718}],"sender_column":2,`,
     `"views":[{"seen":{"counters":[1]},"evicted":{"counters":[0,1]}},null,`,
     `{"seen":{"counters":[1]},"evicted":{"counters":[0,1]}}],`,
-    `"sponsors":[{"name":"ann","incarnation":4380524284526900}],"votes":[]}`,
+    `"sponsors":[{"name":"ann","incarnation":4380524284526900}],"votes":[],`,
+    `"leavers":{"made":[]}}`,
   ].join("")
 }
 

@@ -21,6 +21,17 @@ pub fn Group.tell(edit self, from: Str, to: Str) {
   @at(to).absorb(report)
 }
 
+pub fn Group.evict(edit self, name: Str, by: Str) {
+  member = @at(name).me()
+  @at(by).evict(member)
+}
+
+// A member evicts itself, and its last report reaches one other.
+pub fn Group.leave(edit self, name: Str, telling: Str) {
+  @evict(name, by: name)
+  @tell(name, to: telling)
+}
+
 // The author holds an item for a new operation, and the readers receive it. Then the author absorbs
 // their reports, and they absorb the author's.
 pub fn Group.share(edit self, item: Str, author: Str, readers: [Str]) -> Stamp {

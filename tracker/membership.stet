@@ -50,6 +50,7 @@ pub fn Tracker.admit<Item: Owned + Copy>(edit self, name: Str) -> Tracker<Item> 
 
   claim if succeeds { result.has_no_new_older_views(old self) }
   claim if succeeds { identical(result.known_votes, old @known_votes) }
+  claim if succeeds { result.matrix.leavers == old @matrix.leavers }
 
   @check_still_member()
   if @members().any(member => member.name == name) { fail Refusal.name_taken(name) }
@@ -74,10 +75,17 @@ pub fn Tracker.admit<Item: Owned + Copy>(edit self, name: Str) -> Tracker<Item> 
 // group, a replica hands over its operations, evicts itself, and sends a last report.
 pub fn Tracker.evict(edit self, member: Member) fails Refusal {
   claim succeeds == ((old self).knows_of(member) and not (old self).is_evicted(@me()))
-  claim if succeeds { @has_only_evicted(old self, member) } else { identical(self, old self) }
+  claim if fails {
+    identical(self, old self)
+  } else if member == @me() {
+    @has_only_left(old self)
+  } else {
+    @has_only_evicted(old self, member)
+  }
 
   @check_still_member()
   @matrix.evict(@column_of(member))
+  if member == @me() { @matrix.add_leaver(@matrix.me, @seen(member)) }
 }
 
 // Evicts a sender who has carried on from an old save. Just refusing its report would leave

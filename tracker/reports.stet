@@ -14,6 +14,8 @@ pub type Report {
   sponsors: List<Member> = [],
   // The votes that stand at the sender, whoever cast them. Earlier versions' reports have none.
   votes: List<Vote> = [],
+  // Those whom the sender knows to have left. Earlier versions' reports have none.
+  leavers: Leavers = Leavers {},
 }
   claim @views.size == @roster.size
   claim @sender_column < @views.size and @views[@sender_column] is not none
@@ -31,6 +33,7 @@ pub type Report {
     @roster.position(sponsor) is some(column) and column != @sender_column
   }
   claim every vote in @votes { vote.is_among(@roster) }
+  claim @views[@sender_column] is some(own) and @leavers.agree_with(@sender_column, own)
 
 pub Report is Json, Bytes
 
@@ -63,18 +66,26 @@ fn Report.evicts(self, member: Member) -> Bool {
 pub fn Tracker.report(self) -> Report {
   claim result.is_from(self) and result.lineage() == @lineage()
   claim every vote: Vote { result.has_vote(vote) == @has_standing(vote) }
+  claim every member: Member { result.left_after(member) == @left_after(member) }
 
   views = List<View?>.filled_by(@roster.size, member => @matrix.view_of(member))
   votes = @standing_votes()
-  Report { roster: @roster, sender_column: @matrix.me, views, sponsors: @sponsors, votes }
+  Report {
+    roster: @roster,
+    sender_column: @matrix.me,
+    views,
+    sponsors: @sponsors,
+    votes,
+    leavers: @matrix.leavers,
+  }
 }
 
 // Learns what a report's sender knew, both firsthand and from others, including who has joined,
-// who has been evicted and who has voted. If a current member says that this replica is out, this
-// fails with :must_rejoin. If the report shows that its sender has carried on from an old save,
-// this evicts the sender and fails. A sender whom this replica has never heard of is accepted if
-// the latest of its sponsors that's known here is another current member, and it has all that's
-// safe here.
+// who has been evicted, who has left and who has voted. If a current member says that this replica
+// is out, this fails with :must_rejoin. If the report shows that its sender has carried on from an
+// old save, this evicts the sender and fails. A sender whom this replica has never heard of is
+// accepted if the latest of its sponsors that's known here is another current member, and it has
+// all that's safe here.
 pub fn Tracker.absorb(edit self, report: Report) fails Refusal {
   claim if (old self).is_cut_off_from(report.sender()) { fails and identical(self, old self) }
   claim if report.is_from_intruder_to(old self) { fails and identical(self, old self) }
@@ -97,6 +108,12 @@ pub fn Tracker.absorb(edit self, report: Report) fails Refusal {
   claim if fails :must_rejoin { @has_only_evicted(old self, @me()) }
   claim if succeeds { @has_absorbed(old self, report) }
   claim if succeeds { @has_taken_votes(old self, report.votes) }
+  claim if succeeds {
+    @has_taken_leavers(old self, report)
+  } else {
+    @matrix.leavers == old @matrix.leavers
+  }
+
   claim @has_no_stale_news(old self, report)
 
   // Hearing of an operation isn't receiving it.
@@ -106,6 +123,7 @@ pub fn Tracker.absorb(edit self, report: Report) fails Refusal {
   @check_not_restored(report)
   @check_standing(report)
   _ = @learn(report)
+  @record_leavers(report)
   @record_votes(report.votes)
 }
 
@@ -134,6 +152,12 @@ pub fn Tracker.receive_state(edit self, report: Report) fails Refusal {
   claim if fails :must_rejoin { @has_only_evicted(old self, @me()) }
   claim if succeeds { @has_absorbed(old self, report) }
   claim if succeeds { @has_taken_votes(old self, report.votes) }
+  claim if succeeds {
+    @has_taken_leavers(old self, report)
+  } else {
+    @matrix.leavers == old @matrix.leavers
+  }
+
   claim @has_no_stale_news(old self, report)
   claim every author: Member {
     sent = if succeeds { report.heard_seen(report.sender(), author) } else { 0 }
@@ -150,6 +174,7 @@ pub fn Tracker.receive_state(edit self, report: Report) fails Refusal {
 
   // This saves the prover a long search for why the held items' operations are still here.
   prove every author: Column { @matrix.own.seen.at(author) >= seen_before.at(author) }
+  @record_leavers(report)
   @record_votes(report.votes)
 }
 
@@ -184,6 +209,16 @@ fn Tracker.learn(edit self, report: Report) -> List<Column> {
   @matrix.hear_all(report.views, columns)
   @matrix.evict_stale(first_newcomer)
   columns
+}
+
+// Notes which of a report's evicted members have left.
+fn Tracker.record_leavers(edit self, report: Report) {
+  for theirs, slot in report.leavers.made {
+    made = slot else continue
+    column = @roster.position(report.roster.key_at(theirs))
+      else panic("each member in a report has been enrolled")
+    @matrix.add_leaver(column, made)
+  }
 }
 
 fn add_shelves<Item: Owned>(edit shelves: List<Shelf<Item>>, size: Size) {

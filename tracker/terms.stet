@@ -11,6 +11,13 @@ pub spec fn Tracker.tracks(self, member: Member) -> Bool {
   column == @matrix.me or @matrix.rows.get(column) is some(some(_))
 }
 
+// How many operations a member made in all, if this replica takes it to have left.
+pub spec fn Tracker.left_after(self, member: Member) -> Counter? {
+  @matrix.leavers.made_by(try @roster.position(member))
+}
+
+pub spec fn Tracker.has_left(self, member: Member) -> Bool { @left_after(member) is not none }
+
 // Whether this replica accepts what a member sends.
 pub spec fn Tracker.listens_to(self, sender: Member) -> Bool {
   @knows_of(sender) and not @is_evicted(sender) and not @is_evicted(@me())
@@ -78,6 +85,17 @@ pub spec fn Tracker.has_only_received(self, earlier: Tracker<Item>, stamp: Stamp
 
 // Whether all that has changed since an earlier moment is that one member was evicted.
 pub spec fn Tracker.has_only_evicted(self, earlier: Tracker<Item>, member: Member) -> Bool {
+  @has_shut_out(earlier, member) and @matrix.leavers == earlier.matrix.leavers
+}
+
+// Whether all that has changed since an earlier moment is that this replica left.
+pub spec fn Tracker.has_only_left(self, earlier: Tracker<Item>) -> Bool {
+  @has_shut_out(earlier, @me()) and @left_after(@me()) == @seen(@me()) and every other: Member {
+    other == @me() or @left_after(other) == earlier.left_after(other)
+  }
+}
+
+spec fn Tracker.has_shut_out(self, earlier: Tracker<Item>, member: Member) -> Bool {
   @differs_only_in_own_view(earlier)
     and @matrix.own.seen == earlier.matrix.own.seen
     and every other: Member {
@@ -123,6 +141,10 @@ pub spec fn Report.lineage(self) -> [Member] { @sponsors }
 
 pub spec fn Report.tracks(self, member: Member) -> Bool {
   @roster.position(member) is some(column) and @views.get(column) is some(some(_))
+}
+
+pub spec fn Report.left_after(self, member: Member) -> Counter? {
+  @leavers.made_by(try @roster.position(member))
 }
 
 spec fn Report.latest_view(self, member: Member) -> View {
@@ -183,6 +205,13 @@ spec fn Tracker.has_taken_evictions(self, earlier: Tracker<Item>, report: Report
       == (earlier.is_evicted(member)
         or report.heard_evicted(report.sender(), member)
         or (not earlier.knows_of(member) and @is_stale(member)))
+  }
+}
+
+// Whether it takes just those to have left whom it did earlier, and whom the report's sender did.
+spec fn Tracker.has_taken_leavers(self, earlier: Tracker<Item>, report: Report) -> Bool {
+  every member: Member {
+    @left_after(member) == (earlier.left_after(member) else report.left_after(member))
   }
 }
 
@@ -284,6 +313,7 @@ pub spec fn Tracker.is_blank(self) -> Bool {
     and @known_votes.is_empty()
     and @matrix.own == View {}
     and @matrix.safe == Vector {}
+    and @matrix.leavers == Leavers {}
     and (every shelf in @shelves { shelf.items.entries().size == 0 })
     and every slot in @matrix.rows {
       if slot is some(row) { row.heard == View {} }
