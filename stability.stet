@@ -185,7 +185,7 @@ pub fn Tracker.stamp(edit self) -> Stamp fails Refusal {
 pub fn Tracker.receive(edit self, stamp: Stamp, sender: Member) -> Arrival fails Refusal {
   spec is_known = stamp.counter <= (old self).seen(stamp.author)
   spec is_next = stamp.counter == (old self).seen(stamp.author) + 1
-    and (old self).tracks(stamp.author)
+    and (old self).waits_for(stamp.author)
     and stamp.author != (old self).me()
     and sender != (old self).me()
 

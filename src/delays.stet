@@ -63,8 +63,9 @@ fn cleared_by(matrix: Matrix, evicted: Vector, edit answers: Map<Vector, Vector>
   while unreached.find_where(member => shut_out.at(member) == 0) is some(next) {
     decreases unreached.size
 
-    row = matrix.rows[unreached.swap_remove(next)] else panic("only members with rows are listed")
-    cleared.intersect(row.confirmed.seen)
+    member = unreached.swap_remove(next)
+    row = matrix.rows[member] else panic("only members with rows are listed")
+    if not matrix.is_done_with(member) { cleared.intersect(row.confirmed.seen) }
     shut_out.intersect(row.confirmed.evicted)
   }
 

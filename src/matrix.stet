@@ -9,8 +9,8 @@ import ./vector { Column, Counter, Vector, are_distinct }
 pub type Matrix {
   pub readonly me: Column,
   pub readonly own: View,
-  // A row for each member that the safe point waits for. This replica has none, and an evicted
-  // member loses its row when its eviction is settled.
+  // A row for each other member, until its eviction is settled. The safe point waits for all of
+  // them, except leavers that it's done with.
   pub readonly rows: List<Row?>,
   // How many of each member's operations are safe to forget.
   pub readonly safe: Vector,
@@ -39,6 +39,12 @@ pub fn Matrix.view_of(self, member: Column) -> read View? {
   require member < @rows.size
 
   if member == @me { @own } else { @rows[member]?.heard }
+}
+
+// Whether a member has left, and all that it ever made is here. Nothing more of its own can arrive,
+// even through those who haven't heard.
+pub fn Matrix.is_done_with(self, member: Column) -> Bool {
+  @leavers.made_by(member) is some(made) and made <= @own.seen.at(member)
 }
 
 // Whether its views agree with each other, and count nothing for a member who doesn't exist yet.
@@ -333,16 +339,16 @@ fn Matrix.confirmed_by_all(self) -> Vector {
   claim every author: Column { not @all_confirm(author, result.at(author) + 1) }
 
   var common = @own.seen
-  for slot in @rows {
-    if slot is some(row) { common.intersect(row.confirmed.seen) }
+  for member, slot in @rows {
+    if slot is some(row) and not @is_done_with(member) { common.intersect(row.confirmed.seen) }
   }
 
   common
 }
 
 pub spec fn Matrix.all_confirm(self, author: Column, counter: Int) -> Bool {
-  counter <= @own.seen.at(author) and every slot in @rows {
-    if slot is some(row) { counter <= row.confirmed.seen.at(author) }
+  counter <= @own.seen.at(author) and every member, slot in @rows {
+    if slot is some(row) and not @is_done_with(member) { counter <= row.confirmed.seen.at(author) }
   }
 }
 

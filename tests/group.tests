@@ -1,7 +1,7 @@
 // A group whose trackers go by their members' names, for tests that need many of them.
 
 import stability { Member, Stamp, Tracker, Vote }
-import ./helpers { delete }
+import ./helpers { delete, described }
 
 pub data Group { trackers: Map<Text, Tracker<Text>> }
 
@@ -21,6 +21,15 @@ pub fn Group.tell(edit self, from: Str, to: Str) {
   @at(to).absorb(report)
 }
 
+// Each member on a route sends an operation to the next, to whom it's new.
+pub fn Group.pass_along(edit self, stamp: Stamp, route: [Str]) {
+  for next in 1..route.size {
+    sender = @at(route[next - 1]).me()
+    arrival = @at(route[next]).receive(stamp, sender)
+    expect arrival == :new
+  }
+}
+
 pub fn Group.evict(edit self, name: Str, by: Str) {
   member = @at(name).me()
   @at(by).evict(member)
@@ -32,17 +41,25 @@ pub fn Group.leave(edit self, name: Str, telling: Str) {
   @tell(name, to: telling)
 }
 
-// The author holds an item for a new operation, and the readers receive it. Then the author absorbs
-// their reports, and they absorb the author's.
+// The readers receive a new operation of the author's, and all of them hold an item for it. Then
+// the author absorbs their reports, and they absorb the author's.
 pub fn Group.share(edit self, item: Str, author: Str, readers: [Str]) -> Stamp {
   stamp = delete(edit @at(author), item)
   for reader in readers {
     _ = @at(reader).receive(stamp, stamp.author)
+    @at(reader).hold(stamp, item)
     @tell(reader, to: author)
   }
 
   for reader in readers { @tell(author, to: reader) }
   stamp
+}
+
+// A member's release gives just these items, and it names just these holdouts, before and after.
+pub fn Group.expect_release(edit self, name: Str, items: List<Text>, holdouts: List<Text> = []) {
+  expect described(@at(name).holdouts()) == holdouts
+  expect @at(name).release() == items
+  expect described(@at(name).holdouts()) == holdouts
 }
 
 // Each voter gives up on an operation, which has to return these members.

@@ -1,7 +1,7 @@
 import bytes
 import codec
 import json
-import stability { Report, Stamp, Tracker }
+import stability { Holdout, Report, Stamp, Tracker }
 
 pub fn one_of_two(name: Str) -> Tracker<Text> { Tracker<Text>.new("notes", name, ["ann", "bob"]) }
 
@@ -18,6 +18,10 @@ pub fn one_of_five(name: Str) -> Tracker<Text> {
 }
 
 pub fn names(tracker: Tracker<Text>) -> List<Text> { tracker.members().map(member => member.name) }
+
+pub fn described(holdouts: [Holdout]) -> List<Text> {
+  holdouts.map(holdout => "{holdout.member} {holdout.reason.name} {holdout.items}")
+}
 
 // Makes an operation, and holds its marker.
 pub fn delete(edit tracker: Tracker<Text>, marker: Str) -> Stamp {

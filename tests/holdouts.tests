@@ -1,9 +1,4 @@
-import stability { Holdout }
-import ./helpers { delete, one_of_five, one_of_four, one_of_three, one_of_two }
-
-fn described(holdouts: [Holdout]) -> List<Text> {
-  holdouts.map(holdout => "{holdout.member} {holdout.reason.name} {holdout.items}")
-}
+import ./helpers { delete, described, one_of_five, one_of_four, one_of_three, one_of_two }
 
 test "the member who holds up the most is named first" {
   var ann = one_of_three("ann"), bob = one_of_three("bob")

@@ -86,6 +86,7 @@ pub fn Tracker.release(edit self) -> List<Item> {
 spec fn Tracker.has_all_caught_up_with(self, stamp: Stamp) -> Bool {
   every member in 0..@roster.size {
     (member != @matrix.me and @matrix.rows.get(member) is some(none))
+      or (member != @matrix.me and @matrix.is_done_with(member))
       or @has_caught_up_with(member, stamp)
   }
 }

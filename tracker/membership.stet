@@ -199,9 +199,11 @@ fn Tracker.check_sender_of(edit self, report: Report) {
 }
 
 // Once an eviction is settled, another operation of that member's could be concurrent with what has
-// been released. Only a replica that had forgotten the eviction would pass one on.
+// been released. Only a replica that had forgotten the eviction would pass one on. The same goes
+// for an operation after a leaver's last, which it can only have made from an old save.
 fn Tracker.check_not_settled(self, author: Member) {
-  if @roster.position(author) is some(column) and @matrix.view_of(column) is none {
+  if @roster.position(author) is some(column)
+      and (@matrix.view_of(column) is none or @matrix.is_done_with(column)) {
     fail Refusal.evicted(author)
   }
 }

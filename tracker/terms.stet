@@ -18,6 +18,16 @@ pub spec fn Tracker.left_after(self, member: Member) -> Counter? {
 
 pub spec fn Tracker.has_left(self, member: Member) -> Bool { @left_after(member) is not none }
 
+// Whether a member has left, and all that it ever made is here.
+pub spec fn Tracker.is_done_with(self, member: Member) -> Bool {
+  @left_after(member) is some(made) and made <= @seen(member)
+}
+
+// Whether the safe point waits for a member.
+pub spec fn Tracker.waits_for(self, member: Member) -> Bool {
+  @tracks(member) and not @is_done_with(member)
+}
+
 // Whether this replica accepts what a member sends.
 pub spec fn Tracker.listens_to(self, sender: Member) -> Bool {
   @knows_of(sender) and not @is_evicted(sender) and not @is_evicted(@me())
@@ -276,11 +286,11 @@ spec fn Tracker.is_overrated_in(self, report: Report) -> Bool {
   }
 }
 
-// Whether the sender has operations that aren't here, by an author whose eviction is settled here.
+// Whether the sender has operations that aren't here, by an author who is no longer waited for.
 pub spec fn Tracker.is_too_late_for(self, report: Report) -> Bool {
   any author: Member {
     @knows_of(author)
-      and not @tracks(author)
+      and not @waits_for(author)
       and report.heard_seen(report.sender(), author) > @seen(author)
   }
 }

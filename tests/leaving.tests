@@ -1,0 +1,119 @@
+// A member who evicts itself stops holding items up.
+
+import ./group { Group }
+import ./helpers { Format, delete, names, reopened, take_in }
+
+test "a leaver's last report frees an item at once" {
+  var team = Group.of(3)
+  _ = team.share("milk", "ann", ["bob"])
+  team.evict("cy", by: "cy")
+  format: Format? = each(none, some(Format.json), some(Format.bytes))
+  if format is some(saved_as) { team.trackers["cy"] = reopened(team.at("cy"), saved_as) }
+  last = team.at("cy").report()
+  take_in(edit team.at("ann"), last, has_state: each(false, true))
+  if format is some(saved_as) { team.trackers["ann"] = reopened(team.at("ann"), saved_as) }
+
+  expect names(team.at("ann")) == ["ann", "bob"]
+  team.expect_release("ann", ["milk"])
+  team.expect_release("ann", [])
+}
+
+test "the others still have to see an item, but needn't hear of the leaving" {
+  var team = Group.of(3)
+  milk = delete(edit team.at("ann"), "milk")
+  team.leave("cy", telling: "ann")
+  team.expect_release("ann", [], ["bob not_seen 1"])
+
+  _ = team.at("bob").receive(milk, milk.author)
+  team.tell("bob", to: "ann")
+  team.expect_release("ann", ["milk"])
+  expect names(team.at("bob")) == ["ann", "bob", "cy"]
+}
+
+test "the news of a leaving travels secondhand" {
+  var team = Group.of(4)
+  _ = team.share("milk", "ann", ["bob", "dee"])
+  team.leave("cy", telling: "ann")
+  team.expect_release("ann", ["milk"])
+  team.tell("ann", to: "bob")
+  team.expect_release("bob", ["milk"])
+}
+
+test "it still travels once its sender has settled the eviction" {
+  var team = Group.of(3)
+  _ = team.share("milk", "ann", ["bob"])
+  team.evict("cy", by: "bob")
+  team.leave("cy", telling: "ann")
+  team.tell("bob", to: "ann")
+  team.expect_release("ann", ["milk"])
+
+  // Bob can't settle it, since Ann's report runs ahead of this operation.
+  _ = team.at("ann").stamp()
+  team.tell("ann", to: "bob")
+  team.expect_release("bob", ["milk"])
+}
+
+test "a leaver who is admitted again knows of the leaving, and is waited for afresh" {
+  var team = Group.of(3)
+  _ = team.share("eggs", "cy", ["ann", "bob"])
+  _ = team.share("milk", "ann", ["bob"])
+  team.leave("cy", telling: "ann")
+  expect team.tell("cy", to: "ann") fails :evicted(_)
+
+  team.trackers["cy"] = team.at("ann").admit("cy")
+  for name in ["ann", "cy"] { team.expect_release(name, ["milk", "eggs"]) }
+  _ = team.share("tea", "ann", ["bob"])
+  team.expect_release("ann", [], ["cy not_seen 1"])
+}
+
+test "each leaver is waited for until its own news arrives" {
+  var team = Group.of(4)
+  _ = team.share("milk", "ann", ["bob"])
+  team.evict("dee", by: "dee")
+  team.leave("cy", telling: "ann")
+  team.expect_release("ann", [], ["dee not_seen 1"])
+  team.tell("dee", to: "ann")
+  team.expect_release("ann", ["milk"])
+}
+
+test "a refused last report brings no news, though another member can" {
+  var team = Group.of(4)
+  _ = team.share("milk", "ann", ["bob", "dee"])
+  team.evict("cy", by: "ann")
+  expect team.leave("cy", telling: "ann") fails :evicted(_)
+  team.expect_release("ann", [], ["bob unaware_of_eviction 1", "dee unaware_of_eviction 1"])
+
+  team.tell("cy", to: "dee")
+  team.tell("dee", to: "ann")
+  team.expect_release("ann", ["milk"])
+}
+
+test "a member who was evicted first can't make that a leaving" {
+  var team = Group.of(3)
+  _ = team.share("milk", "ann", ["bob"])
+  team.evict("cy", by: "ann")
+  expect team.leave("cy", telling: "ann") fails :evicted(_)
+  team.expect_release("ann", [], ["bob unaware_of_eviction 1"])
+}
+
+test "being told to rejoin isn't leaving" {
+  var team = Group.of(3)
+  _ = team.share("milk", "ann", ["bob"])
+  team.evict("cy", by: "bob")
+  expect team.tell("bob", to: "cy") fails :must_rejoin
+  if each(false, true) { expect team.evict("cy", by: "cy") fails :must_rejoin }
+  team.tell("cy", to: "ann")
+  team.expect_release("ann", [], ["bob unaware_of_eviction 1"])
+  team.tell("bob", to: "ann")
+  team.expect_release("ann", ["milk"])
+}
+
+test "votes by a leaver or against it lapse" {
+  var team = Group.of(3)
+  milk = team.share("milk", "ann", ["bob"])
+  team.give_up(["bob"], milk, silent: ["cy"])
+  team.tell("bob", to: "ann")
+  expect team.at("ann").votes().size == 1
+  team.leave(each("bob", "cy"), telling: "ann")
+  expect team.at("ann").votes().is_empty()
+}

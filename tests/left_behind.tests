@@ -1,0 +1,65 @@
+// What a leaver had can still get in through a member who hasn't heard that it has left.
+
+import ./group { Group }
+
+test "a leaver's newcomer is waited for" {
+  var team = Group.of(3)
+  _ = team.share("milk", "ann", ["bob"])
+  _ = team.at("cy").admit("dee")
+  team.leave("cy", telling: "ann")
+  team.expect_release("ann", [], ["dee not_seen 1"])
+}
+
+test "a leaver's concurrent operation is waited for, until it arrives or no longer can" {
+  var team = Group.of(3)
+  _ = team.share("milk", "ann", ["bob"])
+  concurrent = team.at("cy").stamp()
+  team.leave("cy", telling: "ann")
+  team.expect_release("ann", [], ["bob unaware_of_eviction 1"])
+
+  if each(false, true) {
+    team.pass_along(concurrent, ["cy", "bob", "ann"])
+  } else {
+    team.tell("ann", to: "bob")
+    team.tell("bob", to: "ann")
+  }
+
+  team.expect_release("ann", ["milk"])
+}
+
+test "it's waited for by one who hears secondhand, from a member who has it" {
+  var team = Group.of(3)
+  _ = team.share("milk", "ann", ["bob"])
+  concurrent = team.at("cy").stamp()
+  team.pass_along(concurrent, ["cy", "ann"])
+  team.leave("cy", telling: "ann")
+  team.expect_release("ann", ["milk"])
+
+  team.tell("ann", to: "bob")
+  team.expect_release("bob", [], ["ann operations_missing 1"])
+  team.pass_along(concurrent, ["ann", "bob"])
+  team.expect_release("bob", ["milk"])
+}
+
+test "a leaver who carries on from an old save can't get in through one who hasn't heard" {
+  var team = Group.of(3)
+  _ = team.share("milk", "ann", ["bob"])
+  restored = copy team.at("cy")
+  team.leave("cy", telling: "ann")
+  team.expect_release("ann", ["milk"])
+
+  team.trackers["cy"] = restored
+  concurrent = team.at("cy").stamp()
+  team.pass_along(concurrent, ["cy", "bob"])
+
+  // Nor does it help to leave again, with a higher count.
+  if each(false, true) {
+    team.leave("cy", telling: "bob")
+    team.tell("bob", to: "ann")
+  }
+
+  state = team.at("bob").report()
+  expect team.pass_along(concurrent, ["bob", "ann"]) fails :evicted(_)
+  expect team.at("ann").receive_state(state) fails :evicted(_)
+  expect team.tell("ann", to: "cy") fails :must_rejoin
+}
