@@ -54,19 +54,24 @@ pub fn count(matrix: Matrix, waiting: Map<Column, List<Counter>>) -> Map<Delay, 
 fn cleared_by(matrix: Matrix, evicted: Vector, edit answers: Map<Vector, Vector>) -> Vector {
   if answers.get(evicted) is some(answer) { return answer }
 
-  var cleared = matrix.own.seen, shut_out = copy evicted
+  var cleared = matrix.own.seen
+  var is_reached = List.filled_by(matrix.rows.size, member => evicted.at(member) == 0)
   var unreached = List<Column>()
   for member, slot in matrix.rows {
     if slot is not none and matrix.own.has_evicted(member) { unreached.push(member) }
   }
 
-  while unreached.find_where(member => shut_out.at(member) == 0) is some(next) {
+  while unreached.find_where(member => is_reached[member]) is some(next) {
     decreases unreached.size
 
     member = unreached.swap_remove(next)
     row = matrix.rows[member] else panic("only members with rows are listed")
     if not matrix.is_done_with(member) { cleared.intersect(row.confirmed.seen) }
-    shut_out.intersect(row.confirmed.evicted)
+    for author in unreached {
+      if not is_reached[author] {
+        is_reached[author] = matrix.may_pass_on(member, author, matrix.own.seen)
+      }
+    }
   }
 
   answers[evicted] = cleared

@@ -10,6 +10,8 @@ pub fn Leavers.made_by(self, member: Column) -> Counter? {
   if member < @made.size { @made[member] } else { none }
 }
 
+pub fn Leavers.has(self, member: Column) -> Bool { @made_by(member) is not none }
+
 // The first count stays, since a release may have relied on it. Only a leaver who went back to an
 // old save could give another.
 pub fn Leavers.add(edit self, member: Column, made: Counter) {
@@ -18,7 +20,7 @@ pub fn Leavers.add(edit self, member: Column, made: Counter) {
     other == member or @made_by(other) == (old self).made_by(other)
   }
 
-  if @made_by(member) is not none { return }
+  if @has(member) { return }
   @made.grow_to(member + 1, none)
   @made[member] = made
 }

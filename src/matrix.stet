@@ -47,6 +47,17 @@ pub fn Matrix.is_done_with(self, member: Column) -> Bool {
   @leavers.made_by(member) is some(made) and made <= @own.seen.at(member)
 }
 
+// Whether a member could pass on an operation of an evicted author's, beyond those that have
+// arrived. A leaver never hears of another eviction, but it gains nothing after its last view.
+pub fn Matrix.may_pass_on(self, member: Column, author: Column, arrived: Vector) -> Bool {
+  some(some(row)) = @rows.get(member) else return false
+  if @leavers.has(member) and row.heard.has_evicted(member) {
+    row.heard.seen.at(author) > arrived.at(author)
+  } else {
+    not row.confirmed.has_evicted(author)
+  }
+}
+
 // Whether its views agree with each other, and count nothing for a member who doesn't exist yet.
 // Otherwise the next newcomer would start with operations that it never made, or as evicted.
 pub spec fn Matrix.is_consistent(self) -> Bool {
@@ -228,8 +239,7 @@ pub fn Matrix.advance(edit self) {
   // It stops short of nothing that they all confirm.
   claim every author: Column { not @all_confirm(author, @safe.at(author) + 1) }
 
-  // It stops waiting for a member only when all that it still waits for have confirmed its
-  // eviction.
+  // It drops a member's row only when all of the rows that stay have confirmed its eviction.
   claim every member, slot in old @rows {
     if slot is not none and @rows[member] is none { @all_confirm_eviction(member) }
   }
@@ -312,7 +322,7 @@ fn Matrix.rows_that_stay(self) -> List<Bool> {
       not does_stay or unvisited.has(each) or @listens_only_to(each, stays)
     }
 
-    row = @rows[listener] else continue
+    if @rows[listener] is none { continue }
     spec work = unvisited.size + stays.count(does_stay => not does_stay)
     for member in 0..stays.size {
       invariant stays[listener] and every each in unvisited { each < stays.size and stays[each] }
@@ -324,7 +334,7 @@ fn Matrix.rows_that_stay(self) -> List<Bool> {
         not does_stay or each == listener or unvisited.has(each) or @listens_only_to(each, stays)
       }
 
-      if not stays[member] and not row.confirmed.has_evicted(member) {
+      if not stays[member] and @may_pass_on(listener, member, @own.seen) {
         stays[member] = true
         unvisited.push(member)
       }
@@ -352,17 +362,23 @@ pub spec fn Matrix.all_confirm(self, author: Column, counter: Int) -> Bool {
   }
 }
 
+// Whether every row has confirmed a member's eviction. A leaver's last view does so by having no
+// operation of that member's that isn't here.
 pub spec fn Matrix.all_confirm_eviction(self, member: Column) -> Bool {
-  every slot in @rows {
-    if slot is some(row) { row.confirmed.has_evicted(member) }
+  every other, slot in @rows {
+    if slot is some(row) {
+      if @leavers.has(other) and row.heard.has_evicted(other) {
+        row.heard.seen.at(member) <= @own.seen.at(member)
+      } else {
+        row.confirmed.has_evicted(member)
+      }
+    }
   }
 }
 
 spec fn Matrix.listens_only_to(self, listener: Column, members: [Bool]) -> Bool {
-  if listener < @rows.size and @rows[listener] is some(row) {
-    every member in 0..@rows.size {
-      members.get(member) == true or row.confirmed.has_evicted(member)
-    }
+  every member in 0..@rows.size {
+    members.get(member) == true or not @may_pass_on(listener, member, @own.seen)
   }
 }
 

@@ -1,6 +1,7 @@
 // What a leaver had can still get in through a member who hasn't heard that it has left.
 
 import ./group { Group }
+import ./helpers { delete }
 
 test "a leaver's newcomer is waited for" {
   var team = Group.of(3)
@@ -62,4 +63,35 @@ test "a leaver who carries on from an old save can't get in through one who hasn
   expect team.pass_along(concurrent, ["bob", "ann"]) fails :evicted(_)
   expect team.at("ann").receive_state(state) fails :evicted(_)
   expect team.tell("ann", to: "cy") fails :must_rejoin
+}
+
+test "a leaver needn't have heard of another member's eviction, though the others must" {
+  var team = Group.of(4)
+  _ = team.share("milk", "ann", ["bob"])
+  team.evict("dee", by: "ann")
+  team.leave("cy", telling: "ann")
+  team.expect_release("ann", [], ["bob unaware_of_eviction 1"])
+
+  team.evict("dee", by: "bob")
+  team.tell("bob", to: "ann")
+  team.expect_release("ann", ["milk"])
+}
+
+test "a current member's operation that a leaver had is only waited for once its author is evicted" {
+  var team = Group.of(4)
+  _ = team.share("milk", "ann", ["bob", "dee"])
+  last = team.at("dee").stamp()
+  team.pass_along(last, ["dee", "cy"])
+  team.leave("cy", telling: "ann")
+  team.expect_release("ann", ["milk"])
+
+  // Bob has shut Dee out, but still listens to Cy.
+  team.evict("dee", by: "bob")
+  eggs = delete(edit team.at("ann"), "eggs")
+  team.pass_along(eggs, ["ann", "bob"])
+  team.tell("bob", to: "ann")
+  team.expect_release("ann", [], ["bob unaware_of_eviction 1"])
+
+  team.pass_along(last, ["cy", "bob", "ann"])
+  team.expect_release("ann", ["eggs"])
 }

@@ -36,7 +36,7 @@ pub fn Tracker.release(edit self) -> List<Item> {
     @is_safe(stamp) == ((old self).is_safe(stamp) or @has_all_caught_up_with(stamp))
   }
 
-  // It stops waiting for a member only when everyone who is left has confirmed its eviction.
+  // It stops tracking a member only when everyone who is still tracked has shut it out.
   claim every member: Member {
     if @tracks(member) != (old self).tracks(member) {
       not @tracks(member) and @is_evicted(member) and @have_all_shut_out(member)
@@ -91,8 +91,8 @@ spec fn Tracker.has_all_caught_up_with(self, stamp: Stamp) -> Bool {
   }
 }
 
-// Whether every other member who is waited for knew of this one's eviction, at a moment when all
-// that it had is here.
+// Whether every other member who is tracked knew of this one's eviction, at a moment when all that
+// it had is here, or else left with no operation of this one's that isn't here.
 spec fn Tracker.have_all_shut_out(self, member: Member) -> Bool {
   @roster.position(member) is some(column) and @matrix.all_confirm_eviction(column)
 }
