@@ -1,7 +1,7 @@
 // The members who are known to have evicted themselves.
 
 import ./row { View }
-import ./vector { Column, Counter }
+import ./vector { Column, Counter, Vector }
 
 // How many operations each leaver made in all, by its column. Nobody past the end has left.
 pub data Leavers { made: List<Counter?> = [] }
@@ -11,6 +11,11 @@ pub fn Leavers.made_by(self, member: Column) -> Counter? {
 }
 
 pub fn Leavers.has(self, member: Column) -> Bool { @made_by(member) is not none }
+
+// Whether a member has left, and made no operation beyond these.
+pub fn Leavers.has_no_more(self, member: Column, arrived: Vector) -> Bool {
+  @made_by(member) is some(made) and made <= arrived.at(member)
+}
 
 // The first count stays, since a release may have relied on it. Only a leaver who went back to an
 // old save could give another.

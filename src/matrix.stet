@@ -43,9 +43,7 @@ pub fn Matrix.view_of(self, member: Column) -> read View? {
 
 // Whether a member has left, and all that it ever made is here. Nothing more of its own can arrive,
 // even through those who haven't heard.
-pub fn Matrix.is_done_with(self, member: Column) -> Bool {
-  @leavers.made_by(member) is some(made) and made <= @own.seen.at(member)
-}
+pub fn Matrix.is_done_with(self, member: Column) -> Bool { @leavers.has_no_more(member, @own.seen) }
 
 // Whether a member could pass on an operation of an evicted author's, beyond those that have
 // arrived. A leaver never hears of another eviction, but it gains nothing after its last view.

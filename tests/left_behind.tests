@@ -95,3 +95,35 @@ test "a current member's operation that a leaver had is only waited for once its
   team.pass_along(last, ["cy", "bob", "ann"])
   team.expect_release("ann", ["eggs"])
 }
+
+test "only whoever is known to have a leaver's missing operation is named for it" {
+  var team = Group.of(4)
+  _ = team.share("milk", "ann", ["bob", "dee"])
+  last = team.at("cy").stamp()
+  team.pass_along(last, ["cy", "bob"])
+  team.leave("cy", telling: "ann")
+  team.tell("bob", to: "ann")
+  team.expect_release("ann", [], ["bob operations_missing 1"])
+
+  team.pass_along(last, ["bob", "ann"])
+  team.expect_release("ann", ["milk"])
+}
+
+test "the same goes for an evicted member's operation that a leaver had" {
+  var team = Group.of(5)
+  _ = team.share("milk", "ann", ["bob", "eve"])
+  last = team.at("dee").stamp()
+  team.pass_along(last, ["dee", "cy"])
+  for name in ["bob", "eve"] {
+    team.evict("dee", by: name)
+    team.tell(name, to: "ann")
+  }
+
+  team.leave("cy", telling: "ann")
+  team.pass_along(last, ["cy", "bob"])
+  team.tell("bob", to: "ann")
+  team.expect_release("ann", [], ["bob operations_missing 1"])
+
+  team.pass_along(last, ["bob", "ann"])
+  team.expect_release("ann", ["milk"])
+}
