@@ -8,7 +8,7 @@ const operations = 3
 
 // What the first member knows, and two views that it has heard of each of the others. The items are
 // those of its own operations.
-data Situation { own: View, peers: Map<Column, Peer> = Map() }
+data Situation { own: View, peers: Map<Column, Peer> = Map(), leavers: List<Column> = [] }
 data Peer { earlier: View, latest: View }
 
 fn draw_situation(edit rng: random.Rng) -> Situation {
@@ -49,6 +49,10 @@ fn Situation.matrix(self) -> Matrix {
     matrix.hear(member, peer.latest)
   }
 
+  for member in @leavers {
+    matrix.add_leaver(member, @peers[member].latest.seen.at(member))
+  }
+
   matrix.advance()
   matrix
 }
@@ -84,6 +88,34 @@ test "a member is named for just what it would hold up alone, and for a true rea
       for member in 1..size {
         times = if situation.is_held_up_by(member, counter) { 1 } else { 0 }
         expect named.count(delay => delay.member == member) == times
+      }
+    }
+  }
+}
+
+// Makes leavers of some of the evicted members, and spreads operations that haven't arrived.
+fn Situation.add_leavers(edit self, edit rng: random.Rng) {
+  for member, edit peer in @peers {
+    if rng.below(3) == 0 { peer.latest.seen.raise(1 + rng.below(size - 1), 1) }
+    if @own.has_evicted(member) and rng.below(3) > 0 {
+      peer.latest.evicted.raise(member, 1)
+      @leavers.push(member)
+    }
+  }
+}
+
+test "whatever leavers have left behind, somebody is named for just what's held up" (seed: u64) {
+  var rng = random.new(seed)
+  for _ in 0..20 {
+    var situation = draw_situation(edit rng)
+    situation.add_leavers(edit rng)
+    matrix = situation.matrix()
+    for counter in 1..=operations {
+      named = count(matrix, Map.of_pairs([(0, [counter])])).keys()
+      expect named.is_empty() == (counter <= matrix.safe.at(0))
+      for delay in named {
+        is_all_here = matrix.own.covers(situation.peers[delay.member].latest)
+        expect not (delay.reason == :operations_missing and is_all_here)
       }
     }
   }

@@ -5,11 +5,11 @@ import ./world { Message, World }
 const names: [Str] = ["ann", "bob", "cy", "dee", "eve"]
 
 // How a group's members come and go.
-type Turnover = at_will | by_replacement | by_vote
+type Turnover = at_will | by_replacement | by_vote | by_leaving
 
 fn play(seed: u64, turnover: Turnover = :at_will) -> World {
   var rng = random.new(seed), restarts = random.new(~seed), network = List<Message>()
-  fewest = if turnover == :by_vote { 3 } else { 2 }
+  fewest = if turnover is :by_vote | :by_leaving { 3 } else { 2 }
   var world = World.new(names[..fewest + rng.below(3)])
 
   // Some histories have a fixed membership, and in others it changes all the time.
@@ -28,6 +28,11 @@ fn play(seed: u64, turnover: Turnover = :at_will) -> World {
         if rng.below(400) < churn { world.evict(at, other) }
         if rng.choice(world.pasts.keys().last_items(6)) is some(stamp) { world.give_up(at, stamp) }
         if rng.below(3) == 0 { world.count_votes(at) }
+      }
+      :by_leaving => {
+        if rng.below(200) < churn { world.admit(at, names[rng.below(names.size)]) }
+        if rng.below(400) < churn { world.evict(at, other) }
+        if rng.below(200) < churn { world.evict(at, at) }
       }
     }
 
@@ -100,4 +105,9 @@ test "many histories vote somebody out" {
   }
 
   expect eventful >= 10
+}
+
+test "the rules hold in any history with leavers" (seed: u64) {
+  var world = play(seed, :by_leaving)
+  world.heal()
 }

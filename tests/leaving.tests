@@ -108,6 +108,16 @@ test "being told to rejoin isn't leaving" {
   team.expect_release("ann", ["milk"])
 }
 
+test "a member who was told to rejoin still has to have heard of other evictions" {
+  var team = Group.of(4)
+  _ = team.share("milk", "ann", ["bob", "cy"])
+  team.evict("cy", by: "dee")
+  expect team.tell("dee", to: "cy") fails :must_rejoin
+  team.evict("dee", by: "bob")
+  for name in ["bob", "cy"] { team.tell(name, to: "ann") }
+  team.expect_release("ann", [], ["bob unaware_of_eviction 1"])
+}
+
 test "votes by a leaver or against it lapse" {
   var team = Group.of(3)
   milk = team.share("milk", "ann", ["bob"])

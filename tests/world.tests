@@ -12,6 +12,9 @@ pub data Replica {
   released: Set<Stamp> = Set(),
   known: Set<Member>,
   evicted: Set<Member> = Set(),
+  left: Set<Member> = Set(),
+  // Each eviction that a report has said that a member knows of.
+  aware: Set<(Member, Member)> = Set(),
   // Each operation that a report has said that a member has.
   heard: Set<(Member, Stamp)> = Set(),
   // Every vote that has ever been cast here or arrived, even if it had lapsed.
@@ -25,6 +28,8 @@ pub data Message {
   seen: Set<Stamp>,
   known: Set<Member>,
   evicted: Set<Member>,
+  left: Set<Member>,
+  aware: Set<(Member, Member)>,
   heard: Set<(Member, Stamp)>,
   votes: Set<Vote>,
 }
@@ -59,6 +64,11 @@ fn Replica.knows_that_it_has(self, member: Member, stamp: Stamp) -> Bool {
 // What others learn from this replica about who has what.
 fn Replica.hearsay(self) -> Set<(Member, Stamp)> {
   @heard.union(Set.of(@seen.map(stamp => (@tracker.me(), stamp))))
+}
+
+// What others learn from this replica about who knows of which eviction.
+fn Replica.awareness(self) -> Set<(Member, Member)> {
+  @aware.union(Set.of(@evicted.map(gone => (@tracker.me(), gone))))
 }
 
 fn Replica.standing_votes(self) -> List<Vote> {
@@ -108,8 +118,9 @@ pub fn World.admit(edit self, at: Int, name: Str) {
   tracker = sponsor.tracker.admit(name)
   sponsor.known.add(tracker.me())
   for stamp in sponsor.seen { sponsor.heard.add((tracker.me(), stamp)) }
+  for gone in sponsor.evicted { sponsor.aware.add((tracker.me(), gone)) }
   @sponsors[tracker.me()] = sponsor.tracker.me()
-  newcomer = Replica { ..sponsor, tracker, heard: sponsor.hearsay() }
+  newcomer = Replica { ..sponsor, tracker, heard: sponsor.hearsay(), aware: sponsor.awareness() }
   @replicas.push(newcomer)
 }
 
@@ -119,6 +130,7 @@ pub fn World.evict(edit self, at: Int, target: Int) {
   if replica.is_out() or not replica.known.has(member) { return }
   replica.tracker.evict(member)
   replica.evicted.add(member)
+  if at == target { replica.left.add(member) }
 }
 
 pub fn World.give_up(edit self, at: Int, stamp: Stamp) {
@@ -185,9 +197,20 @@ pub fn World.reload(edit self, at: Int, format: Format) {
 }
 
 pub fn World.message_from(self, at: Int) -> Message {
-  Replica { tracker, seen, known, evicted, votes, .. } = @replicas[at]
+  Replica { tracker, seen, known, evicted, left, votes, .. } = @replicas[at]
   heard = @replicas[at].hearsay()
-  Message { sender: tracker.me(), report: tracker.report(), seen, known, evicted, heard, votes }
+  aware = @replicas[at].awareness()
+  Message {
+    sender: tracker.me(),
+    report: tracker.report(),
+    seen,
+    known,
+    evicted,
+    left,
+    aware,
+    heard,
+    votes,
+  }
 }
 
 pub fn World.deliver_operation(edit self, at: Int, stamp: Stamp, sender: Member) {
@@ -237,6 +260,8 @@ pub fn World.deliver_report(edit self, at: Int, message: Message, has_state: Boo
   expect is_welcome and not message.evicted.has(me)
   replica.known.add_all(message.known)
   replica.evicted.add_all(message.evicted)
+  replica.left.add_all(message.left)
+  replica.aware.add_all(message.aware)
   replica.heard.add_all(message.heard)
   replica.votes.add_all(message.votes)
   if has_state {
@@ -257,6 +282,13 @@ pub fn World.release(edit self, at: Int) {
   for stamp in replica.tracker.release() {
     expect replica.seen.has(stamp) and not replica.released.has(stamp)  // Rule 3.
     replica.released.add(stamp)
+
+    // Rule 12: only a leaver is passed over before everyone has heard.
+    for gone in replica.evicted.difference(replica.left) {
+      expect replica.knows_that_it_has(gone, stamp) or replica.members().all(member => {
+        member == replica.tracker.me() or replica.aware.has((member, gone))
+      })
+    }
   }
 
   expect replica.tracker.holdouts() == holdouts
@@ -283,12 +315,25 @@ fn World.check_holdouts(self, replica: Replica) {
       expect match holdout.reason {
         :not_seen => tracker.seen_by(member, stamp.author) is some(seen) and seen < stamp.counter
         :operations_missing => other.seen.has(stamp) and not replica.seen.has_all(other.seen)
-        :unaware_of_eviction => other.seen.has(stamp) and not replica.evicted.is_empty()
+        :unaware_of_eviction => other.seen.has(stamp) and replica.evicted.any(gone => {
+          not replica.aware.has((member, gone)) and @must_be_heard_of(gone, replica)
+        })
       }
     }
   }
 
   expect counts == Map.of(tracker.holdouts(), each => ((each.member, each.reason), each.items))
+}
+
+// Nobody needs to hear of a leaving, unless the leaver had an evicted author's operation that no
+// current member is known to have.
+fn World.must_be_heard_of(self, gone: Member, replica: Replica) -> Bool {
+  if not replica.left.has(gone) { return true }
+  leaver = @replicas.first_where(each => each.tracker.me() == gone) else panic("leavers are kept")
+  leaver.seen.any(stamp => {
+    replica.evicted.has(stamp.author)
+      and not replica.members().any(member => replica.knows_that_it_has(member, stamp))
+  })
 }
 
 pub fn World.check(self) {
