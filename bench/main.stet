@@ -1,5 +1,5 @@
 // Times a tracker in a large group, with many items held up by one silent member. It then times
-// the largest vote that the group could hold.
+// the largest vote that the group could hold, and nearly everyone leaving.
 
 import bytes
 import stability { Tracker }
@@ -15,6 +15,7 @@ fn main() -> u8 {
   if numbers is [some(members), some(items)] and members >= 3 and items >= 0 {
     measure(members, items)
     measure_voting(members)
+    measure_leaving(members, items)
     return 0
   }
 
@@ -94,4 +95,32 @@ fn measure_voting(members: Int) {
   timed("list the votes", () => { _ = hub.votes() })
   timed("count the votes", () => { _ = hub.count_votes() })
   if not hub.votes().is_empty() { panic("the count evicts every target") }
+}
+
+// All but two members leave, each after an operation that's slow to arrive.
+fn measure_leaving(members: Int, items: Int) {
+  var leavers = group_of(members)
+  var hub = leavers.remove(0), unaware = leavers.remove(0)
+  for item in 0..items { hub.hold(hub.stamp(), item) }
+  unaware.receive_state(hub.report())
+  hub.absorb(unaware.report())
+
+  var last_stamps = List<stability.Stamp>()
+  for waiting in take leavers {
+    var leaver = take waiting
+    last_stamps.push(leaver.stamp())
+    leaver.evict(leaver.me())
+    hub.absorb(leaver.report())
+  }
+
+  Console.print(
+    "a report with {last_stamps.size} leavers takes {bytes.encode(hub.report()).size} bytes"
+  )
+  timed("make and absorb it", () => hub.absorb(hub.report()))
+  timed("release nothing", () => { _ = hub.release() })
+  timed("name the holdouts", () => { _ = hub.holdouts() })
+
+  for stamp in last_stamps { _ = hub.receive(stamp, unaware.me()) }
+  timed("release everything", () => { _ = hub.release() })
+  if hub.held_count() > 0 { panic("the leavers' last operations free every item") }
 }
