@@ -55,7 +55,7 @@ pub proof fn newcomers_have_what_is_safe(
 
 // Once an operation is safe, no concurrent one arrives. If an author had made an operation by some
 // event, and it gets here only later, then the author had the safe one by that event. The author
-// may be evicted, or a newcomer.
+// may be evicted, a leaver or a newcomer.
 pub proof fn nothing_concurrent_arrives(
   history: History,
   here: Int,
@@ -75,6 +75,7 @@ pub proof fn nothing_concurrent_arrives(
   claim history.state(made).seen(stamp.author) >= stamp.counter
 
   history.never_forgets(min(here, later), max(here, later))
+  if history.state(here).has_left(author) { history.nothing_follows_leaving(here, made) }
   if history.state(here).knows_of(author) {
     history.knows_by_then(here, made, :seen(stamp))
   } else {
@@ -153,4 +154,30 @@ pub proof fn majorities_are_real(history: History, here: Int, target: Member, go
   } by {
     history.voter_is_real(voter, target, here)
   }
+}
+
+// A member is taken to have left only if it really evicted itself.
+pub proof fn leavers_are_real(history: History, here: Int, member: Member) {
+  require history.has(here) and history.state(here).has_left(member)
+  claim history.has_evicted_itself(member)
+
+  history.leaver_is_real(here, member)
+}
+
+// A leaver counts itself as evicted, and whoever has the news never lists it or listens to it
+// again. So it gets back in only through `admit`, which makes another Member from a fresh copy.
+pub proof fn leavers_stay_out(history: History, here: Int, later: Int, there: Int) {
+  require history.has(here) and history.has(later) and history.has(there)
+  require here <= later and history.who(later) == history.who(here) and history.is_current(there)
+
+  spec leaver = history.who(there)
+
+  require history.state(here).has_left(leaver)
+
+  claim history.state(there).is_evicted(leaver)
+  claim history.state(later).is_cut_off_from(leaver)
+    and not history.state(later).members().has(leaver)
+
+  history.nothing_follows_leaving(here, there)
+  history.stays_evicted(here, later, leaver)
 }

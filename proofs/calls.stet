@@ -25,11 +25,25 @@ pub spec fn Call.casts(self, vote: Vote, caller: Replica) -> Bool {
     and caller.could_stand(vote)
 }
 
+// Whether this is a member evicting itself, before anything else has put it out.
+pub spec fn Call.is_leaving_of(self, member: Member, caller: Replica) -> Bool {
+  self is :evict(target)
+    and target == member
+    and caller.me() == member
+    and not caller.is_evicted(member)
+}
+
 // A refusal is ignored, as a careless program would.
 pub fn after_call(before: Replica, call: Call) -> Replica {
   claim result.is_same_member(before) and result.follows(before, before)
   claim every vote: Vote {
     if result.has_vote(vote) { before.has_vote(vote) or call.casts(vote, before) }
+  }
+
+  claim result.stays_out(before)
+  claim every member: Member {
+    result.left_after(member) == before.left_after(member)
+      or (call.is_leaving_of(member, before) and result.left_after(member) == result.seen(member))
   }
 
   var after = copy before
@@ -56,6 +70,8 @@ pub fn after_report(before: Replica, sender: Replica, has_state: Bool) -> (Repli
   }
 
   claim result.0.has_votes_from(before, if result.1 { sender } else { before })
+  claim result.0.has_leavers_from(before, if result.1 { sender } else { before })
+  claim result.0.stays_out(before)
 
   var after = copy before
   report = sender.report()
@@ -79,6 +95,12 @@ pub fn after_admission(before: Replica, name: Str) -> Admission? {
 
   claim if result is some(after) {
     after.sponsor.has_votes_from(before, before) and after.newcomer.has_votes_from(before, before)
+  }
+
+  claim if result is some(after) {
+    not before.is_evicted(before.me())
+      and after.sponsor.has_leavers_from(before, before)
+      and after.newcomer.has_leavers_from(before, before)
   }
 
   var sponsor = copy before

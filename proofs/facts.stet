@@ -11,12 +11,21 @@ internal spec fn Tracker.knows(self, fact: Fact) -> Bool {
 }
 
 // Whether this replica has acted on a fact as if everyone knew it, by releasing an operation's
-// items or by no longer waiting for an evicted member.
+// items or by no longer tracking an evicted member.
 internal spec fn Tracker.counts_on(self, fact: Fact) -> Bool {
   opaque
   match fact {
     :seen(stamp) => @is_safe(stamp)
     :evicted(member) => @knows_of(member) and not @tracks(member)
+  }
+}
+
+// Whether this replica needs a member's word before it counts on a fact. A leaver meets nobody new,
+// so it matters only while an operation of its own may yet arrive.
+internal spec fn Tracker.needs_word(self, member: Member, fact: Fact) -> Bool {
+  match fact {
+    :seen(_) => @waits_for(member)
+    :evicted(_) => @tracks(member) and not @has_left(member)
   }
 }
 
@@ -63,6 +72,12 @@ spec fn Tracker.keeps_columns(self, earlier: Tracker<Item>) -> Bool {
   every member: Member { keeps_column(earlier.roster, @roster, member) }
 }
 
+internal spec fn Tracker.keeps_leavers(self, earlier: Tracker<Item>) -> Bool {
+  every member: Member {
+    if earlier.has_left(member) { @left_after(member) == earlier.left_after(member) }
+  }
+}
+
 // Whether this has forgotten nothing since an earlier moment, and taken nothing more from an author
 // whose eviction was settled.
 internal spec fn Tracker.extends(self, earlier: Tracker<Item>) -> Bool {
@@ -76,6 +91,7 @@ internal spec fn Tracker.extends(self, earlier: Tracker<Item>) -> Bool {
       if earlier.knows_of(member) { @knows_of(member) }
     })
     and (every author: Member { earlier.seen(author) <= @seen(author) })
+    and @keeps_leavers(earlier)
     and every author: Member {
       if earlier.counts_on(:evicted(author)) { @seen(author) == earlier.seen(author) }
     }
@@ -123,7 +139,7 @@ internal spec fn Tracker.has_grounds_since(self, earlier: Tracker<Item>) -> Bool
   every fact: Fact {
     if @counts_on(fact) and not earlier.counts_on(fact) {
       every member: Member {
-        if @tracks(member) { @has_word(member, fact, @seen(member)) }
+        if @needs_word(member, fact) { @has_word(member, fact, @seen(member)) }
       }
     }
   }
@@ -137,6 +153,26 @@ internal spec fn Tracker.has_votes_from(
 ) -> Bool {
   every vote: Vote {
     if @has_vote(vote) { earlier.has_vote(vote) or source.has_vote(vote) }
+  }
+}
+
+// It makes up no leaver, and no leaver's count.
+internal spec fn Tracker.has_leavers_from(
+  self,
+  earlier: Tracker<Item>,
+  source: Tracker<Item>,
+) -> Bool {
+  every member: Member {
+    @left_after(member) == earlier.left_after(member)
+      or @left_after(member) == source.left_after(member)
+  }
+}
+
+// Once it counts itself as evicted, it makes no operation and meets nobody new.
+internal spec fn Tracker.stays_out(self, earlier: Tracker<Item>) -> Bool {
+  if earlier.is_evicted(earlier.me()) {
+    @seen(earlier.me()) == earlier.seen(earlier.me())
+      and every member: Member { @knows_of(member) == earlier.knows_of(member) }
   }
 }
 
@@ -168,6 +204,7 @@ internal proof fn Tracker.basics(self) {
   claim every member: Member {
     @counts_on(:evicted(member)) == (@knows_of(member) and not @tracks(member))
       and @knows(:evicted(member)) == @is_evicted(member)
+      and (@is_evicted(member) or not @has_left(member))
       and (@knows_of(member) or (@seen(member) == 0 and not @tracks(member)))
   }
 
@@ -208,6 +245,7 @@ internal proof fn Tracker.admitting_follows(self, earlier: Tracker<Item>, newcom
     and newcomer.has_only_admitted(earlier, newcomer.me())
   require @keeps_columns(earlier) and @has_no_new_older_views(earlier)
   require newcomer.keeps_columns(earlier) and newcomer.has_no_new_older_views(earlier)
+  require @keeps_leavers(earlier) and newcomer.keeps_leavers(earlier)
   claim newcomer.is_newcomer_of(earlier) and @follows(earlier, newcomer)
 
   @admitted_words(earlier, newcomer.me())
@@ -235,7 +273,7 @@ internal proof fn Tracker.absorbing_follows(
   sender: Tracker<Item>,
   report: Report,
 ) {
-  require report.is_from(sender) and @has_absorbed(earlier, report)
+  require report.is_from(sender) and @has_absorbed(earlier, report) and @keeps_leavers(earlier)
   require @keeps_columns(earlier) and @has_no_new_older_views(earlier)
   require every author: Member { earlier.seen(author) <= @seen(author) }
   require every author: Member {

@@ -9,7 +9,7 @@ spec fn History.is_justified(self, holder: Int) -> Bool {
 
   every fact: Fact {
     every member: Member {
-      if @state(holder).counts_on(fact) and @state(holder).tracks(member) {
+      if @state(holder).counts_on(fact) and @state(holder).needs_word(member, fact) {
         @is_true(holder, member, fact, @state(holder).seen(member))
       }
     }
@@ -32,7 +32,7 @@ spec fn History.has_informed_strangers(self, event: Int, holder: Int) -> Bool {
   }
 }
 
-// Whether the holder waits for a member, or else it's a stranger who started among informed ones.
+// Whether the holder tracks a member, or else it's a stranger who started among informed ones.
 spec fn History.is_accounted_for(self, member: Member, holder: Int) -> Bool {
   require @has(holder)
 
@@ -43,8 +43,7 @@ spec fn History.is_accounted_for(self, member: Member, holder: Int) -> Bool {
   }
 }
 
-// A member that the holder waits for was informed before it met anyone whom the holder doesn't
-// know.
+// A member that the holder tracks was informed before it met anyone whom the holder doesn't know.
 proof fn History.informed_before_news(self, holder: Int, before: Int, after: Int) {
   require @has(holder) and @has(before) and @has(after) and before < after
   require @who(before) == @who(after) and is_latest(@events, before, after)
@@ -53,6 +52,9 @@ proof fn History.informed_before_news(self, holder: Int, before: Int, after: Int
   claim @is_informed(before, holder)
 
   member = @who(after)
+
+  // It isn't a leaver, since the holder knows everyone whom those ever met.
+  if @state(holder).has_left(member) { @nothing_follows_leaving(holder, after) }
   made = @state(holder).seen(member)
   prove every fact: Fact {
     if @state(holder).counts_on(fact) { @state(before).knows(fact) }
@@ -63,10 +65,10 @@ proof fn History.informed_before_news(self, holder: Int, before: Int, after: Int
   }
 }
 
-// No uninformed stranger can become known to a member that the holder waits for. A member hears of
+// No uninformed stranger can become known to a member that the holder tracks. A member hears of
 // a stranger only by admitting it, from someone it hasn't evicted, or from such a one's descendant.
 // By then that member is informed. So its own newcomer is too, and it no longer listens to anyone
-// whom the holder has stopped waiting for, or goes by such a sponsor.
+// whom the holder has stopped tracking, or goes by such a sponsor.
 proof fn History.strangers_are_informed(self, holder: Int, at: Int) {
   require @has(holder) and @has(at) and @is_justified(holder)
   require @is_accounted_for(@who(at), holder)
@@ -168,7 +170,7 @@ proof fn History.always_justified(self, at: Int) {
   @always_justified(@events[at].previous)
   prove every fact: Fact {
     every member: Member {
-      if @state(at).counts_on(fact) and @state(at).tracks(member) {
+      if @state(at).counts_on(fact) and @state(at).needs_word(member, fact) {
         @is_true(at, member, fact, @state(at).seen(member))
       }
     }
@@ -180,7 +182,7 @@ proof fn History.always_justified(self, at: Int) {
 proof fn History.stays_justified(self, at: Int, member: Member, fact: Fact) {
   require @founders <= at < @events.size
   require @has(@events[at].previous) and @is_justified(@events[at].previous)
-  require @state(at).counts_on(fact) and @state(at).tracks(member)
+  require @state(at).counts_on(fact) and @state(at).needs_word(member, fact)
   claim @is_true(at, member, fact, @state(at).seen(member))
 
   unfold is_step(@events, at)
@@ -208,7 +210,7 @@ pub proof fn History.knows_by_then(self, holder: Int, at: Int, fact: Fact) {
 
   spec member = @who(at)
 
-  require @state(holder).counts_on(fact) and @state(holder).tracks(member)
+  require @state(holder).counts_on(fact) and @state(holder).needs_word(member, fact)
   require @is_current(at)
     or @state(at).seen(member) > @state(holder).seen(member)
     or not @is_no_news(at, to: holder)

@@ -3,7 +3,7 @@
 // A history keeps every state that any replica has ever been in. A message is the report of one of
 // those states, so it can reach anyone, at any later time, any number of times, or never.
 
-part truth, lineage, grounds, ballots
+part truth, lineage, grounds, ballots, departures
 
 import /stability { Counter, Fact, Member, Refusal, Vote }
 import ./calls { Call, Replica }
@@ -20,6 +20,7 @@ pub type History { pub readonly founders: Size, pub readonly events: List<Event>
   claim every at in @founders..@events.size { is_step(@events, at) }
   claim every at in @founders..@events.size { is_acknowledged(@events, at) }
   claim every at in @founders..@events.size { forges_no_vote(@events, at) }
+  claim every at in @founders..@events.size { respects_leaving(@events, at) }
 
 pub spec fn is_founding(events: [Event], founders: Int, at: Int) -> Bool {
   require 0 <= at < founders <= events.size
@@ -75,6 +76,26 @@ pub spec fn forges_no_vote(events: [Event], at: Int) -> Bool {
         or events[source].tracker.has_vote(vote)
         or (call is some(made) and made.casts(vote, events[previous].tracker))
     }
+  }
+}
+
+// A member who is out stays out, and each of an event's leavers was there before, came with its
+// news, or left by its call.
+pub spec fn respects_leaving(events: [Event], at: Int) -> Bool {
+  opaque
+
+  require 0 <= at < events.size
+
+  Event { tracker, previous, source, call } = events[at]
+  if previous >= at or source >= at { return false }
+  before = events[previous].tracker
+  tracker.stays_out(before) and every member: Member {
+    tracker.left_after(member) == before.left_after(member)
+      or tracker.left_after(member) == events[source].tracker.left_after(member)
+      or (call is some(made)
+        and made.is_leaving_of(member, before)
+        and tracker.me() == member
+        and tracker.left_after(member) == tracker.seen(member))
   }
 }
 
@@ -164,6 +185,10 @@ fn History.record(edit self, more: [Event]) {
 
   proved require every at in @events.size..@events.size + more.size {
     forges_no_vote(@events + more, at)
+  }
+
+  proved require every at in @events.size..@events.size + more.size {
+    respects_leaving(@events + more, at)
   }
 
   claim identical(@events, old @events + more)

@@ -71,3 +71,16 @@ test "a history has a member who is voted out" {
   history.call(ann, :count_votes)
   expect history.now(ann).members() == [ann, bob]
 }
+
+test "a history has a member who leaves" {
+  var history = History.new("notes", ["ann", "bob", "cy"])
+  [ann, bob, cy] = history.events[0].tracker.members() else panic("there are three")
+  milk = Stamp { author: ann, counter: 1 }
+  history.call(ann, :stamp)
+  history.call(bob, :receive(milk, ann))
+  history.tell(bob, to: ann)
+  history.call(cy, :evict(cy))
+  history.tell(cy, to: ann)
+  history.call(ann, :release)
+  expect history.now(ann).is_safe(milk) and history.now(bob).members() == [ann, bob, cy]
+}

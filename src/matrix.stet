@@ -281,7 +281,9 @@ fn Matrix.settle_evictions(edit self) {
 
   claim @differs_only_in_rows(old self)
   claim if (old self).are_evictions_confirmed() {
-    every member, slot in @rows { slot is none or not @own.has_evicted(member) }
+    every member, slot in @rows {
+      slot is none or not @own.has_evicted(member) or @is_done_with(member)
+    }
   }
 
   claim every member, slot in @rows { slot is none or slot == (old @rows)[member] }
@@ -299,7 +301,7 @@ fn Matrix.rows_that_stay(self) -> List<Bool> {
   claim result.size == @rows.size
   claim every member, does_stay in result { does_stay or @own.has_evicted(member) }
   claim every listener, does_stay in result { not does_stay or @listens_only_to(listener, result) }
-  claim if @are_evictions_confirmed() { @are_current(result) }
+  claim if @are_evictions_confirmed() { @are_harmless(result) }
 
   var stays = List.filled_by(@rows.size, member => not @own.has_evicted(member))
   var unvisited = List<Column>()
@@ -313,7 +315,8 @@ fn Matrix.rows_that_stay(self) -> List<Bool> {
     decreases unvisited.size + stays.count(does_stay => not does_stay)
 
     invariant every each in unvisited { each < stays.size and stays[each] }
-    invariant if @are_evictions_confirmed() { @are_current(stays) }
+    invariant every each, does_stay in stays { does_stay or @own.has_evicted(each) }
+    invariant if @are_evictions_confirmed() { @are_harmless(stays) }
 
     // Once a row has been visited, everyone whom it may listen to stays too.
     invariant every each, does_stay in stays {
@@ -324,7 +327,8 @@ fn Matrix.rows_that_stay(self) -> List<Bool> {
     spec work = unvisited.size + stays.count(does_stay => not does_stay)
     for member in 0..stays.size {
       invariant stays[listener] and every each in unvisited { each < stays.size and stays[each] }
-      invariant if @are_evictions_confirmed() { @are_current(stays) }
+      invariant every each, does_stay in stays { does_stay or @own.has_evicted(each) }
+      invariant if @are_evictions_confirmed() { @are_harmless(stays) }
 
       // A member is queued only as it's marked to stay, so the search ends.
       invariant unvisited.size + stays.count(does_stay => not does_stay) == work
@@ -333,6 +337,7 @@ fn Matrix.rows_that_stay(self) -> List<Bool> {
       }
 
       if not stays[member] and @may_pass_on(listener, member, @own.seen) {
+        proof @reaches_only_leavers(listener, member)
         stays[member] = true
         unvisited.push(member)
       }
@@ -340,6 +345,15 @@ fn Matrix.rows_that_stay(self) -> List<Bool> {
   }
 
   stays
+}
+
+proof fn Matrix.reaches_only_leavers(self, listener: Column, member: Column) {
+  require member < @rows.size and @own.has_evicted(member)
+  require @may_pass_on(listener, member, @own.seen)
+  claim if @are_evictions_confirmed()
+      and (not @own.has_evicted(listener) or @has_left_cleanly(listener)) {
+    @has_left_cleanly(member)
+  }
 }
 
 fn Matrix.confirmed_by_all(self) -> Vector {
@@ -380,27 +394,47 @@ spec fn Matrix.listens_only_to(self, listener: Column, members: [Bool]) -> Bool 
   }
 }
 
+// Whether a member has left, and all of the evicted members' operations that it had are here.
+pub spec fn Matrix.has_left_cleanly(self, member: Column) -> Bool {
+  @is_done_with(member)
+    and if @rows.get(member) is some(some(row)) {
+      row.heard.has_evicted(member) and every author in 0..@rows.size {
+        if @own.has_evicted(author) { row.heard.seen.at(author) <= @own.seen.at(author) }
+      }
+    }
+}
+
+// Whether a view has every eviction, apart from those of members who have left cleanly.
+pub spec fn Matrix.is_up_to_date(self, view: View) -> Bool {
+  every member in 0..@rows.size {
+    if @own.has_evicted(member) { view.has_evicted(member) or @has_left_cleanly(member) }
+  }
+}
+
 // Whether every current member has this operation, has none that isn't here, and knows of every
-// eviction.
+// eviction that it needs to.
 pub spec fn Matrix.is_common(self, author: Column, counter: Int) -> Bool {
   counter <= @own.seen.at(author) and every member, slot in @rows {
     if slot is some(row) and not @own.has_evicted(member) {
       counter <= row.heard.seen.at(author)
         and @own.is_at_least(row.heard)
-        and row.heard.evicted.is_at_least(@own.evicted)
+        and @is_up_to_date(row.heard)
     }
   }
 }
 
-// Whether every current member has confirmed every eviction.
+// Whether every current member has confirmed every eviction that it needs to.
 spec fn Matrix.are_evictions_confirmed(self) -> Bool {
   every member, slot in @rows {
     if slot is some(row) and not @own.has_evicted(member) {
-      row.confirmed.evicted.is_at_least(@own.evicted)
+      @is_up_to_date(row.confirmed) and not row.heard.has_evicted(member)
     }
   }
 }
 
-spec fn Matrix.are_current(self, members: [Bool]) -> Bool {
-  every member in 0..@rows.size { members.get(member) == not @own.has_evicted(member) }
+// Whether each of these members is current, or has left cleanly.
+spec fn Matrix.are_harmless(self, members: [Bool]) -> Bool {
+  every member in 0..@rows.size {
+    if members.get(member) == true { not @own.has_evicted(member) or @has_left_cleanly(member) }
+  }
 }

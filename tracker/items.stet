@@ -98,16 +98,21 @@ spec fn Tracker.have_all_shut_out(self, member: Member) -> Bool {
 }
 
 // Whether every current member is known to have an operation, to have none that isn't here, and to
-// know of every eviction.
+// know of every eviction, apart from those of members who have left cleanly.
 pub spec fn Tracker.is_common(self, stamp: Stamp) -> Bool {
   stamp.counter <= @seen(stamp.author) and every reader: Member {
     if @knows_of(reader) and not @is_evicted(reader) {
       stamp.counter <= @heard_seen(reader, stamp.author) and every member: Member {
         @heard_seen(reader, member) <= @seen(member)
-          and @heard_evicted(reader, member) == @is_evicted(member)
+          and (@heard_evicted(reader, member) == @is_evicted(member) or @has_left_cleanly(member))
       }
     }
   }
+}
+
+// Whether a member has left, and all of the evicted members' operations that it had are here.
+pub spec fn Tracker.has_left_cleanly(self, member: Member) -> Bool {
+  @roster.position(member) is some(column) and @matrix.has_left_cleanly(column)
 }
 
 proof fn Tracker.common_by_columns(self, stamp: Stamp) {

@@ -213,7 +213,23 @@ fn Tracker.learn(edit self, report: Report) -> List<Column> {
 
 // Notes which of a report's evicted members have left.
 fn Tracker.record_leavers(edit self, report: Report) {
+  proved require every member: Member {
+    if report.left_after(member) is not none { @is_evicted(member) and member != @me() }
+  }
+
+  claim @has_taken_leavers(old self, report)
+
   for theirs, slot in report.leavers.made {
+    invariant @matrix.leavers.agree_with(@matrix.me, @matrix.own)
+    invariant every member: Member {
+      if @roster.position(member) is some(ours) {
+        earlier = (old @matrix).leavers.made_by(ours)
+        is_done = report.roster.position(member) is some(position) and position < theirs
+        @matrix.leavers.made_by(ours)
+          == if is_done { earlier else report.left_after(member) } else { earlier }
+      }
+    }
+
     made = slot else continue
     column = @roster.position(report.roster.key_at(theirs))
       else panic("each member in a report has been enrolled")
