@@ -52,8 +52,8 @@
   every accepted report or state, in a save and in a newcomer's tracker. It counts even where the
   member was already evicted. Every eviction that an earlier version wrote is an ordinary one.
 - A replica with that news stops waiting for the leaver once all that the leaver made has arrived,
-  and refuses any more of its operations as `:evicted`. Until then it's an ordinary eviction, so an
-  operation that nobody got is given up on when everyone has heard.
+  and refuses any more of its operations as `:evicted`. Until then it holds items up as if evicted,
+  so an operation that nobody got is lost when everyone has heard.
 - A leaver needn't have heard of another member's eviction. It keeps that member waited for only if
   it had an operation of that member's that isn't here, and somebody hasn't heard of the leaving.
 - While items wait for operations that a leaver had, those who are known to have them are named, as

@@ -41,6 +41,7 @@ with an eviction and a rejoining.
 | `holdouts()`, `holdouts_for(stamp)` | Name who holds up how many items, and why. |
 | `admit(name)` | Returns a newcomer's tracker. Send it with a copy of your data, to be installed only once. |
 | `evict(member)` | Shuts a member out, with no vote. It can come back only through `admit`. |
+| `evict(me())` | Leaves the group. Send a last report. |
 | `give_up(stamp)` | Votes against each member who isn't known to have that operation, and returns them. |
 | `votes()`, `votes_needed()` | List the votes that stand, and say how many an eviction needs. |
 | `count_votes()` | Evicts those who have a majority against them, and returns them. |
@@ -55,9 +56,35 @@ member. So a newcomer introduces itself, even once its sponsor is gone. To repla
 the old one admit the new one, and the new one evict the old. A member who evicts the old one before
 it has heard of the new one refuses the new one too, unless another member introduces it.
 
-Earlier versions' saves and reports still read, and have no votes. A report from before reports
-named sponsors is accepted only by those who know its sender. Earlier versions can read today's
-reports as JSON, though they drop the votes. They can't read them as bytes, even if nobody votes.
+Earlier versions' saves and reports still read, and every eviction in them is an ordinary one. Those
+from before voting have no votes. A report from before reports named sponsors is accepted only by
+those who know its sender. Earlier versions can read today's reports as JSON, though they take a
+leaving for an ordinary eviction, and those from before voting drop the votes. They can't read them
+as bytes, even if nobody votes or leaves.
+
+## Leaving a group
+1. Hand all of your operations to another member.
+2. Call `tracker.evict(tracker.me())`, and save the tracker.
+3. Send a last report. If you send whole states, a last one does the first step too.
+
+Whoever accepts that report stops waiting for you there and then. The news travels on in their
+reports and states, survives a save, and goes to their newcomers.
+
+| | A member who leaves | One who is evicted, voted out or told to rejoin |
+|-|-|-|
+| What it hadn't seen is held until | this replica has heard, and has all that it made | every member is known to have heard |
+| Those who haven't heard are | not named | named as `:unaware_of_eviction` |
+
+The difference is that an evicted member may still be making operations, while a leaver has made its
+last. In every other way a leaver is evicted. It isn't listed, its later messages are refused, votes
+by it or against it lapse, and it comes back only through `admit`. A member who has already evicted
+it refuses its last report too, and can only get the news from somebody else.
+
+**Don't skip the first step.** An operation that a leaver had can still get in through a member who
+hasn't heard. So while one of its own is missing here, it holds items up like any evicted member,
+and while an evicted member's is, that member does. Whoever is known to have the operation is named
+as `:operations_missing`. If nobody is, those who haven't heard are named as `:unaware_of_eviction`,
+and once they all have, the operation is lost and the items are released.
 
 ## Voting out a silent member
 A lost phone holds up every marker until it's evicted. Don't call `evict` on a timeout, since a
@@ -145,21 +172,27 @@ come with no report, through another member, or after it has caught up. While it
   replicas' data can differ for good.
 - If it admits a name again, two replicas can be one `Member`, and make the same stamps.
 - Its newcomer may be refused as unknown, or hold items up until it's evicted.
+- If it has left, or leaves now, it may have made more operations than its last report says. Those
+  who have that report refuse them, and then can't catch up with a member who took one.
 
 ## What's proved
 ### Of a whole group
 proved.stet has these. They hold for any number of real trackers that make any calls in any order,
-with admissions, evictions, votes and newcomers who introduce themselves, and with messages that are
-lost, repeated or late.
+with admissions, evictions, leavers, votes and newcomers who introduce themselves, and with messages
+that are lost, repeated or late.
 - Every member that a replica counts as current really has each operation behind its safe point. A
   newcomer that it only hears of later has had them from its start.
-- Once an operation is safe, no concurrent one arrives, even from an evicted member or a newcomer.
+- Once an operation is safe, no concurrent one arrives, even from an evicted member, a leaver or a
+  newcomer.
 - `seen_by` never credits a member with an operation that the member lacks.
 - However late a report is, its sender is never taken for one who went back to an old save.
 - While the latest of a newcomer's sponsors that a member knows is current there, the newcomer's
   report is treated as a known member's, and never refused as unknown.
 - Nobody is voted out unless more than half of the members who are then current at the counting
   replica really voted against it, each over an operation that it isn't known there to have.
+- A member is taken to have left only if it really called `evict` on itself, and never makes more
+  operations than it's said to have made.
+- A leaver counts itself as evicted, and whoever has the news never lists it or listens to it again.
 
 That proof stops at the trackers. A member "has" an operation when its tracker has counted it, so
 applying it is up to your program. It takes for granted that each report is one that a tracker made,
@@ -175,14 +208,18 @@ members get the same 53-bit fingerprint. Its trackers and reports never pass thr
 - An unknown sender's report is refused, and changes nothing, if it has no member in common with the
   replica, or if its sender descends from a sponsor who is evicted there, with no current member in
   between.
-- A newcomer starts with its sponsor's knowledge, safe point, items and votes.
+- A newcomer starts with its sponsor's knowledge, safe point, items, votes and leavers.
 - The safe point never moves backward, and `safe_point` agrees with `is_safe`.
 - A release passes an operation exactly when the matrix confirms that every member who is waited for
   has seen it, and that all the member had at some moment since has arrived here.
-- A release stops waiting for a member only if it's evicted, everyone who is still waited for knows
-  that, and all that they had by then has arrived here.
+- A member stops being waited for only if it has left and all that it made is here, or if a release
+  settles its eviction. For that, everyone who isn't settled has to know of it, and all that they
+  had by then has to be here. A leaver need only have had no operation of its that isn't here.
 - A release does pass an operation if every current member is known to have it, to have none that
-  isn't here, and to know of every eviction.
+  isn't here, and to know of every eviction. They needn't know of a leaving, if the leaver's last
+  counters are known here, and all that it had from evicted members, itself included, has arrived.
+- A report names just the leavers that its sender knows of. An accepted one adds just those, and a
+  refused one adds none. Otherwise only evicting oneself adds one, and no call forgets one.
 - A release returns exactly the held items behind the safe point, and keeps the rest. No other call
   loses one. Nothing can be held behind the safe point, so no operation's items come out twice.
 - An eviction is never undone. Whatever the evicted member sends is refused and changes nothing, and
@@ -210,14 +247,16 @@ proves generic code one type at a time. The package only stores, copies and retu
   operation never arrived, if its safe point is past what a current member is known to have seen, or
   if its views contradict each other. A report is refused if it contradicts itself about evictions,
   or if one of its sponsors is its sender, or isn't among its members. Either is refused if a vote
-  is against its own voter, or names a member that isn't listed. No call can make such a tracker or
-  report, which is proved. Damage that leaves a save consistent isn't noticed, so keep a checksum if
-  your storage needs one.
+  is against its own voter, or names a member that isn't listed. So is one with a leaver who isn't
+  evicted, or whose writer has left and gives two counts of its own operations. No call can make
+  such a tracker or report, which is proved. Damage that leaves a save consistent isn't noticed, so
+  keep a checksum if your storage needs one.
 - That a newcomer's identity is new to its sponsor is checked on every call.
 
 ## What's only tested
 - That the members of a group do catch up once their messages get through, so that everything is
   released, and that nobody is evicted or told to rejoin without cause.
+- That an operation which a member got from a leaver isn't refused by the others as too late.
 - The holdouts, `held_count`, which founders `new` lists, and which reason most refusals give.
 - That what's written as JSON or bytes reads back the same, and that older saves and reports read.
 - That a group stays whole however its devices are replaced, and that groups with different names
@@ -228,9 +267,9 @@ proves generic code one type at a time. The package only stores, copies and retu
 - The timeout above. In 40 runs of 400 days, five devices that are each away for up to 45 days at a
   time, and rejoin when they're told to, all end as one group.
 
-The tests play random histories with lost and late messages, admissions, evictions, votes, replaced
-devices, and trackers that are saved and reloaded, and compare each tracker with what really
-happened.
+The tests play random histories with lost and late messages, admissions, evictions, leavers, votes,
+replaced devices, and trackers that are saved and reloaded, and compare each tracker with what
+really happened.
 
 ## Cost
 A report has a counter for each current member and each author that there has ever been, so evicted
@@ -252,3 +291,6 @@ all of the rest:
 | 5 | 6 | 630 B | 3 µs | 1 µs | 10 µs |
 | 100 | 2,499 | 190 KB | 0.6 ms | 0.9 ms | 0.5 ms |
 | 1,000 | 249,999 | 19 MB | 80 ms | 170 ms | 60 ms |
+
+Once somebody has left, a report has up to one more counter for each member there has ever been. If
+998 of 1,000 leave at once, it takes 1 MB and is absorbed in 8 ms, and `holdouts()` takes 25 ms.
