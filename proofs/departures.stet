@@ -33,8 +33,6 @@ pub proof fn History.stays_evicted(self, earlier: Int, later: Int, member: Membe
 
   @never_forgets(earlier, later)
   @state(earlier).basics()
-  @state(later).basics()
-  prove if @state(earlier).knows(:evicted(member)) { @state(later).knows(:evicted(member)) }
 }
 
 // A member who counts itself as evicted never makes another operation, or meets anybody new.
@@ -46,9 +44,7 @@ proof fn History.stays_out(self, earlier: Int, later: Int) {
   if earlier == later { return }
   previous = @events[later].previous
   prove later >= @founders
-  prove earlier <= previous < later and @who(previous) == @who(later) by {
-    unfold is_step(@events, later)
-  }
+  prove earlier <= previous < later and @who(previous) == @who(later)
 
   prove @state(later).stays_out(@state(previous)) by { unfold respects_leaving(@events, later) }
   @stays_evicted(earlier, previous, @who(earlier))

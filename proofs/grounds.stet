@@ -60,7 +60,6 @@ proof fn History.informed_before_news(self, holder: Int, before: Int, after: Int
     if @state(holder).counts_on(fact) { @state(before).knows(fact) }
   } by {
     event = @witness(holder, member, fact, made)
-    unfold @bears_out(event, holder, member, fact, made)
     if event >= after { @never_forgets(after, event) } else { @never_forgets(event, before) }
   }
 }
