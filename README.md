@@ -182,8 +182,8 @@ with admissions, evictions, leavers, votes and newcomers who introduce themselve
 that are lost, repeated or late.
 - Every member that a replica counts as current really has each operation behind its safe point. A
   newcomer that it only hears of later has had them from its start.
-- Once an operation is safe, no concurrent one arrives, even from an evicted member, a leaver or a
-  newcomer.
+- Once an operation is safe at a replica, no concurrent one is accepted there, even from an evicted
+  member, a leaver or a newcomer.
 - `seen_by` never credits a member with an operation that the member lacks.
 - However late a report is, its sender is never taken for one who went back to an old save.
 - While the latest of a newcomer's sponsors that a member knows is current there, the newcomer's
@@ -197,38 +197,58 @@ that are lost, repeated or late.
 That proof stops at the trackers. A member "has" an operation when its tracker has counted it, so
 applying it is up to your program. It takes for granted that each report is one that a tracker made,
 that no replica goes back to an older save, that the founders agree on who they are, and that no two
-members get the same 53-bit fingerprint. Its trackers and reports never pass through a format.
+members get the same 53-bit fingerprint. It doesn't cover writing and reading JSON or bytes.
 
 ### Of one tracker
-- `stamp` and `receive` raise one author's count by one, and nothing else in the matrix. No count
-  ever falls, so no stamp is made twice and no operation is `:new` twice.
-- A report says just what its sender knows. Absorbing it raises each other member's counters to what
-  the report says of that same member, and no further, unless that member's eviction is settled. It
-  doesn't change what has arrived here. `receive_state` also counts just what the sender had.
+Operations and reports:
+- `stamp`, and a `receive` that's `:new`, count one more of that author's operations, and change no
+  other count. `seen` never falls, so no stamp is made twice and no operation is `:new` twice.
+- A report says just what its sender knows. Absorbing it raises each other current member's counters
+  to what the report says of that member, and no further. It doesn't change what has arrived here.
+- `receive_state` absorbs a report, and also counts as arrived just what its sender had.
+
+Releasing:
+- The safe point never moves backward, and `safe_point` agrees with `is_safe`.
+- A release returns exactly the held items behind the safe point, and keeps the rest. No other call
+  loses one. Nothing can be held behind the safe point, so no operation's items come out twice.
+- An operation becomes safe only if each member who is waited for has reported seeing it, and all
+  that the member had by then has arrived here.
+- Every member is waited for until it has left and all that it made is here, or until a release
+  settles its eviction. Settling needs everyone whose own eviction isn't settled to have reported
+  knowing of it, and all that they had by then to be here. A leaver needn't have known, if all that
+  it had of the evicted member's operations is here.
+- A release does make an operation safe if every current member is known to have it and to know of
+  every eviction, and all that they're known to have is here. They needn't know of a leaving, if all
+  that the leaver made, or had from evicted members, is here.
+
+A replica learns what a leaver had from the counters in its last report. Secondhand news can come
+without those. The replica then has to assume that the leaver had an evicted member's operation, so
+items may wait longer than these rules say. REVIEWS.md has a case.
+
+Joining and leaving:
+- A newcomer starts with its sponsor's knowledge, safe point, items, votes and leavers.
 - An unknown sender's report is refused, and changes nothing, if it has no member in common with the
   replica, or if its sender descends from a sponsor who is evicted there, with no current member in
   between.
-- A newcomer starts with its sponsor's knowledge, safe point, items, votes and leavers.
-- The safe point never moves backward, and `safe_point` agrees with `is_safe`.
-- A release passes an operation exactly when the matrix confirms that every member who is waited for
-  has seen it, and that all the member had at some moment since has arrived here.
-- A member stops being waited for only if it has left and all that it made is here, or if a release
-  settles its eviction. For that, everyone who isn't settled has to know of it, and all that they
-  had by then has to be here. A leaver need only have had no operation of its that isn't here.
-- A release does pass an operation if every current member is known to have it, to have none that
-  isn't here, and to know of every eviction. They needn't know of a leaving, if the leaver's last
-  counters are known here, and all that it had from evicted members, itself included, has arrived.
-- A report names just the leavers that its sender knows of. An accepted one adds just those, and a
-  refused one adds none. Otherwise only evicting oneself adds one, and no call forgets one.
-- A release returns exactly the held items behind the safe point, and keeps the rest. No other call
-  loses one. Nothing can be held behind the safe point, so no operation's items come out twice.
 - An eviction is never undone. Whatever the evicted member sends is refused and changes nothing, and
   a replica that knows it's evicted can't stamp, receive, admit, give up or count.
-- `stamp`, `receive`, `hold`, `absorb`, `receive_state`, `admit` and `evict` succeed exactly when
-  their claims say, which includes noticing an old save or a lost sponsor. A refusal changes nothing,
-  except to evict this replica with `:must_rejoin`, or a sender who has carried on from an old save.
+- A report names just the leavers that its sender knows of. An accepted one adds just those, and a
+  refused one adds none. Otherwise only evicting oneself adds one, and no call forgets one.
+
+Refusals:
+- `hold` takes an item exactly when its operation has arrived and isn't yet safe.
+- A replica that isn't evicted can always stamp, evict a member that it knows, and admit a name that
+  no current member has. From another current member, it takes the next operation of any other
+  author who is waited for.
+- It takes a current member's report, unless that shows that one of them went back to an old save,
+  or that this replica is out. A state is also refused if it has a new operation by an author who is
+  no longer waited for.
+- A refusal changes nothing, except to evict this replica with `:must_rejoin`, or a sender who has
+  carried on from an old save.
 - A report or a state whose sender lacks a safe operation brings in no member, and no operation of
   that sender's, even if it came from an old save.
+
+Voting:
 - `give_up` returns just the current members who aren't known to have the operation, and votes
   against each unless its vote already stands. It's refused, and changes nothing, exactly when this
   replica has to rejoin, lacks the operation or would be cut off, in that order.
@@ -256,14 +276,16 @@ proves generic code one type at a time. The package only stores, copies and retu
 ## What's only tested
 - That the members of a group do catch up once their messages get through, so that everything is
   released, and that nobody is evicted or told to rejoin without cause.
-- That an operation which a member got from a leaver isn't refused by the others as too late.
+- That items still come out while a busy member's reports always run ahead of its operations.
+- That an operation which a current member got from a leaver or an evicted member isn't refused by
+  the others as too late.
 - The holdouts, `held_count`, which founders `new` lists, and which reason most refusals give.
 - That what's written as JSON or bytes reads back the same, and that older saves and reports read.
 - That a group stays whole however its devices are replaced, and that groups with different names
   have no member in common.
 - That merging whole states as described above never brings a deleted entry back.
-- That `votes` lists each voter against each target just once, and the order of that list and of
-  what `give_up` returns.
+- That `votes` leaves out no voter against a target and lists none twice, and the order of that list
+  and of what `give_up` returns.
 - The timeout above. In 40 runs of 400 days, five devices that are each away for up to 45 days at a
   time, and rejoin when they're told to, all end as one group.
 
