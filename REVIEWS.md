@@ -63,3 +63,60 @@ README.md or NOTES.md names each of these, at least in part. I saw them all. The
 8. **One absent member makes leavers costly.** While Bob is away, Ann admits 2,000 guests in turn,
    and each makes an operation, hands it over and leaves. That takes 49 s (4 s for 1,000), and a
    report of this group of two is then 4 MB. With Bob in step, it's 0.6 s and 59 KB.
+
+## 2027-01-08, a second review, of commit 6661073
+I found no new bug. The code hasn't changed since the review above, so its bug and gaps stand.
+
+### What I tried
+- 180,000 random histories of a replicated list that really forgets its markers and its log, with
+  admissions, evictions, leavers and votes. Half send operations, and half merge whole states as
+  README.md says. No deleted entry came back, and no release was early or repeated. Everything came
+  out once all had synced.
+- Half of those mixed today's version with four earlier ones, back to 5f388c5. They passed reports
+  as JSON, and upgraded their saves midway, as JSON or bytes.
+- Nearly 20,000 histories without leavers, on this version and on d7fc7c0. The releases, holdouts
+  and members are the same.
+- README.md's timeout in 3,000 groups that sync in random pairs, with lost devices, leavers and
+  newcomers. No live member was voted out, and everything was released.
+- Optional, empty, float, byte and `unique` items. `stet release`, of the package and of a program
+  that uses it.
+- A million items and 1,000 members, half evicted, with the rest each knowing of different
+  evictions. `holdouts()` takes 0.4 s, and the 21 MB save reads back in 0.3 s.
+
+### More gaps for the owner to decide
+I saw them all. None breaks a stated rule. The worst is first.
+1. **If members keep going silent, nothing is ever released.** Ten devices sync fully every day,
+   and run README.md's timeout of 30 days. Every 28 days one is lost, and a newcomer replaces it.
+   There's one deletion a day. After two years, 25 have been voted out, and **none of the 730
+   markers has been released.** Only the first lost device lacked the first marker, and every
+   current member knows of its eviction. That marker's holdout is a device that joined on day 448,
+   as `:unaware_of_eviction`. It follows from the rule for settling, since each device went silent
+   before hearing of the eviction before its own. With a loss every 45 days, 720 are released, and
+   all come out if the losses stop. A large group may never get such a pause. README.md says that a
+   lost phone holds up markers "until it's evicted", and its limits of voting leave this out.
+2. **Every member can be told to discard its data.** Ann evicts Bob, Bob evicts Cy, and Cy evicts
+   Ann. Each sends a report to the one that it evicted, and all three get `:must_rejoin`. So does
+   Bob, in a group of two, if Ann evicts him and then leaves. README.md says to discard the data and
+   then ask a member for a copy, but no member is left. A program that keeps to that order loses
+   every copy.
+3. **Two founders with one name silently become one member.** With the founders "laptop", "phone"
+   and "phone", `new` succeeds on both phones, though `admit` would refuse a taken name. The laptop
+   releases milk when just one phone has it, and drops the second phone's first operation as a
+   `:duplicate`. Only afterward do its reports tell the phones to rejoin.
+4. **A group that's started again with the same name and founders is the same group.** Bob reports
+   having Ann's first operation. They both start afresh, and she makes milk. His old report arrives,
+   and is accepted. She releases milk, which he lacks, and her report tells him to rejoin. README.md
+   doesn't say that a group's name must never be used again.
+5. **A program that saves trackers stops building if its item type changes.** It saves a record with
+   a `Tracker<Marker>` in it, runs `stet accept`, and later adds a field with a default to `Marker`.
+   After a minute or two, `stet check` fails with two `old-bytes` errors, on `Tracker` and the
+   private `Shelf`. So does upgrading the package from before voting (bb253ae), though not from
+   d7fc7c0. The old save does read, once the user vouches for both types with `:same`. README.md
+   doesn't say to.
+6. **These are as README.md warns.** The first three give a wrong answer with no refusal.
+   - Bob goes back to a save from before milk, after Ann has released it. She takes his concurrent
+     operation as `:new`.
+   - Ann admits Cy, goes back to an old save, and admits Cy again. The two make the same stamps, and
+     Bob releases milk when only one has it.
+   - With one counter in Bob's report changed from 1 to 2, Ann releases milk that he lacks.
+   - In a group of two, a silent Bob still holds up milk after a year under the timeout.
