@@ -5,11 +5,11 @@ import ./world { Message, World }
 const names: [Str] = ["ann", "bob", "cy", "dee", "eve"]
 
 // How a group's members come and go.
-type Turnover = at_will | by_replacement | by_vote | by_leaving
+type Turnover = at_will | by_replacement | by_vote | by_leaving | by_handover
 
 fn play(seed: u64, turnover: Turnover = :at_will) -> World {
   var rng = random.new(seed), restarts = random.new(~seed), network = List<Message>()
-  fewest = if turnover is :by_vote | :by_leaving { 3 } else { 2 }
+  fewest = if turnover is :by_vote | :by_leaving | :by_handover { 3 } else { 2 }
   var world = World.new(names[..fewest + rng.below(3)])
 
   // Some histories have a fixed membership, and in others it changes all the time.
@@ -33,6 +33,11 @@ fn play(seed: u64, turnover: Turnover = :at_will) -> World {
         if rng.below(200) < churn { world.admit(at, names[rng.below(names.size)]) }
         if rng.below(400) < churn { world.evict(at, other) }
         if rng.below(200) < churn { world.evict(at, at) }
+      }
+      :by_handover => {
+        if rng.below(200) < churn { world.admit(at, names[rng.below(names.size)]) }
+        if rng.below(400) < churn and at != other { world.evict(at, other) }
+        if rng.below(100) < churn { world.hand_over(at, heir: other) }
       }
     }
 
@@ -110,4 +115,26 @@ test "many histories vote somebody out" {
 test "the rules hold in any history with leavers" (seed: u64) {
   var world = play(seed, :by_leaving)
   world.heal()
+}
+
+test "whoever follows the steps for leaving loses nothing, if its heir stays" {
+  set_time_limit(120s)
+  var kept = 0
+  for seed in 0..200 {
+    var world = play(u64(seed), :by_handover)
+    world.heal()
+    for leaver, heir in world.heirs {
+      if world.replicas[heir].is_out() { continue }
+      had = world.replicas[leaver].seen
+      group = world.replicas[heir].tracker.members()
+      for replica in world.replicas {
+        if group.has(replica.tracker.me()) { expect replica.seen.has_all(had) }
+      }
+
+      if not had.is_empty() { kept += 1 }
+    }
+  }
+
+  // Otherwise this could hold just because nobody is ever allowed to leave.
+  expect kept >= 40
 }

@@ -4,6 +4,7 @@
 import bytes
 import json
 import stability { Member, Reason, Report, Stamp, Tracker, Vote }
+import /demo/leaving { can_leave }
 import ./helpers { Format, take_in }
 
 pub data Replica {
@@ -45,6 +46,8 @@ pub data World {
   // Each member whose report made a newcomer give up on ever being accepted, and that newcomer.
   strangers: List<(Member, Member)> = [],
   voted_out: Set<Member> = Set(),
+  // For each replica that left by README.md's steps, the one that it handed over to.
+  heirs: Map<Int, Int> = Map(),
 }
 
 pub fn Replica.is_out(self) -> Bool { @evicted.has(@tracker.me()) }
@@ -131,6 +134,14 @@ pub fn World.evict(edit self, at: Int, target: Int) {
   replica.tracker.evict(member)
   replica.evicted.add(member)
   if at == target { replica.left.add(member) }
+}
+
+// A member leaves, if README.md's steps let it.
+pub fn World.hand_over(edit self, at: Int, heir: Int) {
+  if @replicas[at].is_out() { return }
+  if not can_leave(@replicas[at].tracker, @replicas[heir].tracker.me()) { return }
+  @evict(at, at)
+  @heirs[at] = heir
 }
 
 pub fn World.give_up(edit self, at: Int, stamp: Stamp) {
