@@ -25,6 +25,8 @@
     really voted against it, each over an operation that it isn't known there to have.
 11. A vote alone releases nothing: its target is waited for and listened to until it's evicted.
 12. A member is taken to have left only if it really evicted itself.
+13. A member who follows README.md's steps for leaving loses no operation, however messages are
+    lost, repeated or late, so long as whoever it hands over to stays.
 
 ## Other rules
 - Each author's operations are received in order. Ordering those of different authors is left to the

@@ -41,7 +41,7 @@ with an eviction and a rejoining.
 | `holdouts()`, `holdouts_for(stamp)` | Name who holds up how many items, and why. |
 | `admit(name)` | Returns a newcomer's tracker. Send it with a copy of your data, to be installed only once. |
 | `evict(member)` | Shuts a member out, with no vote. It can come back only through `admit`. |
-| `evict(me())` | Leaves the group. Send a last report. |
+| `evict(me())` | Leaves the group. Follow the steps below, or operations may be lost. |
 | `give_up(stamp)` | Votes against each member who isn't known to have that operation, and returns them. |
 | `votes()`, `votes_needed()` | List the votes that stand, and say how many an eviction needs. |
 | `count_votes()` | Evicts those who have a majority against them, and returns them. |
@@ -63,11 +63,47 @@ leaving for an ordinary eviction, and those from before voting drop the votes. T
 as bytes, even if nobody votes or leaves.
 
 ## Leaving a group
-1. Hand all of your operations to another member.
-2. Call `tracker.evict(tracker.me())`, and save the tracker.
-3. Send a last report. If you send whole states, a last one does the first step too.
+1. Choose an heir: another member, who is staying. Send it every operation that you have, whoever
+   made it, or your whole state.
+2. Absorb a report that the heir itself sent, and call `can_leave`, below. Until that's true, stay,
+   and send what the heir lacks again.
+3. Before you make or receive anything more, call `tracker.evict(tracker.me())`. Save the tracker.
+4. Send a last report.
 
-Whoever accepts that report stops waiting for you there and then. The news travels on in their
+```stet
+import sync/stability { Member, Tracker }
+
+// Whether another current member is known to have every operation that's here.
+pub fn can_leave<Item: Owned>(tracker: Tracker<Item>, heir: Member) -> Bool {
+  // The safe point lists every author, even those who are no longer members.
+  heir != tracker.me() and tracker.safe_point().all((author, _) => {
+    tracker.seen_by(heir, author) is some(seen) and seen >= tracker.seen(author)
+  })
+}
+
+fn main() {
+  var ann = Tracker<Text>.new("shopping", "ann", ["ann", "bob"])
+  var bob = Tracker<Text>.new("shopping", "bob", ["ann", "bob"])
+
+  // Ann has Bob's operation, but he doesn't know that yet.
+  _ = ann.receive(bob.stamp(), sender: bob.me())
+  if not can_leave(bob, heir: ann.me()) { Console.print("not yet") }
+
+  report = ann.report()
+  bob.absorb(report)
+  if can_leave(bob, heir: report.sender()) {
+    bob.evict(bob.me())
+    ann.absorb(bob.report())
+    Console.print("bob has left")
+  }
+}
+```
+
+That prints `not yet`, and then `bob has left`. demo/leaving.stet has this code. Wait for the heir's
+report even if you've just admitted it. A newcomer is credited with all that its sponsor had, so
+`can_leave` is true at once, though the copy may be lost on its way.
+
+Whoever accepts your last report stops waiting for you there and then. The news travels on in their
 reports and states, survives a save, and goes to their newcomers.
 
 | | A member who leaves | One who is evicted, voted out or told to rejoin |
@@ -80,7 +116,7 @@ last. In every other way a leaver is evicted. It isn't listed, its later message
 by it or against it lapse, and it comes back only through `admit`. A member who has already evicted
 it refuses its last report too, and can only get the news from somebody else.
 
-**Don't skip the first step.** An operation that a leaver had can still get in through a member who
+**Don't skip the handover.** An operation that a leaver had can still get in through a member who
 hasn't heard. So while one of its own is missing here, it holds items up like any evicted member,
 and while an evicted member's is, that member does. Whoever is known to have the operation is named
 as `:operations_missing`. If nobody is, those who haven't heard are named as `:unaware_of_eviction`,
@@ -185,6 +221,7 @@ that are lost, repeated or late.
 - Once an operation is safe at a replica, no concurrent one is accepted there, even from an evicted
   member, a leaver or a newcomer.
 - `seen_by` never credits a member with an operation that the member lacks.
+- If `can_leave` is true, the heir is another member, and really has every operation that's here.
 - However late a report is, its sender is never taken for one who went back to an old save.
 - While the latest of a newcomer's sponsors that a member knows is current there, the newcomer's
   report is treated as a known member's, and never refused as unknown.

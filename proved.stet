@@ -4,6 +4,7 @@
 // with messages that are lost, repeated or late. A History has no false report, and no replica that
 // goes back to an old save. The numbers are positions of its events, each a replica's state.
 
+import ./demo/leaving { can_leave }
 import ./proofs/history { History }
 import ./stability { Member, Report, Stamp }
 
@@ -92,6 +93,17 @@ pub proof fn seen_by_is_true(history: History, here: Int, there: Int, stamp: Sta
 
   reader = history.who(there)
   history.word_holds_now(here, there, :seen(stamp), history.state(here).heard_seen(reader, reader))
+}
+
+// If README.md's check lets a member leave, its heir really has every operation that it has.
+pub proof fn heirs_have_everything(history: History, here: Int, there: Int, stamp: Stamp) {
+  require history.has(here) and history.has(there) and history.is_current(there)
+  require can_leave(history.state(here), history.who(there))
+  require history.state(here).seen(stamp.author) >= stamp.counter
+  claim history.who(there) != history.who(here)
+  claim history.state(there).seen(stamp.author) >= stamp.counter
+
+  seen_by_is_true(history, here, there, stamp)
 }
 
 // However late a report is, its sender isn't evicted for having gone back to an old save.

@@ -37,7 +37,7 @@ fn play(seed: u64, turnover: Turnover = :at_will) -> World {
       :by_handover => {
         if rng.below(200) < churn { world.admit(at, names[rng.below(names.size)]) }
         if rng.below(400) < churn and at != other { world.evict(at, other) }
-        if rng.below(100) < churn { world.hand_over(at, heir: other) }
+        if rng.below(100) < world.replicas[at].seen.size * churn { world.hand_over(at, other) }
       }
     }
 

@@ -72,8 +72,9 @@ pub fn Tracker.admit<Item: Owned + Copy>(edit self, name: Str) -> Tracker<Item> 
 
 // Evicts a member for good, and refuses whatever it sends from now on. The others learn of that
 // from reports, and what the member was holding up is released once they all have. To leave the
-// group, a replica hands over its operations, evicts itself, and sends a last report. Whoever has
-// that news and those operations stops waiting for it, whether or not the others have heard.
+// group, a replica waits for a report which shows that somebody who is staying has every operation
+// that it has. Then it evicts itself, and sends a last report. Whoever has that news and those
+// operations stops waiting for it, whether or not the others have heard.
 pub fn Tracker.evict(edit self, member: Member) fails Refusal {
   claim succeeds == ((old self).knows_of(member) and not (old self).is_evicted(@me()))
   claim if fails {
