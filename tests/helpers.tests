@@ -44,4 +44,12 @@ pub fn reopened(tracker: Tracker<Text>, format: Format) -> Tracker<Text> {
   }
 }
 
+// What's read back from a report.
+pub fn reread(report: Report, format: Format) -> Report {
+  match format {
+    :json => json.decode<Report>(json.encode(report))
+    :bytes => bytes.try_decode<Report>(bytes.encode(report)) else panic("unreadable")
+  }
+}
+
 pub fn unhex(hex: Str) -> List<u8> { codec.from_hex(hex) else panic("it's hex") }
