@@ -1,8 +1,9 @@
 // A member who leaves from an old save may have made more operations than its last report counts.
 
-import stability { Stamp }
+import random
+import stability { Stamp, Tracker }
 import ./group { Group }
-import ./helpers { Format, names, reopened, reread }
+import ./helpers { Format, delete, names, reopened, reread, take_in }
 
 // Cy saves, makes eggs, which only Bob receives, and goes back to the save.
 fn Group.make_forgotten_eggs(edit self) -> Stamp {
@@ -50,4 +51,64 @@ test "it's taken even after a release" {
   team.tell("ann", to: "bob")
   team.expect_release("bob", ["milk", "eggs"])
   for name in ["ann", "bob"] { expect names(team.at(name)) == ["ann", "bob"] }
+}
+
+// Takes and holds all that a current member had. Nothing of that may be refused.
+fn catch_up(edit tracker: Tracker<Text>, sender: Tracker<Text>, has_state: Bool) {
+  if tracker.is_evicted(sender.me()) { return }
+  var news = List<Stamp>()
+  for author, _ in sender.safe_point() {
+    for counter in tracker.seen(author) + 1..=sender.seen(author) {
+      news.push(Stamp { author, counter })
+    }
+  }
+
+  take_in(edit tracker, sender.report(), has_state)
+  for stamp in news {
+    _ = tracker.receive(stamp, sender.me())
+    tracker.hold(stamp, "{stamp}")
+  }
+}
+
+// The leavers talk only to those who stay. README.md has the limit for one that passes on an
+// operation of an evicted member's, and then forgets that it had it.
+test "whichever saves members leave from, the others catch up and release everything" (seed: u64) {
+  staying: [Str] = ["ann", "bob", "cy"]
+  leaving: [Str] = ["dee", "eve"]
+  everyone = staying + leaving
+  var rng = random.new(seed), team = Group.of(5), saves = copy team.trackers
+  for turn in 0..80 {
+    name = everyone[rng.below(everyone.size)]
+    peer = staying[rng.below(staying.size)]
+    has_state = rng.below(2) == 0
+    sender = copy team.at(name)
+    catch_up(edit team.at(peer), sender, has_state)
+    _ = team.at(peer).release()
+    if sender.is_evicted(sender.me()) { continue }
+    match rng.below(6) {
+      0 => saves[name] = sender
+      1 | 2 => catch_up(edit team.at(name), copy team.at(peer), has_state)
+      3 if leaving.has(name) and turn > 20 => {
+        team.trackers[name] = saves[name]
+        team.evict(name, by: name)
+      }
+      else => _ = delete(edit team.at(name), "milk")
+    }
+  }
+
+  has_state = rng.below(2) == 0
+  for name in leaving {
+    if not team.at(name).is_evicted(team.at(name).me()) { team.evict(name, by: name) }
+  }
+
+  for name in leaving + staying + staying + staying {
+    sender = copy team.at(name)
+    for peer in staying { catch_up(edit team.at(peer), sender, has_state) }
+  }
+
+  for name in staying {
+    _ = team.at(name).release()
+    expect team.at(name).held_count() == 0 and names(team.at(name)) == ["ann", "bob", "cy"]
+    expect team.at(name).safe_point() == team.at("ann").safe_point()
+  }
 }
