@@ -6,12 +6,17 @@
   But that operation could still get in through a member who hasn't heard, which would break rule 2.
   So in just that case the items wait, and somebody is named for them, by rule 6. The lines on
   leaving, below, say for how long and who.
+- **Should other authors' operations be taken too, when a leaver's old save leaves them out?** Cy
+  saves, passes an operation of the evicted Dee's to Bob, goes back to the save and leaves. Ann may
+  then settle Dee's eviction, refuse that operation, and never catch up with Bob. The rule for old
+  saves covers only a leaver's own uncounted operations, so this refusal stays. It also stays if Dee
+  had left, and counted that operation. Any uncounted ones that follow it are then kept out too.
 
 ## Rules that must always hold
 1. Nothing is released until every current member has seen it, including a newcomer that this
    replica hasn't heard of yet, however it becomes known.
-2. Once an item is released, no operation concurrent with it ever arrives here, not even one from
-   an evicted member or a newcomer.
+2. Among replicas that keep their latest save, no operation concurrent with a released item ever
+   arrives, not even one from an evicted member or a newcomer.
 3. An item is released only once, and is never lost: when the members have caught up with each
    other, it comes out.
 4. The safe point never moves backward.
@@ -53,9 +58,10 @@
 - A member leaves by evicting itself. The news of that, with how many operations it made, is in
   every accepted report or state, in a save and in a newcomer's tracker. It counts even where the
   member was already evicted. Every eviction that an earlier version wrote is an ordinary one.
-- A replica with that news stops waiting for the leaver once all that the leaver made has arrived,
-  and refuses any more of its operations as `:evicted`. Until then it holds items up as if evicted,
-  so an operation that nobody got is lost when everyone has heard.
+- A replica with that news stops waiting for the leaver once all that the leaver made has arrived.
+  Until then it holds items up as if evicted, so an operation that nobody got is lost when everyone
+  has heard, and is refused as `:evicted` from then on.
+- If a leaver gives two counts, as it can from an old save, a replica keeps the first that it hears.
 - A leaver needn't have heard of another member's eviction. It keeps that member waited for only if
   it had an operation of that member's that isn't here, and somebody hasn't heard of the leaving.
 - While items wait for operations that a leaver had, those who are known to have them are named, as

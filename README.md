@@ -208,8 +208,13 @@ come with no report, through another member, or after it has caught up. While it
   replicas' data can differ for good.
 - If it admits a name again, two replicas can be one `Member`, and make the same stamps.
 - Its newcomer may be refused as unknown, or hold items up until it's evicted.
-- If it has left, or leaves now, it may have made more operations than its last report says. Those
-  who have that report refuse them, and then can't catch up with a member who took one.
+- If it has left, or leaves now, it may have made more operations than its last report counted.
+  Those are taken from any current member, singly or in a whole state, even after a release, and
+  nobody is evicted for that. **Such an operation may be concurrent with something that's already
+  released,** and so can bring deleted data back.
+- That last report may also leave out an evicted member's operation that it had passed on. Whoever
+  settles that member's eviction first refuses the operation, and can't catch up with those who took
+  it.
 
 ## What's proved
 ### Of a whole group
@@ -276,10 +281,10 @@ Refusals:
 - `hold` takes an item exactly when its operation has arrived and isn't yet safe.
 - A replica that isn't evicted can always stamp, evict a member that it knows, and admit a name that
   no current member has. From another current member, it takes the next operation of any other
-  author who is waited for.
+  author who is waited for, or who has left and didn't count that operation.
 - It takes a current member's report, unless that shows that one of them went back to an old save,
   or that this replica is out. A state is also refused if it has a new operation by an author who is
-  no longer waited for.
+  no longer waited for, unless that's a leaver who didn't count it.
 - A refusal changes nothing, except to evict this replica with `:must_rejoin`, or a sender who has
   carried on from an old save.
 - A report or a state whose sender lacks a safe operation brings in no member, and no operation of

@@ -76,7 +76,7 @@ pub proof fn nothing_concurrent_arrives(
   claim history.state(made).seen(stamp.author) >= stamp.counter
 
   history.never_forgets(min(here, later), max(here, later))
-  if history.state(here).has_left(author) { history.nothing_follows_leaving(here, made) }
+  if history.state(later).has_left(author) { history.nothing_follows_leaving(later, made) }
   if history.state(here).knows_of(author) {
     history.knows_by_then(here, made, :seen(stamp))
   } else {

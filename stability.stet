@@ -181,11 +181,12 @@ pub fn Tracker.stamp(edit self) -> Stamp fails Refusal {
 
 // Records an operation's arrival. Apply the operation only if this returns :new. Each author's
 // operations have to be received in order. The sender is the member who passed this one on, who
-// needn't be its author. An evicted member's operations are still accepted from current members.
+// needn't be its author. An evicted member's operations are still accepted from current members,
+// and so are any that a leaver's last report didn't count.
 pub fn Tracker.receive(edit self, stamp: Stamp, sender: Member) -> Arrival fails Refusal {
   spec is_known = stamp.counter <= (old self).seen(stamp.author)
   spec is_next = stamp.counter == (old self).seen(stamp.author) + 1
-    and (old self).waits_for(stamp.author)
+    and ((old self).tracks(stamp.author) or (old self).is_done_with(stamp.author))
     and stamp.author != (old self).me()
     and sender != (old self).me()
 

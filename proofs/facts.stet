@@ -79,7 +79,7 @@ internal spec fn Tracker.keeps_leavers(self, earlier: Tracker<Item>) -> Bool {
 }
 
 // Whether this has forgotten nothing since an earlier moment, and taken nothing more from an author
-// whose eviction was settled.
+// whose eviction was settled, except what's beyond a leaver's count.
 internal spec fn Tracker.extends(self, earlier: Tracker<Item>) -> Bool {
   (every fact: Fact {
     if earlier.knows(fact) { @knows(fact) }
@@ -93,8 +93,19 @@ internal spec fn Tracker.extends(self, earlier: Tracker<Item>) -> Bool {
     and (every author: Member { earlier.seen(author) <= @seen(author) })
     and @keeps_leavers(earlier)
     and every author: Member {
-      if earlier.counts_on(:evicted(author)) { @seen(author) == earlier.seen(author) }
+      if earlier.counts_on(:evicted(author)) { @has_only_uncounted_news(earlier, author) }
     }
+}
+
+// Whether an author's operations that have arrived since an earlier moment, if there are any, are
+// all beyond the count that it left with.
+internal spec fn Tracker.has_only_uncounted_news(
+  self,
+  earlier: Tracker<Item>,
+  author: Member,
+) -> Bool {
+  @seen(author) == earlier.seen(author)
+    or (@left_after(author) is some(made) and made <= earlier.seen(author))
 }
 
 // Whether this could come right after an earlier state, with news from a source.
@@ -278,7 +289,7 @@ internal proof fn Tracker.absorbing_follows(
   require every author: Member { earlier.seen(author) <= @seen(author) }
   require every author: Member {
     if earlier.knows_of(author) and not earlier.tracks(author) {
-      @seen(author) == earlier.seen(author)
+      @has_only_uncounted_news(earlier, author)
     }
   }
 

@@ -42,29 +42,6 @@ test "it's waited for by one who hears secondhand, from a member who has it" {
   team.expect_release("bob", ["milk"])
 }
 
-test "a leaver who carries on from an old save can't get in through one who hasn't heard" {
-  var team = Group.of(3)
-  _ = team.share("milk", "ann", ["bob"])
-  restored = copy team.at("cy")
-  team.leave("cy", telling: "ann")
-  team.expect_release("ann", ["milk"])
-
-  team.trackers["cy"] = restored
-  concurrent = team.at("cy").stamp()
-  team.pass_along(concurrent, ["cy", "bob"])
-
-  // Nor does it help to leave again, with a higher count.
-  if each(false, true) {
-    team.leave("cy", telling: "bob")
-    team.tell("bob", to: "ann")
-  }
-
-  state = team.at("bob").report()
-  expect team.pass_along(concurrent, ["bob", "ann"]) fails :evicted(_)
-  expect team.at("ann").receive_state(state) fails :evicted(_)
-  expect team.tell("ann", to: "cy") fails :must_rejoin
-}
-
 test "a leaver needn't have heard of another member's eviction, though the others must" {
   var team = Group.of(4)
   _ = team.share("milk", "ann", ["bob"])

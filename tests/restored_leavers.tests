@@ -42,7 +42,9 @@ test "it's taken even after a release" {
   team.leave("cy", telling: "ann")
   team.expect_release("ann", ["milk"])
 
-  team.fetch_eggs(eggs, has_state: each(false, true))
+  has_state = each(false, true)
+  team.fetch_eggs(eggs, has_state)
+  if not has_state { team.tell("bob", to: "ann") }
   format = each(Format.all)
   team.trackers["ann"] = reopened(team.at("ann"), format)
   report = reread(team.at("ann").report(), format)
@@ -51,6 +53,58 @@ test "it's taken even after a release" {
   team.tell("ann", to: "bob")
   team.expect_release("bob", ["milk", "eggs"])
   for name in ["ann", "bob"] { expect names(team.at(name)) == ["ann", "bob"] }
+}
+
+test "it's taken if the leaver went back to its save after leaving" {
+  var team = Group.of(3)
+  _ = team.share("milk", "ann", ["bob"])
+  save = copy team.at("cy")
+  team.leave("cy", telling: "ann")
+  team.expect_release("ann", ["milk"])
+
+  team.trackers["cy"] = save
+  eggs = team.at("cy").stamp()
+  team.pass_along(eggs, ["cy", "bob"])
+
+  // She may even leave again, with a higher count.
+  if each(false, true) {
+    team.leave("cy", telling: "bob")
+    team.tell("bob", to: "ann")
+  }
+
+  team.fetch_eggs(eggs, has_state: each(false, true))
+  expect team.tell("ann", to: "cy") fails :must_rejoin
+}
+
+// Ann settles Cy's eviction, and then Bob goes back to a save from before he heard of it.
+fn Group.settle_and_restore_bob(edit self) {
+  save = copy @at("bob")
+  @tell("ann", to: "bob")
+  @tell("bob", to: "ann")
+  @expect_release("ann", [])
+  @trackers["bob"] = save
+}
+
+test "it's taken once the eviction is settled, even in the state that tells of the leaving" {
+  var team = Group.of(3)
+  save = copy team.at("cy")
+  (has_heard, has_state) = each((true, false), (true, true), (false, true))
+  if has_heard { team.leave("cy", telling: "ann") } else { team.evict("cy", by: "ann") }
+  team.settle_and_restore_bob()
+
+  team.trackers["cy"] = save
+  eggs = team.make_forgotten_eggs()
+  team.leave("cy", telling: "bob")
+  team.fetch_eggs(eggs, has_state)
+}
+
+test "one that the leaver did count is still refused once it has been given up as lost" {
+  var team = Group.of(3)
+  eggs = team.at("cy").stamp()
+  team.leave("cy", telling: "ann")
+  team.settle_and_restore_bob()
+  team.pass_along(eggs, ["cy", "bob"])
+  expect team.fetch_eggs(eggs, has_state: each(false, true)) fails :evicted(_)
 }
 
 // Takes and holds all that a current member had. Nothing of that may be refused.
@@ -63,11 +117,12 @@ fn catch_up(edit tracker: Tracker<Text>, sender: Tracker<Text>, has_state: Bool)
     }
   }
 
-  take_in(edit tracker, sender.report(), has_state)
-  for stamp in news {
-    _ = tracker.receive(stamp, sender.me())
-    tracker.hold(stamp, "{stamp}")
+  if not has_state {
+    for stamp in news { expect tracker.receive(stamp, sender.me()) == :new }
   }
+
+  take_in(edit tracker, sender.report(), has_state)
+  for stamp in news { tracker.hold(stamp, "{stamp}") }
 }
 
 // The leavers talk only to those who stay. README.md has the limit for one that passes on an

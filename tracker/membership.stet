@@ -201,13 +201,15 @@ fn Tracker.check_sender_of(edit self, report: Report) {
 }
 
 // Once an eviction is settled, another operation of that member's could be concurrent with what has
-// been released. Only a replica that had forgotten the eviction would pass one on. The same goes
-// for an operation after a leaver's last, which it can only have made from an old save.
-fn Tracker.check_not_settled(self, author: Member) {
-  if @roster.position(author) is some(column)
-      and (@matrix.view_of(column) is none or @matrix.is_done_with(column)) {
-    fail Refusal.evicted(author)
-  }
+// been released. Only a replica that had forgotten the eviction would pass one on.
+fn Tracker.check_not_settled(self, author: Member, reported_count: Counter? = none) {
+  column = @roster.position(author) else return
+
+  // A healthy member may have operations that a leaver didn't count, if that one went back to an
+  // old save. Refusing them would keep this replica from ever catching up.
+  count = @matrix.leavers.made_by(column) else reported_count
+  if count is some(made) and made <= @seen(author) { return }
+  if @matrix.view_of(column) is none { fail Refusal.evicted(author) }
 }
 
 // Checks the author of each operation that the sender has and this replica lacks.
@@ -217,7 +219,9 @@ fn Tracker.check_none_settled(self, report: Report) {
 
   for column in 0..report.roster.size {
     author = report.roster.key_at(column)
-    if report.sender_view().seen.at(column) > @seen(author) { @check_not_settled(author) }
+    if report.sender_view().seen.at(column) > @seen(author) {
+      @check_not_settled(author, report.leavers.made_by(column))
+    }
   }
 }
 

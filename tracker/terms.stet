@@ -286,11 +286,14 @@ spec fn Tracker.is_overrated_in(self, report: Report) -> Bool {
   }
 }
 
-// Whether the sender has operations that aren't here, by an author who is no longer waited for.
+// Whether the sender has operations that aren't here, by an author whose eviction is settled. It's
+// never too late for those beyond a leaver's count.
 pub spec fn Tracker.is_too_late_for(self, report: Report) -> Bool {
   any author: Member {
+    count = @left_after(author) else report.left_after(author)
     @knows_of(author)
-      and not @waits_for(author)
+      and not @tracks(author)
+      and not (count is some(made) and made <= @seen(author))
       and report.heard_seen(report.sender(), author) > @seen(author)
   }
 }
