@@ -197,7 +197,20 @@ Voting has limits:
 | `:unknown_member` | From `receive`, absorb the sender's report and try again. If a report is refused, drop it. Another member's report may yet introduce its sender. |
 | `:evicted` | Drop the message, and reply with a report, so that its sender finds out. Don't reply to a reply, since two members may have evicted each other. |
 | `:cut_off` | Keep trying to reach the others, and evict nobody. The fault may be at this end. |
-| `:must_rejoin` | Send a last report, discard the tracker and the data, and ask a member to `admit` you. |
+| `:must_rejoin` | Set your data aside, but keep it, and follow the steps below. |
+
+### Rejoining
+There may be nobody left to ask. The member who evicted you may have left since, or every member may
+have been told to rejoin. Your data could then be the last copy.
+1. Send a last report, and set your data aside. Never send that data to the old group.
+2. Ask a member to `admit` you, and install its fresh copy. Never merge the old data with that.
+3. Discard the old tracker and data only once the fresh copy is installed and saved.
+
+If no member is left, found a new group with the data that you set aside, as in
+`Tracker<Text>.new("shopping 2", "bob", ["bob"])`, and admit the others.
+- **Give it a group name that has never been used,** or it could accept an old group's late reports.
+- Drop the old markers and log, and stamp each entry afresh. The old stamps mean nothing there.
+- A tracker can't tell whether the others are gone or only out of reach, so somebody has to decide.
 
 ### If a replica carries on from an old save
 The trackers often notice, and shut it out, but not always. Its operations can get through if they

@@ -4,7 +4,7 @@ import random
 import stability { Report, Tracker }
 import ./helpers { delete }
 
-data Device { tracker: Tracker<Text>, entries: List<Text> }
+data Device { tracker: Tracker<Text>, entries: List<Text>, set_aside: List<Text>? = none }
 
 fn Device.new(name: Str, founders: [Str]) -> Device {
   Device { tracker: Tracker<Text>.new("notes", name, founders), entries: ["milk"] }
@@ -13,7 +13,9 @@ fn Device.new(name: Str, founders: [Str]) -> Device {
 fn Device.is_out(self) -> Bool { @tracker.is_evicted(@tracker.me()) }
 
 fn Device.hear(edit self, report: Report) {
-  @tracker.absorb(report) catch :must_rejoin { @entries = [] }
+  @tracker.absorb(report) catch :must_rejoin {
+    if @set_aside is none { @set_aside = replace(edit @entries, []) }
+  }
 }
 
 // Returns a fresh copy, which takes the newcomer's place if it arrives.
@@ -24,6 +26,7 @@ fn Device.sponsor(edit self, name: Str) -> Device {
 fn Device.found(edit self, group: Str) {
   name = @tracker.me().name
   @tracker = Tracker<Text>.new(group, name, [name])
+  if @set_aside.take() is some(entries) { @entries = entries }
 }
 
 test "a replica that has nobody left to ask founds a new group with its data" {
