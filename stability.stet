@@ -140,6 +140,9 @@ pub Tracker<Item: Bytes<For> + Copy + Owned> is Bytes
 pub fn Tracker.new(group: Str, me: Str, founders: [Str]) -> Tracker<Item> fails Refusal {
   claim if succeeds { result.me().name == me and result.is_blank() }
 
+  // Each founder is a member of its own, and no two have one name.
+  claim if succeeds { result.roster.size == founders.size and founders.all_distinct(name => name) }
+
   roster = Set.of(membership.founders_of(group, founders))
   column = roster.keys().find_where(member => member.name == me) else fail Refusal.not_a_founder(me)
   shelves = List.filled_by(roster.size, _ => Shelf<Item>.new())
