@@ -32,11 +32,15 @@
 12. A member is taken to have left only if it really evicted itself.
 13. A member who follows README.md's steps for leaving loses no operation, however messages are
     lost, repeated or late, so long as whoever it hands over to stays.
+14. No new group has two founders with one name.
 
 ## Other rules
 - Each author's operations are received in order. Ordering those of different authors is left to the
   program.
 - Founders who disagree about the group's name or its founders refuse each other.
+- If the founders repeat a name, each is refused with `:name_taken`, and the first such name in
+  voting's order. Names are compared exactly. Somebody who isn't listed gets `:not_a_founder`
+  instead. A group that an earlier version started that way still reads, and carries on.
 - A sponsor refuses a name that a current member has. If a newcomer's copy is lost on its way, evict
   the newcomer and admit it again.
 - Two sponsors who admit one name at the same time make two members with that name.

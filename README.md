@@ -31,6 +31,7 @@ with an eviction and a rejoining.
 
 | Call | What it does |
 |-|-|
+| `new(group, me, founders)` | Starts one founder's tracker. It fails with `:name_taken` if the founders repeat a name. |
 | `stamp()` | Numbers an operation of your own. Stamp every operation, and not just deletions. |
 | `receive(stamp, sender)` | Records an arrival. Apply the operation only if it's `:new`. |
 | `report()`, `absorb(report)` | Pass on what's known about every member, secondhand too. |
@@ -281,6 +282,8 @@ without those. The replica then has to assume that the leaver had an evicted mem
 items may wait longer than these rules say. REVIEWS.md has a case.
 
 Joining and leaving:
+- `new` succeeds exactly when its caller is listed and no name is listed twice. The group then has
+  as many members as founders.
 - A newcomer starts with its sponsor's knowledge, safe point, items, votes and leavers.
 - An unknown sender's report is refused, and changes nothing, if it has no member in common with the
   replica, or if its sender descends from a sponsor who is evicted there, with no current member in

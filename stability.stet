@@ -136,15 +136,27 @@ pub type Tracker<Item: Owned> {
 pub Tracker<Item: Json + Copy + Owned> is Json
 pub Tracker<Item: Bytes<For> + Copy + Owned> is Bytes
 
-// Starts a new group. Each founder calls this once, with the same group and founders.
+// Starts a new group. Each founder calls this once, with the same group and founders. No two
+// founders may have one name.
 pub fn Tracker.new(group: Str, me: Str, founders: [Str]) -> Tracker<Item> fails Refusal {
   claim if succeeds { result.me().name == me and result.is_blank() }
 
   // Each founder is a member of its own, and no two have one name.
-  claim if succeeds { result.roster.size == founders.size and founders.all_distinct(name => name) }
+  claim if succeeds {
+    result.roster.size == founders.size and founders.all_distinct(name => name)
+  }
+
+  claim if not founders.has(me) {
+    fails :not_a_founder(_)
+  } else if not founders.all_distinct(name => name) {
+    fails :name_taken(_)
+  } else {
+    succeeds
+  }
 
   roster = Set.of(membership.founders_of(group, founders))
   column = roster.keys().find_where(member => member.name == me) else fail Refusal.not_a_founder(me)
+  if membership.first_repeated(founders) is some(name) { fail Refusal.name_taken(name) }
   shelves = List.filled_by(roster.size, _ => Shelf<Item>.new())
   Tracker { roster, matrix: Matrix.new(column, roster.size), shelves, sponsors: [] }
 }

@@ -115,9 +115,8 @@ pub spec fn is_latest(events: [Event], at: Int, end: Int) -> Bool {
 
 // Starts every founder of a group.
 pub fn History.new(group: Str, names: [Str]) -> History fails Refusal {
-  var events = List<Event>(), distinct = names.sorted()
-  distinct.dedup()
-  for name in distinct {
+  var events = List<Event>()
+  for name in names.sorted() {
     events.push(Event { tracker: Replica.new(group, name, names), previous: 0, source: 0 })
   }
 

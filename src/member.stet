@@ -20,10 +20,22 @@ Member is Shown {
 // The founders, in the order of their names. Replicas that disagree about the group or its founders
 // get different Members, and so refuse each other instead of leaving someone out.
 pub fn founders_of(group: Str, names: [Str]) -> List<Member> {
-  var distinct = names.sorted()
-  distinct.dedup()
-  incarnation = fingerprint([group] + distinct)
-  distinct.map(name => Member { name, incarnation })
+  sorted = names.sorted()
+  incarnation = fingerprint([group] + sorted)
+  sorted.map(name => Member { name, incarnation })
+}
+
+// Of the names that are listed more than once, the one that sorts first.
+pub fn first_repeated(names: [Str]) -> Text? {
+  claim (result is none) == names.all_distinct(name => name)
+
+  sorted = names.sorted()
+  proof permutation_distinct(names, sorted, name => name)
+  for next in 1..sorted.size {
+    if sorted[next] == sorted[next - 1] { return sorted[next] }
+  }
+
+  none
 }
 
 // A sponsor uses each serial number once. So two sponsors that admit the same name, unaware of each

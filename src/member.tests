@@ -1,5 +1,5 @@
 test "founders agree however their names are listed" {
-  expect founders_of("notes", ["bob", "ann", "bob"]) == founders_of("notes", ["ann", "bob"])
+  expect founders_of("notes", ["bob", "ann"]) == founders_of("notes", ["ann", "bob"])
 }
 
 test "another group or another list of founders gives other members" {
