@@ -1,0 +1,47 @@
+// The news of a leaving comes from a member who has already settled the leaver's eviction.
+
+import ./group { Group }
+import ./helpers { Format, reopened, reread, take_in }
+
+// Bob evicts Dee, and Cy leaves. Ann hears of the first, but evicts Cy herself. So Bob can release
+// milk, which he shared with Ann, before she knows that Cy has left.
+fn Group.release_ahead_of_ann(edit self, has_state: Bool) {
+  _ = @share("milk", "ann", ["bob"])
+  @evict("dee", by: "bob")
+  @tell("bob", to: "ann")
+  @evict("cy", by: "cy")
+  last = @at("cy").report()
+  take_in(edit @at("bob"), last, has_state)
+  @evict("cy", by: "ann")
+  @tell("ann", to: "bob")
+  @expect_release("bob", ["milk"])
+}
+
+test "a leaver who left nothing behind holds nothing up" {
+  var team = Group.of(4)
+  team.release_ahead_of_ann(has_state: each(false, true))
+  _ = team.at("bob").stamp()
+  format: Format? = each(none, some(Format.json), some(Format.bytes))
+  report = if format is some(saved_as) {
+    reread(reopened(team.at("bob"), saved_as).report(), saved_as)
+  } else {
+    team.at("bob").report()
+  }
+
+  team.at("ann").absorb(report)
+  team.expect_release("ann", ["milk"])
+}
+
+test "an evicted member's operation that the leaver had is still waited for" {
+  var team = Group.of(4)
+  left_behind = team.at("dee").stamp()
+  team.pass_along(left_behind, ["dee", "cy"])
+  team.release_ahead_of_ann(has_state: true)
+  unrelated = team.at("bob").stamp()
+  team.tell("bob", to: "ann")
+  team.expect_release("ann", [], ["bob operations_missing 1"])
+
+  team.pass_along(left_behind, ["bob", "ann"])
+  if each(true, false) { team.pass_along(unrelated, ["bob", "ann"]) }
+  team.expect_release("ann", ["milk"])
+}
