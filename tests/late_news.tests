@@ -1,7 +1,9 @@
 // The news of a leaving comes from a member who has already settled the leaver's eviction.
 
+import random
 import ./group { Group }
 import ./helpers { Format, reopened, reread, take_in }
+import ./world { World }
 
 // Bob evicts Dee, and Cy leaves. Ann hears of the first, but evicts Cy herself. So Bob can release
 // milk, which he shared with Ann, before she knows that Cy has left.
@@ -44,4 +46,35 @@ test "an evicted member's operation that the leaver had is still waited for" {
   team.pass_along(left_behind, ["bob", "ann"])
   if each(true, false) { team.pass_along(unrelated, ["bob", "ann"]) }
   team.expect_release("ann", ["milk"])
+}
+
+// These replicas make operations, hear from anyone, and release.
+fn gossip(edit world: World, edit rng: random.Rng, listeners: [Int]) {
+  for _ in 0..rng.below(50) {
+    at = listeners[rng.below(listeners.size)]
+    message = world.message_from(rng.below(world.replicas.size))
+    if rng.below(8) == 0 { world.operate(at) }
+    world.deliver_report(at, message, has_state: rng.below(3) > 0)
+    world.release(at)
+    if rng.below(8) == 0 { world.reload(at, Format.all[rng.below(2)]) }
+  }
+}
+
+test "the rules hold however late a member hears that those whom it evicted had left" (seed: u64) {
+  var rng = random.new(seed), world = World.new(["ann", "bob", "cy", "dee", "eve"])
+  (ann, bob, cy, dee, eve) = (0, 1, 2, 3, 4)
+  gossip(edit world, edit rng, [ann, bob, cy, dee, eve])
+  world.evict(bob, target: eve)
+  gossip(edit world, edit rng, [ann, bob, cy])
+  for leaver in [dee, cy].first_items(1 + rng.below(2)) {
+    world.evict(leaver, target: leaver)
+    world.deliver_report(bob, world.message_from(leaver), has_state: rng.below(2) == 0)
+    world.evict(ann, target: leaver)
+  }
+
+  gossip(edit world, edit rng, [bob, cy])
+  if rng.below(4) == 0 { world.admit(bob, "fay") }
+  if rng.below(4) == 0 { world.evict([bob, cy][rng.below(2)], target: bob) }
+  gossip(edit world, edit rng, [ann, bob, cy])
+  world.heal()
 }

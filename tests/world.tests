@@ -18,6 +18,9 @@ pub data Replica {
   aware: Set<(Member, Member)> = Set(),
   // Each operation that a report has said that a member has.
   heard: Set<(Member, Stamp)> = Set(),
+  // Those two as they last were for each member, at a release when all that it had was here.
+  firmly_aware: Set<(Member, Member)> = Set(),
+  firmly_heard: Set<(Member, Stamp)> = Set(),
   // Every vote that has ever been cast here or arrived, even if it had lapsed.
   votes: Set<Vote> = Set(),
 }
@@ -303,7 +306,38 @@ pub fn World.release(edit self, at: Int) {
   }
 
   expect replica.tracker.holdouts() == holdouts
-  if not replica.is_out() { @check_holdouts(@replicas[at]) }
+  if replica.is_out() { return }
+  replica.note_what_is_firm()
+  @check_holdouts(@replicas[at])
+  @check_nothing_is_overdue(@replicas[at])
+}
+
+fn Replica.note_what_is_firm(edit self) {
+  ahead = @heard.keys().filter(((_, stamp)) => not @seen.has(stamp)).map(((member, _)) => member)
+  @firmly_aware.extend(@aware.keys().filter(((member, _)) => not ahead.has(member)))
+  @firmly_heard.extend(@heard.keys().filter(((member, _)) => not ahead.has(member)))
+}
+
+// What every member has is released, unless an eviction still matters. A leaving doesn't if all
+// that the leaver really had from evicted authors is here, however the news of it came.
+fn World.check_nothing_is_overdue(self, replica: Replica) {
+  others = replica.members().filter(member => member != replica.tracker.me())
+  for gone in replica.evicted {
+    has_left_cleanly = replica.left.has(gone) and @leaver(gone).seen.all(stamp => {
+      replica.seen.has(stamp) or not replica.evicted.has(stamp.author)
+    })
+
+    is_known_to_all = others.all(member => replica.firmly_aware.has((member, gone)))
+    if not has_left_cleanly and not is_known_to_all { return }
+  }
+
+  for stamp in replica.seen.difference(replica.released) {
+    expect others.any(member => not replica.firmly_heard.has((member, stamp)))
+  }
+}
+
+fn World.leaver(self, member: Member) -> read Replica {
+  @replicas.first_where(each => each.tracker.me() == member) else panic("leavers are kept")
 }
 
 // Rule 6.
@@ -340,8 +374,7 @@ fn World.check_holdouts(self, replica: Replica) {
 // current member is known to have.
 fn World.must_be_heard_of(self, gone: Member, replica: Replica) -> Bool {
   if not replica.left.has(gone) { return true }
-  leaver = @replicas.first_where(each => each.tracker.me() == gone) else panic("leavers are kept")
-  leaver.seen.any(stamp => {
+  @leaver(gone).seen.any(stamp => {
     replica.evicted.has(stamp.author)
       and not replica.members().any(member => replica.knows_that_it_has(member, stamp))
   })
