@@ -1,11 +1,6 @@
 # Notes
 
 ## Open questions
-- **Should a leaver hold items up while an operation that it had hasn't arrived?** The ticket on
-  leaving says that nothing waits for a leaver, and that nobody is named for being unaware of it.
-  But that operation could still get in through a member who hasn't heard, which would break rule 2.
-  So in just that case the items wait, and somebody is named for them, by rule 6. The lines on
-  leaving, below, say for how long and who.
 - **Should other authors' operations be taken too, when a leaver's old save leaves them out?** Cy
   saves, passes an operation of the evicted Dee's to Bob, goes back to the save and leaves. Ann may
   then settle Dee's eviction, refuse that operation, and never catch up with Bob. The rule for old
@@ -59,9 +54,9 @@
   carry on as two groups. A program that can't have that has to agree on an eviction first.
 - An evicted member's last operations are kept if a remaining member had them before it heard of the
   eviction, and everyone waits for those. The rest are lost.
-- A member leaves by evicting itself. The news of that, with how many operations it made, is in
-  every accepted report or state, in a save and in a newcomer's tracker. It counts even where the
-  member was already evicted. Every eviction that an earlier version wrote is an ordinary one.
+- A member leaves by evicting itself. The news of that, with what it made and had, is in every
+  accepted report or state, in a save and in a newcomer's tracker. It counts even where the member
+  was already evicted. Every eviction that a version from before leaving wrote is an ordinary one.
 - A replica with that news stops waiting for the leaver once all that the leaver made has arrived.
   Until then it holds items up as if evicted, so an operation that nobody got is lost when everyone
   has heard, and is refused as `:evicted` from then on.
@@ -69,9 +64,11 @@
 - A leaver needn't have heard of another member's eviction. It keeps that member waited for only if
   it had an operation of that member's that isn't here, and somebody hasn't heard of the leaving.
 - While items wait for operations that a leaver had, those who are known to have them are named, as
-  `:operations_missing`. Only if nobody is are those who haven't heard of the leaving named.
-- A save or report can't be read if a leaver in it isn't evicted, or if its writer has left and
-  gives two counts of its own operations.
+  `:operations_missing`. Only if nobody is are those who haven't heard of the leaving named. If the
+  news comes through a member who had settled the leaver's eviction, the leaver is taken to have had
+  all that the news's sender has too. That can name more members, but delays no item.
+- A save or report can't be read if a leaver in it isn't evicted, if it says what somebody left
+  behind who hasn't left, or if its writer has left and gives two counts of its own operations.
 - The package has no clock. A silent member holds items up until it's evicted or voted out.
 - Giving up on an operation votes against each current member who isn't known from reports to have
   it, even its author. It returns them all, including those against whom this replica's vote already

@@ -57,11 +57,11 @@ member. So a newcomer introduces itself, even once its sponsor is gone. To repla
 the old one admit the new one, and the new one evict the old. A member who evicts the old one before
 it has heard of the new one refuses the new one too, unless another member introduces it.
 
-Earlier versions' saves and reports still read, and every eviction in them is an ordinary one. Those
-from before voting have no votes. A report from before reports named sponsors is accepted only by
-those who know its sender. Earlier versions can read today's reports as JSON, though they take a
-leaving for an ordinary eviction, and those from before voting drop the votes. They can't read them
-as bytes, even if nobody votes or leaves.
+Earlier versions' saves and reports still read. In those from before leaving, every eviction is an
+ordinary one, and those from before voting have no votes. A report from before reports named
+sponsors is accepted only by those who know its sender. Earlier versions can read today's reports as
+JSON, though they drop what's new to them: votes, who has left, or what a leaver had. They can't
+read them as bytes, even if nobody votes or leaves.
 
 ## Leaving a group
 1. Choose an heir: another member, who is staying. Send it every operation that you have, whoever
@@ -277,9 +277,10 @@ Releasing:
   every eviction, and all that they're known to have is here. They needn't know of a leaving, if all
   that the leaver made, or had from evicted members, is here.
 
-A replica learns what a leaver had from the counters in its last report. Secondhand news can come
-without those. The replica then has to assume that the leaver had an evicted member's operation, so
-items may wait longer than these rules say. REVIEWS.md has a case.
+Those rules go by what a replica has been told that a leaver had. That comes with the news of the
+leaving, even secondhand, which is only tested. A save or a report that an earlier version wrote can
+have the news without it. The replica then has to assume that the leaver had an evicted member's
+operation, so items may wait longer than these rules say.
 
 Joining and leaving:
 - `new` succeeds exactly when its caller is listed and no name is listed twice. The group then has
@@ -326,9 +327,10 @@ proves generic code one type at a time. The package only stores, copies and retu
   if its views contradict each other. A report is refused if it contradicts itself about evictions,
   or if one of its sponsors is its sender, or isn't among its members. Either is refused if a vote
   is against its own voter, or names a member that isn't listed. So is one with a leaver who isn't
-  evicted, or whose writer has left and gives two counts of its own operations. No call can make
-  such a tracker or report, which is proved. Damage that leaves a save consistent isn't noticed, so
-  keep a checksum if your storage needs one.
+  evicted, one that says what somebody left behind who hasn't left, or one whose writer has left and
+  gives two counts of its own operations. No call can make such a tracker or report, which is
+  proved. Damage that leaves a save consistent isn't noticed, so keep a checksum if your storage
+  needs one.
 - That a newcomer's identity is new to its sponsor is checked on every call.
 
 ## What's only tested
@@ -337,7 +339,11 @@ proves generic code one type at a time. The package only stores, copies and retu
 - That items still come out while a busy member's reports always run ahead of its operations.
 - That an operation which a current member got from a leaver or an evicted member isn't refused by
   the others as too late.
-- The holdouts, `held_count`, which founders `new` lists, and which reason most refusals give.
+- That all that a leaver handed over reaches the rest of its heir's group.
+- That the others catch up and release after a member leaves from an old save.
+- That the steps for rejoining leave every device with its data.
+- The holdouts, `held_count`, which founders `new` lists, which repeated name it gives, and which
+  reason most refusals give.
 - That what's written as JSON or bytes reads back the same, and that older saves and reports read.
 - That a group stays whole however its devices are replaced, and that groups with different names
   have no member in common.
@@ -372,5 +378,6 @@ all of the rest:
 | 100 | 2,499 | 190 KB | 0.6 ms | 0.9 ms | 0.5 ms |
 | 1,000 | 249,999 | 19 MB | 80 ms | 170 ms | 60 ms |
 
-Once somebody has left, a report has up to one more counter for each member there has ever been. If
-998 of 1,000 leave at once, it takes 1 MB and is absorbed in 8 ms, and `holdouts()` takes 25 ms.
+Once somebody has left, a report has up to one more counter for each member there has ever been, and
+about four more bytes for each leaver. It also counts any operations that were lost with a leaver.
+If 998 of 1,000 leave at once, it takes 1 MB and is absorbed in 8 ms, and `holdouts()` takes 25 ms.

@@ -120,6 +120,10 @@ pub type Tracker<Item: Owned> {
   }
   // No other call takes anybody to have left, or forgets who has.
   claim every pub method except [evict, absorb, receive_state] {
+    @matrix.has_same_leavers(old @matrix)
+  }
+  // A release notes what a leaver had, as it settles that one's eviction.
+  claim every pub method except [evict, absorb, receive_state, release] {
     @matrix.leavers == old @matrix.leavers
   }
   // No other call loses or adds a vote.

@@ -71,7 +71,7 @@ fn left_behind(matrix: Matrix) -> Map<Column, Vector> {
   var had = Vector {}
   for member, slot in matrix.rows {
     if slot is some(row) and matrix.leavers.made_by(member) is some(made) {
-      had.merge(row.heard.seen)
+      had.merge(matrix.had_by(member) else row.heard.seen)
       had.raise(member, made)
     }
   }

@@ -45,12 +45,23 @@ pub fn Matrix.view_of(self, member: Column) -> read View? {
 // even through those who haven't heard.
 pub fn Matrix.is_done_with(self, member: Column) -> Bool { @leavers.has_no_more(member, @own.seen) }
 
+// Counters that cover each operation of another author's that a leaver had, and that isn't here.
+// It's none if the member hasn't left, or if an earlier version dropped its last view.
+pub fn Matrix.had_by(self, leaver: Column) -> read Vector? {
+  if not @leavers.has(leaver) { return none }
+  if @rows.get(leaver) is some(some(row)) and row.heard.has_evicted(leaver) {
+    row.heard.seen
+  } else {
+    @leavers.leftovers_of(leaver)
+  }
+}
+
 // Whether a member could pass on an operation of an evicted author's, beyond those that have
 // arrived. A leaver never hears of another eviction, but it gains nothing after its last view.
 pub fn Matrix.may_pass_on(self, member: Column, author: Column, arrived: Vector) -> Bool {
   some(some(row)) = @rows.get(member) else return false
-  if @leavers.has(member) and row.heard.has_evicted(member) {
-    row.heard.seen.at(author) > arrived.at(author)
+  if @had_by(member) is some(had) {
+    had.at(author) > arrived.at(author)
   } else {
     not row.confirmed.has_evicted(author)
   }
@@ -168,6 +179,13 @@ pub spec fn Matrix.differs_only_in_rows(self, other: Matrix) -> Bool {
     and @rows.size == other.rows.size
 }
 
+// Whether it has an earlier matrix's leavers, and the same leftovers for those who still have rows.
+pub spec fn Matrix.has_same_leavers(self, earlier: Matrix) -> Bool {
+  @leavers.made == earlier.leavers.made and every member, slot in @rows {
+    slot is none or @leavers.leftovers_of(member) == earlier.leavers.leftovers_of(member)
+  }
+}
+
 // Starts to wait for newcomers, who get the next columns.
 pub fn Matrix.grow_to(edit self, size: Size) { @rows.grow_to(size, Row.new()) }
 
@@ -203,6 +221,11 @@ pub fn Matrix.evict_all(edit self, evicted: Vector) { @own.evicted.merge(evicted
 
 // Records that an evicted member had evicted itself, after making this many operations.
 pub fn Matrix.add_leaver(edit self, member: Column, made: Counter) { @leavers.add(member, made) }
+
+// Records that a leaver had no operations but these.
+pub fn Matrix.set_leftovers(edit self, leaver: Column, had: Vector) {
+  @leavers.set_leftovers(leaver, had, @own.seen)
+}
 
 // Evicts each newcomer, from this column on, who isn't known to have all that's behind the safe
 // point. Its sponsor must have gone back to an old save, so it could bring deleted data back.
@@ -251,6 +274,8 @@ pub fn Matrix.advance(edit self) {
 
   // It learns nothing.
   claim @me == old @me and @own == old @own and @rows.size == old @rows.size
+  claim @has_same_leavers(old self)
+  claim if (old @leavers).agree_with(@me, @own) { @leavers.agree_with(@me, @own) }
   claim every member, slot in @rows {
     if slot is some(row) {
       (old @rows)[member] is some(earlier) and row.has_caught_up(earlier, @own)
@@ -279,7 +304,9 @@ fn Matrix.settle_evictions(edit self) {
     if slot is not none and @rows[member] is none { @all_confirm_eviction(member) }
   }
 
-  claim @differs_only_in_rows(old self)
+  claim @me == old @me and @own == old @own and @safe == old @safe
+  claim @has_same_leavers(old self)
+  claim if (old @leavers).agree_with(@me, @own) { @leavers.agree_with(@me, @own) }
   claim if (old self).are_evictions_confirmed() {
     every member, slot in @rows {
       slot is none or not @own.has_evicted(member) or @is_done_with(member)
@@ -289,8 +316,27 @@ fn Matrix.settle_evictions(edit self) {
   claim every member, slot in @rows { slot is none or slot == (old @rows)[member] }
 
   stays = @rows_that_stay()
+  @keep_leftovers(stays)
   for member, does_stay in stays {
     if not does_stay { @rows[member] = none }
+  }
+}
+
+// Notes what each leaver had, if its row is about to go. Others may yet hear of the leaving from
+// this replica, and will need to know.
+fn Matrix.keep_leftovers(edit self, stays: [Bool]) {
+  claim @leavers.made == old @leavers.made
+  claim if (old @leavers).agree_with(@me, @own) { @leavers.agree_with(@me, @own) }
+  claim every member, does_stay in stays {
+    if does_stay {
+      @leavers.leftovers_of(member) == (old @leavers).leftovers_of(member)
+    }
+  }
+
+  for member, does_stay in stays {
+    if not does_stay and @rows.get(member) is some(some(_)) and @had_by(member) is some(had) {
+      @set_leftovers(member, had)
+    }
   }
 }
 
@@ -374,13 +420,15 @@ pub spec fn Matrix.all_confirm(self, author: Column, counter: Int) -> Bool {
   }
 }
 
-// Whether every row has confirmed a member's eviction. A leaver's last view does so by having no
-// operation of that member's that isn't here.
+// Whether every row has confirmed a member's eviction. A leaver does so by having had no operation
+// of that member's that isn't here.
 pub spec fn Matrix.all_confirm_eviction(self, member: Column) -> Bool {
   every other, slot in @rows {
     if slot is some(row) {
       if @leavers.has(other) and row.heard.has_evicted(other) {
         row.heard.seen.at(member) <= @own.seen.at(member)
+      } else if @leavers.has(other) and @leavers.leftovers_of(other) is some(leftovers) {
+        leftovers.at(member) <= @own.seen.at(member)
       } else {
         row.confirmed.has_evicted(member)
       }
@@ -398,8 +446,14 @@ spec fn Matrix.listens_only_to(self, listener: Column, members: [Bool]) -> Bool 
 pub spec fn Matrix.has_left_cleanly(self, member: Column) -> Bool {
   @is_done_with(member)
     and if @rows.get(member) is some(some(row)) {
-      row.heard.has_evicted(member) and every author in 0..@rows.size {
-        if @own.has_evicted(author) { row.heard.seen.at(author) <= @own.seen.at(author) }
+      known: read Vector? = if row.heard.has_evicted(member) {
+        row.heard.seen
+      } else {
+        @leavers.leftovers_of(member)
+      }
+
+      known is some(had) and every author in 0..@rows.size {
+        if @own.has_evicted(author) { had.at(author) <= @own.seen.at(author) }
       }
     }
 }
@@ -419,6 +473,7 @@ pub spec fn Matrix.is_common(self, author: Column, counter: Int) -> Bool {
       counter <= row.heard.seen.at(author)
         and @own.is_at_least(row.heard)
         and @is_up_to_date(row.heard)
+        and not @leavers.has(member)
     }
   }
 }
@@ -427,7 +482,7 @@ pub spec fn Matrix.is_common(self, author: Column, counter: Int) -> Bool {
 spec fn Matrix.are_evictions_confirmed(self) -> Bool {
   every member, slot in @rows {
     if slot is some(row) and not @own.has_evicted(member) {
-      @is_up_to_date(row.confirmed) and not row.heard.has_evicted(member)
+      @is_up_to_date(row.confirmed) and not @leavers.has(member)
     }
   }
 }

@@ -49,6 +49,17 @@ fn Report.sender_view(self) -> read View {
 
 fn Report.view_of(self, member: Member) -> read View? { @views[try @roster.position(member)] }
 
+// Counters that cover each operation of another author's that a leaver had, if the sender knows.
+fn Report.had_by(self, leaver: Column) -> Vector? {
+  if @views.get(leaver) is some(some(view)) and view.has_evicted(leaver) { return view.seen }
+
+  // This may count more than the leaver had. That delays nothing, since an evicted member is waited
+  // for anyway while the sender has an operation of its that hasn't arrived.
+  var had = copy try @leavers.leftovers_of(leaver)
+  had.merge(@sender_view().seen)
+  had
+}
+
 // Whether no view in it has more than this many of an author's operations.
 spec fn Report.credits_at_most(self, author: Member, count: Int) -> Bool {
   column = @roster.position(author) else return true
@@ -122,8 +133,8 @@ pub fn Tracker.absorb(edit self, report: Report) fails Refusal {
   @check_sender_of(report)
   @check_not_restored(report)
   @check_standing(report)
-  _ = @learn(report)
-  @record_leavers(report)
+  columns = @learn(report)
+  @record_leavers(report, columns)
   @record_votes(report.votes)
 }
 
@@ -174,7 +185,7 @@ pub fn Tracker.receive_state(edit self, report: Report) fails Refusal {
 
   // This saves the prover a long search for why the held items' operations are still here.
   prove every author: Column { @matrix.own.seen.at(author) >= seen_before.at(author) }
-  @record_leavers(report)
+  @record_leavers(report, columns)
   @record_votes(report.votes)
 }
 
@@ -211,8 +222,8 @@ fn Tracker.learn(edit self, report: Report) -> List<Column> {
   columns
 }
 
-// Notes which of a report's evicted members have left.
-fn Tracker.record_leavers(edit self, report: Report) {
+// Notes which of a report's evicted members have left, and what they had.
+fn Tracker.record_leavers(edit self, report: Report, columns: [Column]) {
   proved require every member: Member {
     if report.left_after(member) is not none { @is_evicted(member) and member != @me() }
   }
@@ -234,6 +245,9 @@ fn Tracker.record_leavers(edit self, report: Report) {
     column = @roster.position(report.roster.key_at(theirs))
       else panic("each member in a report has been enrolled")
     @matrix.add_leaver(column, made)
+    if @matrix.had_by(column) is none and report.had_by(theirs) is some(had) {
+      @matrix.set_leftovers(column, had.renumbered(columns))
+    }
   }
 }
 
