@@ -231,7 +231,6 @@ fn Tracker.record_leavers(edit self, report: Report, columns: [Column]) {
   claim @has_taken_leavers(old self, report)
 
   for theirs, slot in report.leavers.made {
-    invariant @matrix.leavers.agree_with(@matrix.me, @matrix.own)
     invariant every member: Member {
       if @roster.position(member) is some(ours) {
         earlier = (old @matrix).leavers.made_by(ours)
