@@ -286,6 +286,13 @@ pub fn Matrix.advance(edit self) {
     if edit slot is some(row) { row.confirm(@own) }
   }
 
+  // Whatever the current members have in common, they've now confirmed each eviction that matters.
+  prove every author: Column {
+    every counter: Counter {
+      if (old self).is_common(author, counter) { @are_evictions_confirmed() }
+    }
+  }
+
   @settle_evictions()
 
   // This saves the prover a long search.

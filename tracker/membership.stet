@@ -215,7 +215,7 @@ fn Tracker.check_not_settled(self, author: Member, reported_count: Counter? = no
 // Checks the author of each operation that the sender has and this replica lacks.
 fn Tracker.check_none_settled(self, report: Report) {
   claim fails == @is_too_late_for(report)
-  claim never fails :must_rejoin
+  claim if fails { fails :evicted(_) }
 
   for column in 0..report.roster.size {
     author = report.roster.key_at(column)
