@@ -1,12 +1,5 @@
 # Notes
 
-## Open questions
-- **Should other authors' operations be taken too, when a leaver's old save leaves them out?** Cy
-  saves, passes an operation of the evicted Dee's to Bob, goes back to the save and leaves. Ann may
-  then settle Dee's eviction, refuse that operation, and never catch up with Bob. The rule for old
-  saves covers only a leaver's own uncounted operations, so this refusal stays. It also stays if Dee
-  had left, and counted that operation. Any uncounted ones that follow it are then kept out too.
-
 ## Rules that must always hold
 1. Nothing is released until every current member has seen it, including a newcomer that this
    replica hasn't heard of yet, however it becomes known.

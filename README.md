@@ -226,9 +226,11 @@ come with no report, through another member, or after it has caught up. While it
   Those are taken from any current member, singly or in a whole state, even after a release, and
   nobody is evicted for that. **Such an operation may be concurrent with something that's already
   released,** and so can bring deleted data back.
-- That last report may also leave out an evicted member's operation that it had passed on. Whoever
-  settles that member's eviction first refuses the operation, and can't catch up with those who took
-  it.
+- That last report may also leave out an evicted member's operation that the leaver had passed on.
+  Whoever settles that member's eviction first refuses the operation, and any whole state that has
+  it. It names those who took it as `:operations_missing`, and later items wait until it evicts
+  them. The same goes for an operation that another leaver made and counted, and that keeps out any
+  uncounted ones that follow it.
 
 ## What's proved
 ### Of a whole group
