@@ -1,3 +1,5 @@
+import json
+import ./group { Group }
 import ./helpers { delete, names, one_of_four, one_of_three, one_of_two }
 
 test "an eviction frees an item once the other members know of it" {
@@ -93,4 +95,38 @@ test "a member leaves by evicting itself" {
   bob.evict(bob.me())
   ann.absorb(bob.report())
   expect ann.release() == ["milk"]
+}
+
+test "evicting an unknown member, or one who is already evicted, changes nothing" {
+  var team = Group.of(3)
+  team.trackers["dee"] = team.at("bob").admit("dee")
+  before = json.encode(team.at("ann"))
+  expect team.evict("dee", by: "ann") fails :unknown_member(_)
+  expect json.encode(team.at("ann")) == before
+
+  team.evict("cy", by: "ann")
+  after = json.encode(team.at("ann"))
+  team.evict("cy", by: "ann")
+  expect json.encode(team.at("ann")) == after
+
+  team.tell("bob", to: "ann")
+  expect names(team.at("ann")) == ["ann", "bob", "dee"]
+}
+
+test "nothing is released while members keep going silent before they hear of an eviction" {
+  var team = Group.of(5)
+  _ = team.share("milk", "ann", ["bob", "cy", "dee"])
+  team.evict("eve", by: "ann")
+  for name in ["bob", "cy"] { team.exchange_reports(name, peer: "ann") }
+  team.expect_release("ann", [], ["dee unaware_of_eviction 1"])
+
+  team.evict("dee", by: "ann")
+  team.exchange_reports("bob", peer: "ann")
+  team.expect_release("ann", [], ["cy unaware_of_eviction 1"])
+
+  team.evict("cy", by: "ann")
+  team.expect_release("ann", [], ["bob unaware_of_eviction 1"])
+
+  team.exchange_reports("bob", peer: "ann")
+  team.expect_release("ann", ["milk"])
 }

@@ -21,6 +21,12 @@ pub fn Group.tell(edit self, from: Str, to: Str) {
   @at(to).absorb(report)
 }
 
+// A member absorbs another's report, and then that one absorbs the member's.
+pub fn Group.exchange_reports(edit self, name: Str, peer: Str) {
+  @tell(peer, to: name)
+  @tell(name, to: peer)
+}
+
 // Each member on a route sends an operation to the next, to whom it's new.
 pub fn Group.pass_along(edit self, stamp: Stamp, route: [Str]) {
   for next in 1..route.size {

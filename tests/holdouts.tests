@@ -1,3 +1,4 @@
+import ./group { Group }
 import ./helpers { delete, described, one_of_five, one_of_four, one_of_three, one_of_two }
 
 test "the member who holds up the most is named first" {
@@ -97,4 +98,13 @@ test "each of an operation's items counts, and the counts decide the order" {
   for report in [bob.report(), dee.report()] { ann.absorb(report) }
   expect described(ann.holdouts()) == ["cy not_seen 4", "bob not_seen 2", "dee not_seen 1"]
   expect described(ann.holdouts_for(milk)) == ["cy not_seen 1"]
+}
+
+test "a member is named once for each of its reasons" {
+  var team = Group.of(2)
+  _ = team.at("bob").stamp()
+  _ = team.share("milk", "ann", ["bob"])
+  eggs = delete(edit team.at("ann"), "eggs")
+  team.at("ann").hold(eggs, "ham")
+  team.expect_release("ann", [], ["bob not_seen 2", "bob operations_missing 1"])
 }

@@ -127,3 +127,14 @@ test "votes by a leaver or against it lapse" {
   team.leave(each("bob", "cy"), telling: "ann")
   expect team.at("ann").votes().is_empty()
 }
+
+test "a leaver can still hold and release items, but can't make an operation" {
+  var team = Group.of(2)
+  _ = team.share("milk", "ann", ["bob"])
+  last = team.at("bob").stamp()
+  team.evict("bob", by: "bob")
+  team.at("bob").hold(last, "eggs")
+  team.expect_release("bob", ["milk"], ["ann not_seen 1"])
+  expect names(team.at("bob")) == ["ann"]
+  expect team.at("bob").stamp() fails :must_rejoin
+}

@@ -107,6 +107,26 @@ test "one that the leaver did count is still refused once it has been given up a
   expect team.fetch_eggs(eggs, has_state: each(false, true)) fails :evicted(_)
 }
 
+// README.md gives this as a limit of old saves.
+test "an evicted member's operation that a leaver forgot is refused, and its holder is named" {
+  var team = Group.of(4)
+  save = copy team.at("cy")
+  eggs = team.at("dee").stamp()
+  team.pass_along(eggs, ["dee", "cy"])
+  team.evict("dee", by: "ann")
+  team.exchange_reports("bob", peer: "ann")
+  team.pass_along(eggs, ["cy", "bob"])
+  team.trackers["cy"] = save
+  team.leave("cy", telling: "ann")
+  team.expect_release("ann", [])
+  for has_state in [false, true] { expect team.fetch_eggs(eggs, has_state) fails :evicted(_) }
+
+  _ = team.share("milk", "ann", ["bob"])
+  team.expect_release("ann", [], ["bob operations_missing 1"])
+  team.evict("bob", by: "ann")
+  team.expect_release("ann", ["milk"])
+}
+
 // Takes and holds all that a current member had. Nothing of that may be refused.
 fn catch_up(edit tracker: Tracker<Text>, sender: Tracker<Text>, has_state: Bool) {
   if tracker.is_evicted(sender.me()) { return }
