@@ -14,7 +14,7 @@ part tracker/terms, proofs/facts
 import bytes { Bytes }
 import json { Json }
 import ./src/delays
-import ./src/leavers { Leavers }
+import ./src/leavers { Leavers, News }
 import ./src/matrix { Matrix }
 import ./src/member as membership
 import ./src/row { View }

@@ -4,7 +4,7 @@ part matrix/hearing, matrix/safe_point, matrix/settling
 
 import bytes { Bytes }
 import json { Json }
-import ./leavers { Leavers }
+import ./leavers { Leavers, News }
 import ./row { Row, View }
 import ./vector { Column, Counter, Vector, are_distinct }
 
@@ -47,16 +47,8 @@ pub fn Matrix.view_of(self, member: Column) -> read View? {
 // even through those who haven't heard.
 pub fn Matrix.is_done_with(self, member: Column) -> Bool { @leavers.has_no_more(member, @own.seen) }
 
-// Counters that cover each operation of another author's that a leaver had, and that isn't here.
-// It's none if the member hasn't left, or if an earlier version dropped its last view.
-pub fn Matrix.had_by(self, leaver: Column) -> read Vector? {
-  if not @leavers.has(leaver) { return none }
-  if @rows.get(leaver) is some(some(row)) and row.heard.has_evicted(leaver) {
-    row.heard.seen
-  } else {
-    @leavers.leftovers_of(leaver)
-  }
-}
+// Counters that cover the other authors' operations that a leaver had and that aren't here.
+pub fn Matrix.had_by(self, leaver: Column) -> read Vector? { @leavers.had_by(leaver, @rows) }
 
 // Whether its views agree with each other, and count nothing for a member who doesn't exist yet.
 // Otherwise the next newcomer would start with operations that it never made, or as evicted.
@@ -125,11 +117,6 @@ pub fn Matrix.evict_all(edit self, evicted: Vector) { @own.evicted.merge(evicted
 
 // Records that an evicted member had evicted itself, after making this many operations.
 pub fn Matrix.add_leaver(edit self, member: Column, made: Counter) { @leavers.add(member, made) }
-
-// Records that a leaver had no operations but these.
-pub fn Matrix.set_leftovers(edit self, leaver: Column, had: Vector) {
-  @leavers.set_leftovers(leaver, had, @own.seen)
-}
 
 // Evicts each newcomer, from this column on, who isn't known to have all that's behind the safe
 // point. Its sponsor must have gone back to an old save, so it could bring deleted data back.

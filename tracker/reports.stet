@@ -49,17 +49,6 @@ fn Report.sender_view(self) -> read View {
 
 fn Report.view_of(self, member: Member) -> read View? { @views[try @roster.position(member)] }
 
-// Counters that cover each operation of another author's that a leaver had, if the sender knows.
-fn Report.had_by(self, leaver: Column) -> Vector? {
-  if @views.get(leaver) is some(some(view)) and view.has_evicted(leaver) { return view.seen }
-
-  // This may count more than the leaver had. That delays nothing, since an evicted member is waited
-  // for anyway while the sender has an operation of its that hasn't arrived.
-  var had = copy try @leavers.leftovers_of(leaver)
-  had.merge(@sender_view().seen)
-  had
-}
-
 // Whether no view in it has more than this many of an author's operations.
 spec fn Report.credits_at_most(self, author: Member, count: Int) -> Bool {
   column = @roster.position(author) else return true
@@ -192,13 +181,7 @@ pub fn Tracker.receive_state(edit self, report: Report) fails Refusal {
 // Takes in an acceptable report, and returns our column for each of its own.
 fn Tracker.learn(edit self, report: Report) -> List<Column> {
   proved require report.credits_at_most(@me(), @seen(@me()))
-  claim vector.are_distinct(result) and every column in result { column < @roster.size }
-  claim every member: Member {
-    if @roster.position(member) is some(column) {
-      result.find(column) == report.roster.position(member)
-    }
-  }
-
+  claim @are_columns_of(report, result)
   claim @keeps_columns(old self) and @has_no_new_older_views(old self)
   claim @has_enrolled(old self, report)
   claim @has_heard(old self, report)
@@ -224,30 +207,31 @@ fn Tracker.learn(edit self, report: Report) -> List<Column> {
 
 // Notes which of a report's evicted members have left, and what they had.
 fn Tracker.record_leavers(edit self, report: Report, columns: [Column]) {
+  proved require @are_columns_of(report, columns)
   proved require every member: Member {
     if report.left_after(member) is not none { @is_evicted(member) and member != @me() }
   }
 
   claim @has_taken_leavers(old self, report)
 
-  for theirs, slot in report.leavers.made {
-    invariant every member: Member {
-      if @roster.position(member) is some(ours) {
-        earlier = (old @matrix).leavers.made_by(ours)
-        is_done = report.roster.position(member) is some(position) and position < theirs
-        @matrix.leavers.made_by(ours)
-          == if is_done { earlier else report.left_after(member) } else { earlier }
+  sender_seen = report.sender_view().seen
+  @matrix.hear_of_leavers(News {
+    leavers: report.leavers,
+    views: report.views,
+    sender_seen,
+    columns,
+  })
+}
+
+// Whether these are our columns for each of a report's.
+spec fn Tracker.are_columns_of(self, report: Report, columns: [Column]) -> Bool {
+  vector.are_distinct(columns)
+    and (every column in columns { column < @roster.size })
+    and every member: Member {
+      if @roster.position(member) is some(column) {
+        columns.find(column) == report.roster.position(member)
       }
     }
-
-    made = slot else continue
-    column = @roster.position(report.roster.key_at(theirs))
-      else panic("each member in a report has been enrolled")
-    @matrix.add_leaver(column, made)
-    if @matrix.had_by(column) is none and report.had_by(theirs) is some(had) {
-      @matrix.set_leftovers(column, had.renumbered(columns))
-    }
-  }
 }
 
 fn add_shelves<Item: Owned>(edit shelves: List<Shelf<Item>>, size: Size) {

@@ -88,3 +88,6 @@ pub spec fn Matrix.differs_only_in_rows(self, other: Matrix) -> Bool {
     and @leavers == other.leavers
     and @rows.size == other.rows.size
 }
+
+// Records who has left, by a report whose views have been heard.
+pub fn Matrix.hear_of_leavers(edit self, news: News) { @leavers.hear(news, @rows, @own.seen) }

@@ -23,27 +23,9 @@ fn Matrix.settle_evictions(edit self) {
   claim every member, slot in @rows { slot is none or slot == (old @rows)[member] }
 
   stays = @rows_that_stay()
-  @keep_leftovers(stays)
+  @leavers.keep_leftovers(@rows, stays, @own.seen)
   for member, does_stay in stays {
     if not does_stay { @rows[member] = none }
-  }
-}
-
-// Notes what each leaver had, if its row is about to go. Others may yet hear of the leaving from
-// this replica, and will need to know.
-fn Matrix.keep_leftovers(edit self, stays: [Bool]) {
-  claim @leavers.made == old @leavers.made
-  claim if (old @leavers).agree_with(@me, @own) { @leavers.agree_with(@me, @own) }
-  claim every member, does_stay in stays {
-    if does_stay {
-      @leavers.leftovers_of(member) == (old @leavers).leftovers_of(member)
-    }
-  }
-
-  for member, does_stay in stays {
-    if not does_stay and @rows.get(member) is some(some(_)) and @had_by(member) is some(had) {
-      @set_leftovers(member, had)
-    }
   }
 }
 
