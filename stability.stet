@@ -8,8 +8,8 @@ pub module
 
 must only panic explicitly
 
-part tracker/counting, tracker/items, tracker/membership, tracker/reports, tracker/votes
-part tracker/terms, proofs/facts
+part tracker/accepting, tracker/counting, tracker/items, tracker/membership, tracker/reports
+part tracker/votes, tracker/terms, proofs/facts
 
 import bytes { Bytes }
 import json { Json }

@@ -90,85 +90,6 @@ pub fn Tracker.evict(edit self, member: Member) fails Refusal {
   if member == @me() { @matrix.add_leaver(@matrix.me, @seen(member)) }
 }
 
-// Evicts a sender who has carried on from an old save. Just refusing its report would leave
-// `receive` open to its operations.
-fn Tracker.check_not_restored(edit self, report: Report) {
-  if not @is_sender_restored(report) { return }
-  sender = report.sender()
-  if sender == @me() { @drop_out() }
-  @matrix.evict(@column_of(sender))
-  fail Refusal.evicted(sender)
-}
-
-// A report that's only late may lack a safe operation too. But then it has no news, since all that
-// its sender did before seeing that operation was here by the time that it was released.
-fn Tracker.is_sender_restored(self, report: Report) -> Bool {
-  claim result == report.shows_restore_to(self)
-
-  has_news = report.sender_view().seen.at(report.sender_column) > @seen(report.sender())
-    or not @roster.has_all(report.roster)
-  has_news and @has_released_beyond(report)
-}
-
-fn Tracker.has_released_beyond(self, report: Report) -> Bool {
-  claim result == report.lacks_what_is_safe_at(self)
-
-  for column in 0..@roster.size {
-    author = @roster.key_at(column)
-    theirs = report.roster.position(author).map(at => report.sender_view().seen.at(at)) else 0
-    safe = @matrix.safe.at(column)
-    if theirs < safe {
-      prove @is_safe(Stamp { author, counter: safe })
-      return true
-    }
-  }
-
-  false
-}
-
-// Drops out if a report shows that this replica can't go on as a member.
-fn Tracker.check_standing(edit self, report: Report) {
-  if report.evicts(@me()) or @is_stranded(report) or @has_lost_state(report) { @drop_out() }
-}
-
-// Whether a sponsor of ours was evicted before anyone heard whom it had admitted. Once that
-// eviction is settled, the report's sender will never accept this replica.
-fn Tracker.is_stranded(self, report: Report) -> Bool {
-  claim result == @is_orphan_in(report)
-
-  if report.roster.has(@me()) { return false }
-  @sponsors.last_where(sponsor => report.roster.has(sponsor)) is some(nearest)
-    and report.view_of(nearest) is none
-}
-
-// Whether the others believe that we know more than we do, as after a restore from an old save.
-// They may have forgotten what we now lack, and we would use the same stamps again.
-fn Tracker.has_lost_state(self, report: Report) -> Bool {
-  claim result == @is_overrated_in(report)
-  claim result or report.credits_at_most(@me(), @seen(@me()))
-
-  prove every column in 0..report.roster.size {
-    member = report.roster.key_at(column)
-    view = report.views[column] else View {}
-    report.heard_seen(member, @me()) == count_of(@me(), view.seen, report.roster)
-      and report.heard_seen(@me(), member) == report.latest_view(@me()).seen.at(column)
-      and report.heard_evicted(@me(), member) == report.latest_view(@me()).has_evicted(column)
-  }
-
-  me = report.roster.position(@me()) else return false
-  made = @seen(@me())
-  if report.views.any(slot => slot is some(view) and view.seen.at(me) > made) { return true }
-
-  believed = report.views[me] else return false
-  for column in 0..report.roster.size {
-    member = report.roster.key_at(column)
-    if believed.seen.at(column) > @seen(member) { return true }
-    if believed.has_evicted(column) and not @is_evicted(member) { return true }
-  }
-
-  false
-}
-
 // This sticks, so that a program that only logs the refusal can't go on making operations.
 fn Tracker.drop_out(edit self) {
   @matrix.evict(@matrix.me)
@@ -184,22 +105,6 @@ fn Tracker.check_sender(self, sender: Member) {
   if @matrix.own.has_evicted(@column_of(sender)) { fail Refusal.evicted(sender) }
 }
 
-// A sender whom this replica has never heard of is judged by the latest sponsor that it has.
-fn Tracker.check_sender_of(edit self, report: Report) {
-  sender = report.sender()
-  if @roster.has(sender) { return @check_sender(sender) }
-  @check_still_member()
-
-  // Going by an earlier sponsor would let an evicted member in again, as its own newcomer.
-  nearest = report.sponsors.last_where(sponsor => @roster.has(sponsor))
-    else fail Refusal.unknown_member(sender)
-  if @is_evicted(nearest) { fail Refusal.unknown_member(sender) }
-
-  // Either of these means that somebody has gone back to an old save.
-  if nearest == @me() { @drop_out() }
-  if @has_released_beyond(report) { fail Refusal.unknown_member(sender) }
-}
-
 // Once an eviction is settled, another operation of that member's could be concurrent with what has
 // been released. Only a replica that had forgotten the eviction would pass one on.
 fn Tracker.check_not_settled(self, author: Member, reported_count: Counter? = none) {
@@ -210,59 +115,6 @@ fn Tracker.check_not_settled(self, author: Member, reported_count: Counter? = no
   count = @matrix.leavers.made_by(column) else reported_count
   if count is some(made) and made <= @seen(author) { return }
   if @matrix.view_of(column) is none { fail Refusal.evicted(author) }
-}
-
-// Checks the author of each operation that the sender has and this replica lacks.
-fn Tracker.check_none_settled(self, report: Report) {
-  claim fails == @is_too_late_for(report)
-  claim if fails { fails :evicted(_) }
-
-  for column in 0..report.roster.size {
-    author = report.roster.key_at(column)
-    if report.sender_view().seen.at(column) > @seen(author) {
-      @check_not_settled(author, report.leavers.made_by(column))
-    }
-  }
-}
-
-// Adds the members who are new to a roster, and returns each member's column there.
-fn enroll(edit roster: Set<Member>, members: Set<Member>) -> List<Column> {
-  claim roster.size >= old roster.size and result.size == members.size
-  claim vector.are_distinct(result) and every column in result { column < roster.size }
-  claim every member: Member {
-    roster.has(member) == ((old roster).has(member) or members.has(member))
-  }
-
-  claim every member: Member { keeps_column(old roster, roster, member) }
-  claim every member: Member {
-    if roster.position(member) is some(column) { result.find(column) == members.position(member) }
-  }
-
-  var columns = List<Column>()
-  for next in 0..members.size {
-    invariant roster.size >= old roster.size and columns.size == next
-    invariant every theirs, column in columns { roster.position(members.key_at(theirs)) == column }
-
-    member = members.key_at(next)
-    if roster.position(member) is some(column) {
-      columns.push(column)
-    } else {
-      columns.push(roster.size)
-      roster.add(member)
-    }
-  }
-
-  columns
-}
-
-// Whether a member's column is the same in a later roster, or else is one of the new columns.
-spec fn keeps_column(earlier: Set<Member>, later: Set<Member>, member: Member) -> Bool {
-  earlier.position(member)
-    == if later.position(member) is some(column) and column < earlier.size {
-      some(column)
-    } else {
-      none
-    }
 }
 
 fn Tracker.column_of(self, member: Member) -> Column {

@@ -1,4 +1,4 @@
-// How members tell each other what they know.
+// What a report says, and what a replica learns from one that it has accepted.
 
 part of stability
 
@@ -80,104 +80,6 @@ pub fn Tracker.report(self) -> Report {
   }
 }
 
-// Learns what a report's sender knew, both firsthand and from others, including who has joined,
-// who has been evicted, who has left and who has voted. If a current member says that this replica
-// is out, this fails with :must_rejoin. If the report shows that its sender has carried on from an
-// old save, this evicts the sender and fails. A sender whom this replica has never heard of is
-// accepted if the latest of its sponsors that's known here is another current member, and it has
-// all that's safe here.
-pub fn Tracker.absorb(edit self, report: Report) fails Refusal {
-  claim if (old self).is_cut_off_from(report.sender()) { fails and identical(self, old self) }
-  claim if report.is_from_intruder_to(old self) { fails and identical(self, old self) }
-  claim (fails :unknown_member(_)) == report.is_from_outsider_to(old self)
-  claim if (old self).has_forgotten_admission_in(report) {
-    fails :must_rejoin
-  } else if (old self).heeds(report) {
-    if report.shows_restore_to(old self) {
-      (if report.sender() == @me() { fails :must_rejoin } else { fails :evicted(_) })
-        and @has_only_evicted(old self, report.sender())
-    } else if (old self).is_ousted_by(report) {
-      fails :must_rejoin and @has_only_evicted(old self, @me())
-    } else {
-      succeeds
-    }
-  } else {
-    fails and identical(self, old self)
-  }
-
-  claim if fails :must_rejoin { @has_only_evicted(old self, @me()) }
-  claim if succeeds { @has_absorbed(old self, report) }
-  claim if succeeds { @has_taken_votes(old self, report.votes) }
-  claim if succeeds {
-    @has_taken_leavers(old self, report)
-  } else {
-    @matrix.leavers == old @matrix.leavers
-  }
-
-  claim @has_no_stale_news(old self, report)
-
-  // Hearing of an operation isn't receiving it.
-  claim every author: Member { @seen(author) == (old self).seen(author) }
-
-  @check_sender_of(report)
-  @check_not_restored(report)
-  @check_standing(report)
-  columns = @learn(report)
-  @record_leavers(report, columns)
-  @record_votes(report.votes)
-}
-
-// For replicas that send their whole data instead of operations, along with a report made at the
-// same moment. This absorbs the report, and counts every operation that its sender had as received.
-// Merge the data only if it succeeds, and skip whatever `seen` had counted before the call.
-pub fn Tracker.receive_state(edit self, report: Report) fails Refusal {
-  claim if (old self).is_cut_off_from(report.sender()) { fails and identical(self, old self) }
-  claim if report.is_from_intruder_to(old self) { fails and identical(self, old self) }
-  claim (fails :unknown_member(_)) == report.is_from_outsider_to(old self)
-  claim if (old self).has_forgotten_admission_in(report) {
-    fails :must_rejoin
-  } else if (old self).heeds(report) and not (old self).is_too_late_for(report) {
-    if report.shows_restore_to(old self) {
-      (if report.sender() == @me() { fails :must_rejoin } else { fails :evicted(_) })
-        and @has_only_evicted(old self, report.sender())
-    } else if (old self).is_ousted_by(report) {
-      fails :must_rejoin and @has_only_evicted(old self, @me())
-    } else {
-      succeeds
-    }
-  } else {
-    fails and identical(self, old self)
-  }
-
-  claim if fails :must_rejoin { @has_only_evicted(old self, @me()) }
-  claim if succeeds { @has_absorbed(old self, report) }
-  claim if succeeds { @has_taken_votes(old self, report.votes) }
-  claim if succeeds {
-    @has_taken_leavers(old self, report)
-  } else {
-    @matrix.leavers == old @matrix.leavers
-  }
-
-  claim @has_no_stale_news(old self, report)
-  claim every author: Member {
-    sent = if succeeds { report.heard_seen(report.sender(), author) } else { 0 }
-    @seen(author) == max((old self).seen(author), sent)
-  }
-
-  @check_sender_of(report)
-  @check_none_settled(report)
-  @check_not_restored(report)
-  @check_standing(report)
-  columns = @learn(report)
-  spec seen_before = @matrix.own.seen
-  @matrix.see_all(report.sender_view().seen.renumbered(columns))
-
-  // This saves the prover a long search for why the held items' operations are still here.
-  prove every author: Column { @matrix.own.seen.at(author) >= seen_before.at(author) }
-  @record_leavers(report, columns)
-  @record_votes(report.votes)
-}
-
 // Takes in an acceptable report, and returns our column for each of its own.
 fn Tracker.learn(edit self, report: Report) -> List<Column> {
   proved require report.credits_at_most(@me(), @seen(@me()))
@@ -238,4 +140,44 @@ fn add_shelves<Item: Owned>(edit shelves: List<Shelf<Item>>, size: Size) {
   claim shelves.size == max(size, old shelves.size) and are_same_items(shelves, old shelves)
 
   for _ in shelves.size..size { shelves.push(Shelf.new()) }
+}
+
+// Adds the members who are new to a roster, and returns each member's column there.
+fn enroll(edit roster: Set<Member>, members: Set<Member>) -> List<Column> {
+  claim roster.size >= old roster.size and result.size == members.size
+  claim vector.are_distinct(result) and every column in result { column < roster.size }
+  claim every member: Member {
+    roster.has(member) == ((old roster).has(member) or members.has(member))
+  }
+
+  claim every member: Member { keeps_column(old roster, roster, member) }
+  claim every member: Member {
+    if roster.position(member) is some(column) { result.find(column) == members.position(member) }
+  }
+
+  var columns = List<Column>()
+  for next in 0..members.size {
+    invariant roster.size >= old roster.size and columns.size == next
+    invariant every theirs, column in columns { roster.position(members.key_at(theirs)) == column }
+
+    member = members.key_at(next)
+    if roster.position(member) is some(column) {
+      columns.push(column)
+    } else {
+      columns.push(roster.size)
+      roster.add(member)
+    }
+  }
+
+  columns
+}
+
+// Whether a member's column is the same in a later roster, or else is one of the new columns.
+spec fn keeps_column(earlier: Set<Member>, later: Set<Member>, member: Member) -> Bool {
+  earlier.position(member)
+    == if later.position(member) is some(column) and column < earlier.size {
+      some(column)
+    } else {
+      none
+    }
 }
