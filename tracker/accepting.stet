@@ -9,90 +9,48 @@ part of stability
 // accepted if the latest of its sponsors that's known here is another current member, and it has
 // all that's safe here.
 pub fn Tracker.absorb(edit self, report: Report) fails Refusal {
-  claim if (old self).is_cut_off_from(report.sender()) { fails and identical(self, old self) }
-  claim if report.is_from_intruder_to(old self) { fails and identical(self, old self) }
-  claim (fails :unknown_member(_)) == report.is_from_outsider_to(old self)
-  claim if (old self).has_forgotten_admission_in(report) {
-    fails :must_rejoin
-  } else if (old self).heeds(report) {
-    if report.shows_restore_to(old self) {
-      (if report.sender() == @me() { fails :must_rejoin } else { fails :evicted(_) })
-        and @has_only_evicted(old self, report.sender())
-    } else if (old self).is_ousted_by(report) {
-      fails :must_rejoin and @has_only_evicted(old self, @me())
-    } else {
-      succeeds
-    }
+  claim if fails refusal {
+    @has_refused(old self, report, refusal, has_state: false)
   } else {
-    fails and identical(self, old self)
+    @has_accepted(old self, report, has_state: false)
   }
-
-  claim if fails :must_rejoin { @has_only_evicted(old self, @me()) }
-  claim if succeeds { @has_absorbed(old self, report) }
-  claim if succeeds { @has_taken_votes(old self, report.votes) }
-  claim if succeeds {
-    @has_taken_leavers(old self, report)
-  } else {
-    @matrix.leavers == old @matrix.leavers
-  }
-
-  claim @has_no_stale_news(old self, report)
 
   // Hearing of an operation isn't receiving it.
   claim every author: Member { @seen(author) == (old self).seen(author) }
 
-  @check_sender_of(report)
-  @check_not_restored(report)
-  @check_standing(report)
-  columns = @learn(report)
-  @record_leavers(report, columns)
-  @record_votes(report.votes)
+  @accept(report, has_state: false)
 }
 
 // For replicas that send their whole data instead of operations, along with a report made at the
 // same moment. This absorbs the report, and counts every operation that its sender had as received.
 // Merge the data only if it succeeds, and skip whatever `seen` had counted before the call.
 pub fn Tracker.receive_state(edit self, report: Report) fails Refusal {
-  claim if (old self).is_cut_off_from(report.sender()) { fails and identical(self, old self) }
-  claim if report.is_from_intruder_to(old self) { fails and identical(self, old self) }
-  claim (fails :unknown_member(_)) == report.is_from_outsider_to(old self)
-  claim if (old self).has_forgotten_admission_in(report) {
-    fails :must_rejoin
-  } else if (old self).heeds(report) and not (old self).is_too_late_for(report) {
-    if report.shows_restore_to(old self) {
-      (if report.sender() == @me() { fails :must_rejoin } else { fails :evicted(_) })
-        and @has_only_evicted(old self, report.sender())
-    } else if (old self).is_ousted_by(report) {
-      fails :must_rejoin and @has_only_evicted(old self, @me())
-    } else {
-      succeeds
-    }
+  claim if fails refusal {
+    @has_refused(old self, report, refusal, has_state: true)
   } else {
-    fails and identical(self, old self)
+    @has_accepted(old self, report, has_state: true)
   }
 
-  claim if fails :must_rejoin { @has_only_evicted(old self, @me()) }
-  claim if succeeds { @has_absorbed(old self, report) }
-  claim if succeeds { @has_taken_votes(old self, report.votes) }
-  claim if succeeds {
-    @has_taken_leavers(old self, report)
-  } else {
-    @matrix.leavers == old @matrix.leavers
-  }
-
-  claim @has_no_stale_news(old self, report)
   claim every author: Member {
     sent = if succeeds { report.heard_seen(report.sender(), author) } else { 0 }
     @seen(author) == max((old self).seen(author), sent)
   }
 
+  @accept(report, has_state: true)
+}
+
+// A state differs from a report only in that it brings operations, which may be too late.
+fn Tracker.accept(edit self, report: Report, has_state: Bool) {
   @check_sender_of(report)
-  @check_none_settled(report)
+  if has_state { @check_none_settled(report) }
   @check_not_restored(report)
   @check_standing(report)
+
   columns = @learn(report)
   spec seen_before = @matrix.own.seen
-  @matrix.see_all(report.sender_view().seen.renumbered(columns))
+  if has_state {
+    @matrix.see_all(report.sender_view().seen.renumbered(columns))
+  }
 
   // This saves the prover a long search for why the held items' operations are still here.
   prove every author: Column { @matrix.own.seen.at(author) >= seen_before.at(author) }
@@ -206,4 +164,58 @@ fn Tracker.has_lost_state(self, report: Report) -> Bool {
   }
 
   false
+}
+
+// Whether a replica was right to accept a report, and has since learned just what it says.
+pub spec fn Tracker.has_accepted(
+  self,
+  earlier: Tracker<Item>,
+  report: Report,
+  has_state: Bool,
+) -> Bool {
+  is_welcome = earlier.heeds(report)
+    and not earlier.must_ignore(report)
+    and not report.is_from_outsider_to(earlier)
+    and not earlier.has_forgotten_admission_in(report)
+    and not (has_state and earlier.is_too_late_for(report))
+    and not report.shows_restore_to(earlier)
+    and not earlier.is_ousted_by(report)
+
+  is_welcome
+    and @has_absorbed(earlier, report)
+    and @has_taken_votes(earlier, report.votes)
+    and @has_taken_leavers(earlier, report)
+    and @has_no_stale_news(earlier, report)
+}
+
+// Whether a replica was right to refuse a report in this way, and has changed only as that allows.
+pub spec fn Tracker.has_refused(
+  self,
+  earlier: Tracker<Item>,
+  report: Report,
+  refusal: Refusal,
+  has_state: Bool,
+) -> Bool {
+  has_cause = if earlier.has_forgotten_admission_in(report) {
+    refusal is :must_rejoin
+  } else if not earlier.heeds(report) or (has_state and earlier.is_too_late_for(report)) {
+    identical(self, earlier)
+  } else if report.shows_restore_to(earlier) {
+    (if report.sender() == @me() { refusal is :must_rejoin } else { refusal is :evicted(_) })
+      and @has_only_evicted(earlier, report.sender())
+  } else {
+    earlier.is_ousted_by(report) and refusal is :must_rejoin
+  }
+
+  has_cause
+    and (refusal is :unknown_member(_)) == report.is_from_outsider_to(earlier)
+    and (if refusal is :must_rejoin { @has_only_evicted(earlier, @me()) })
+    and (if earlier.must_ignore(report) { identical(self, earlier) })
+    and @matrix.leavers == earlier.matrix.leavers
+    and @has_no_stale_news(earlier, report)
+}
+
+// Whether a report must be refused and change nothing, whatever else it says.
+pub spec fn Tracker.must_ignore(self, report: Report) -> Bool {
+  @is_cut_off_from(report.sender()) or report.is_from_intruder_to(self)
 }
