@@ -231,7 +231,10 @@ pub fn Tracker.receive(edit self, stamp: Stamp, sender: Member) -> Arrival fails
 
   // We once had this operation, so this replica has been restored from an old save.
   if stamp.author == @me() or sender == @me() { @drop_out() }
-  @check_not_settled(stamp.author)
+  if @is_too_late_for_next(author, left_after: @matrix.leavers.made_by(author)) {
+    fail Refusal.evicted(stamp.author)
+  }
+
   if stamp.counter > seen + 1 {
     fail Refusal.out_of_order(Stamp { ..stamp, counter: seen + 1 })
   }

@@ -42,7 +42,7 @@ pub fn Tracker.receive_state(edit self, report: Report) fails Refusal {
 // A state differs from a report only in that it brings operations, which may be too late.
 fn Tracker.accept(edit self, report: Report, has_state: Bool) {
   @check_sender_of(report)
-  if has_state { @check_none_settled(report) }
+  if has_state { @check_not_too_late(report) }
   @check_not_restored(report)
   @check_standing(report)
 
@@ -91,15 +91,18 @@ fn Tracker.has_released_beyond(self, report: Report) -> Bool {
 }
 
 // Checks the author of each operation that the sender has and this replica lacks.
-fn Tracker.check_none_settled(self, report: Report) {
+fn Tracker.check_not_too_late(self, report: Report) {
   claim fails == @is_too_late_for(report)
   claim if fails { fails :evicted(_) }
 
-  for column in 0..report.roster.size {
-    author = report.roster.key_at(column)
-    if report.sender_view().seen.at(column) > @seen(author) {
-      @check_not_settled(author, report.leavers.made_by(column))
-    }
+  for theirs in 0..report.roster.size {
+    author = report.roster.key_at(theirs)
+    ours = @roster.position(author) else continue
+    has_more = report.sender_view().seen.at(theirs) > @matrix.own.seen.at(ours)
+
+    // This very state may be the first news that the author has left.
+    left_after = @matrix.leavers.made_by(ours) else report.leavers.made_by(theirs)
+    if has_more and @is_too_late_for_next(ours, left_after) { fail Refusal.evicted(author) }
   }
 }
 

@@ -105,16 +105,19 @@ fn Tracker.check_sender(self, sender: Member) {
   if @matrix.own.has_evicted(@column_of(sender)) { fail Refusal.evicted(sender) }
 }
 
-// Once an eviction is settled, another operation of that member's could be concurrent with what has
-// been released. Only a replica that had forgotten the eviction would pass one on.
-fn Tracker.check_not_settled(self, author: Member, reported_count: Counter? = none) {
-  column = @roster.position(author) else return
+// Whether it's too late for an author's next operation. `left_after` is how many operations the
+// author said that it had made, if it has left.
+fn Tracker.is_too_late_for_next(self, author: Column, left_after: Counter?) -> Bool {
+  require author < @roster.size
+
+  // Once an eviction is settled, another operation of that member's could be concurrent with what
+  // has been released. Only a replica that had forgotten the eviction would pass one on.
+  is_settled = @matrix.view_of(author) is none
 
   // A healthy member may have operations that a leaver didn't count, if that one went back to an
   // old save. Refusing them would keep this replica from ever catching up.
-  count = @matrix.leavers.made_by(column) else reported_count
-  if count is some(made) and made <= @seen(author) { return }
-  if @matrix.view_of(column) is none { fail Refusal.evicted(author) }
+  is_uncounted = left_after is some(made) and made <= @matrix.own.seen.at(author)
+  is_settled and not is_uncounted
 }
 
 fn Tracker.column_of(self, member: Member) -> Column {
