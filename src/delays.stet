@@ -14,50 +14,57 @@ pub type Reason =
 
 pub data Delay { member: Column, reason: Reason }
 
+// Something that an item needs of a member, and the reason to give while it's lacking. It's true of
+// each author's operations up to the limit.
+data Stage { limit: read Vector, reason: Reason }
+
 // Counts the items that each current member holds up for each reason. `waiting` has the items'
 // counters in ascending order, by author. The matrix has to be freshly advanced.
 pub fn count(matrix: Matrix, waiting: Map<Column, List<Counter>>) -> Map<Delay, Int> {
-  // If a current member has what a leaver left behind, that has to be fetched, whoever hears of the
-  // leaving. So the others are judged as if it had been.
-  cleared_without = left_behind(matrix)
-  var fetched = Outlook { arrived: matrix.own.seen }
-  for member, slot in matrix.rows {
-    if slot is some(row) and not matrix.own.has_evicted(member) {
-      for author, _ in cleared_without { fetched.arrived.raise(author, row.heard.seen.at(author)) }
-    }
-  }
+  left_behind = LeftBehind.find(matrix)
 
+  // If a current member has what a leaver left behind, that has to be fetched, whoever hears of the
+  // leaving. So the members' news of evictions is judged as if it had been.
+  var once_fetched = Outlook { arrived: left_behind.arrived_once_fetched(matrix) }
   var counts = Map<Delay, Int>()
   for member, slot in matrix.rows {
     row = slot else continue
     if matrix.own.has_evicted(member) { continue }
-    cleared_by_heard = fetched.cleared_by(matrix, row.heard.evicted)
-    cleared_by_confirmed = fetched.cleared_by(matrix, row.confirmed.evicted)
-    var cleared_unfetched = copy matrix.own.seen
-    for author, cleared in cleared_without {
-      if row.heard.seen.at(author) > matrix.own.seen.at(author) {
-        cleared_unfetched.intersect(cleared)
-      }
-    }
+
+    // An item counts against this member at the first of these that it doesn't pass.
+    stages = [
+      // The member has seen the item's operation,
+      Stage { limit: row.heard.seen, reason: :not_seen },
+      // and all that it had by then is here.
+      Stage { limit: row.confirmed.seen, reason: :operations_missing },
+      // It has heard of each eviction that holds the item up,
+      Stage {
+        limit: once_fetched.cleared_by(matrix, row.heard.evicted),
+        reason: :unaware_of_eviction,
+      },
+      // and all that it had by then is here.
+      Stage {
+        limit: once_fetched.cleared_by(matrix, row.confirmed.evicted),
+        reason: :operations_missing,
+      },
+      // It has nothing that a leaver left behind, and that the item waits for.
+      Stage {
+        limit: left_behind.cleared_without_fetching(matrix, row.heard.seen),
+        reason: :operations_missing,
+      },
+    ]
 
     for author, counters in waiting {
-      // The items are in order, so those with one reason are together. This starts from the newest.
-      stages: [(Counter, Reason); 5] = [
-        (row.heard.seen.at(author), :not_seen),
-        (row.confirmed.seen.at(author), :operations_missing),
-        (cleared_by_heard.at(author), :unaware_of_eviction),
-        (cleared_by_confirmed.at(author), :operations_missing),
-        (cleared_unfetched.at(author), :operations_missing),
-      ]
-
+      // The items are in order, so those that a stage stops are the newest of the rest.
       var rest = counters[..]
-      for (limit, reason) in stages {
+      for stage in stages {
         newest = rest.last() else break
+        limit = stage.limit.at(author)
         if newest <= limit { continue }
-        first_beyond = rest.partition_point(counter => counter <= limit)
-        edit total = counts.get_or_insert(Delay { member, reason }, 0)
-        total = total.checked_add(rest.size - first_beyond) else panic("the items fit in memory")
-        rest = rest[..first_beyond]
+        passed = rest.partition_point(counter => counter <= limit)
+        edit total = counts.get_or_insert(Delay { member, reason: stage.reason }, 0)
+        total = total.checked_add(rest.size - passed) else panic("the items fit in memory")
+        rest = rest[..passed]
       }
     }
   }
@@ -65,9 +72,11 @@ pub fn count(matrix: Matrix, waiting: Map<Column, List<Counter>>) -> Map<Delay, 
   counts
 }
 
-// Each evicted author of an operation that a leaver had and that isn't here, with the operations
-// that aren't held up by that.
-fn left_behind(matrix: Matrix) -> Map<Column, Vector> {
+// The evicted authors of operations that a leaver had, and that aren't here. Each has the
+// operations that waiting for it doesn't hold up.
+type LeftBehind { authors: Map<Column, Vector> }
+
+fn LeftBehind.find(matrix: Matrix) -> LeftBehind {
   var had = Vector {}
   for member, slot in matrix.rows {
     if slot is some(row) and matrix.leavers.made_by(member) is some(made) {
@@ -76,13 +85,33 @@ fn left_behind(matrix: Matrix) -> Map<Column, Vector> {
     }
   }
 
-  var now = Outlook { arrived: matrix.own.seen }, cleared = Map<Column, Vector>()
+  var now = Outlook { arrived: matrix.own.seen }, authors = Map<Column, Vector>()
   for author, counter in had.counters {
     if counter > matrix.own.seen.at(author) and matrix.own.has_evicted(author) {
-      var others = copy matrix.own.evicted
-      others.counters[author] = 0
-      cleared[author] = now.cleared_by(matrix, others)
+      authors[author] = now.cleared_despite(matrix, author)
     }
+  }
+
+  LeftBehind { authors }
+}
+
+// What would be here once these authors' operations were fetched from the current members.
+fn LeftBehind.arrived_once_fetched(self, matrix: Matrix) -> Vector {
+  var arrived = matrix.own.seen
+  for member, slot in matrix.rows {
+    if slot is some(row) and not matrix.own.has_evicted(member) {
+      for author, _ in @authors { arrived.raise(author, row.heard.seen.at(author)) }
+    }
+  }
+
+  arrived
+}
+
+// The operations that don't need anything fetched from a member who has seen this much.
+fn LeftBehind.cleared_without_fetching(self, matrix: Matrix, seen: Vector) -> Vector {
+  var cleared = copy matrix.own.seen
+  for author, unaffected in @authors {
+    if seen.at(author) > matrix.own.seen.at(author) { cleared.intersect(unaffected) }
   }
 
   cleared
@@ -119,4 +148,12 @@ fn Outlook.cleared_by(edit self, matrix: Matrix, evicted: Vector) -> Vector {
 
   @answers[evicted] = cleared
   cleared
+}
+
+// The operations that one evicted member doesn't hold up. It holds up just what someone would who
+// knew of every eviction but that one, and so still listened to it alone.
+fn Outlook.cleared_despite(edit self, matrix: Matrix, member: Column) -> Vector {
+  var other_evictions = copy matrix.own.evicted
+  other_evictions.counters[member] = 0
+  @cleared_by(matrix, other_evictions)
 }
