@@ -187,7 +187,7 @@ pub proof fn leavers_stay_out(history: History, here: Int, later: Int, there: In
   require history.state(here).has_left(leaver)
 
   claim history.state(there).is_evicted(leaver)
-  claim history.state(later).is_cut_off_from(leaver)
+  claim history.state(later).refuses_all_from(leaver)
     and not history.state(later).members().has(leaver)
 
   history.nothing_follows_leaving(here, there)

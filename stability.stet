@@ -209,7 +209,7 @@ pub fn Tracker.receive(edit self, stamp: Stamp, sender: Member) -> Arrival fails
     and stamp.author != (old self).me()
     and sender != (old self).me()
 
-  claim if (old self).is_cut_off_from(sender) { fails and identical(self, old self) }
+  claim if (old self).refuses_all_from(sender) { fails and identical(self, old self) }
   claim succeeds == ((old self).listens_to(sender) and (is_known or is_next))
   claim if succeeds and is_known { result == :duplicate and identical(self, old self) }
   claim if succeeds and not is_known { result == :new and @has_only_received(old self, stamp) }

@@ -138,7 +138,10 @@ fn Outlook.cleared_by(edit self, matrix: Matrix, evicted: Vector) -> Vector {
 
     member = unreached.swap_remove(next)
     row = matrix.rows[member] else panic("only members with rows are listed")
-    if not matrix.leavers.has_no_more(member, @arrived) { cleared.intersect(row.confirmed.seen) }
+    if not matrix.leavers.counted_no_more(member, @arrived) {
+      cleared.intersect(row.confirmed.seen)
+    }
+
     for author in unreached {
       if not is_reached[author] {
         is_reached[author] = matrix.may_pass_on(member, author, @arrived)

@@ -13,7 +13,7 @@ import ./row { Row, View }
 import ./vector { Column, Counter, Vector, are_distinct }
 
 pub data Leavers {
-  // How many operations each leaver made in all, by its column. Nobody past the end has left.
+  // How many operations each leaver said it had made, by its column. Nobody past the end has left.
   made: List<Counter?> = [],
   // Each leaver's leftovers, by its column. This is left out of JSON until it's needed.
   leftovers: List<Vector?>? = none,
@@ -25,8 +25,8 @@ pub fn Leavers.made_by(self, member: Column) -> Counter? {
 
 pub fn Leavers.has(self, member: Column) -> Bool { @made_by(member) is not none }
 
-// Whether a member has left, and made no operation beyond these.
-pub fn Leavers.has_no_more(self, member: Column, arrived: Vector) -> Bool {
+// Whether a member has left, and counted no operation of its own beyond these.
+pub fn Leavers.counted_no_more(self, member: Column, arrived: Vector) -> Bool {
   @made_by(member) is some(made) and made <= arrived.at(member)
 }
 

@@ -43,9 +43,11 @@ pub fn Matrix.view_of(self, member: Column) -> read View? {
   if member == @me { @own } else { @rows[member]?.heard }
 }
 
-// Whether a member has left, and all that it ever made is here. Nothing more of its own can arrive,
-// even through those who haven't heard.
-pub fn Matrix.is_done_with(self, member: Column) -> Bool { @leavers.has_no_more(member, @own.seen) }
+// Whether a member has left, and all of the operations that it counted then are here, so that the
+// safe point doesn't wait for it. If it left from an old save, uncounted ones can still arrive.
+pub fn Matrix.is_done_with(self, member: Column) -> Bool {
+  @leavers.counted_no_more(member, @own.seen)
+}
 
 // Counters that cover the other authors' operations that a leaver had and that aren't here.
 pub fn Matrix.had_by(self, leaver: Column) -> read Vector? { @leavers.had_by(leaver, @rows) }

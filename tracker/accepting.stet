@@ -44,7 +44,7 @@ fn Tracker.accept(edit self, report: Report, has_state: Bool) {
   @check_sender_of(report)
   if has_state { @check_not_too_late(report) }
   @check_not_restored(report)
-  @check_standing(report)
+  @check_not_ousted(report)
 
   columns = @learn(report)
   spec seen_before = @matrix.own.seen
@@ -71,10 +71,11 @@ fn Tracker.check_sender_of(edit self, report: Report) {
 
   // Either of these means that somebody has gone back to an old save.
   if nearest == @me() { @drop_out() }
-  if @has_released_beyond(report) { fail Refusal.unknown_member(sender) }
+  if @sender_lacks_what_is_safe(report) { fail Refusal.unknown_member(sender) }
 }
 
-fn Tracker.has_released_beyond(self, report: Report) -> Bool {
+// Whether a report's sender lacks an operation that's safe here.
+fn Tracker.sender_lacks_what_is_safe(self, report: Report) -> Bool {
   claim result == report.lacks_what_is_safe_at(self)
 
   for column in 0..@roster.size {
@@ -123,17 +124,17 @@ fn Tracker.is_sender_restored(self, report: Report) -> Bool {
 
   has_news = report.sender_view().seen.at(report.sender_column) > @seen(report.sender())
     or not @roster.has_all(report.roster)
-  has_news and @has_released_beyond(report)
+  has_news and @sender_lacks_what_is_safe(report)
 }
 
 // Drops out if a report shows that this replica can't go on as a member.
-fn Tracker.check_standing(edit self, report: Report) {
-  if report.evicts(@me()) or @is_stranded(report) or @has_lost_state(report) { @drop_out() }
+fn Tracker.check_not_ousted(edit self, report: Report) {
+  if report.evicts(@me()) or @is_orphan(report) or @is_overrated(report) { @drop_out() }
 }
 
 // Whether a sponsor of ours was evicted before anyone heard whom it had admitted. Once that
 // eviction is settled, the report's sender will never accept this replica.
-fn Tracker.is_stranded(self, report: Report) -> Bool {
+fn Tracker.is_orphan(self, report: Report) -> Bool {
   claim result == @is_orphan_in(report)
 
   if report.roster.has(@me()) { return false }
@@ -143,7 +144,7 @@ fn Tracker.is_stranded(self, report: Report) -> Bool {
 
 // Whether the others believe that we know more than we do, as after a restore from an old save.
 // They may have forgotten what we now lack, and we would use the same stamps again.
-fn Tracker.has_lost_state(self, report: Report) -> Bool {
+fn Tracker.is_overrated(self, report: Report) -> Bool {
   claim result == @is_overrated_in(report)
   claim result or report.credits_at_most(@me(), @seen(@me()))
 
@@ -220,5 +221,5 @@ pub spec fn Tracker.has_refused(
 
 // Whether a report must be refused and change nothing, whatever else it says.
 pub spec fn Tracker.must_ignore(self, report: Report) -> Bool {
-  @is_cut_off_from(report.sender()) or report.is_from_intruder_to(self)
+  @refuses_all_from(report.sender()) or report.is_from_intruder_to(self)
 }

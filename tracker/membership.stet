@@ -16,10 +16,6 @@ pub fn Tracker.is_evicted(self, member: Member) -> Bool {
   @roster.position(member) is some(column) and @matrix.own.has_evicted(column)
 }
 
-pub spec fn Tracker.is_cut_off_from(self, sender: Member) -> Bool {
-  @is_evicted(sender) or @is_evicted(@me())
-}
-
 // Sponsors a newcomer, and returns its tracker, which holds the same items as this one. Hand that
 // to one replica, along with a copy of the data as it is now. The other members learn of the
 // newcomer from reports.

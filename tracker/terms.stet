@@ -1,4 +1,5 @@
-// The words that the claims use. They speak of members, so no claim depends on anyone's columns.
+// The words that the claims use. Most of them speak of members and not of columns, so that a claim
+// can compare two replicas, which each number the members in their own way.
 
 part of stability
 
@@ -11,14 +12,14 @@ pub spec fn Tracker.tracks(self, member: Member) -> Bool {
   column == @matrix.me or @matrix.rows.get(column) is some(some(_))
 }
 
-// How many operations a member made in all, if this replica takes it to have left.
+// How many operations a member said it had made, if this replica takes it to have left.
 pub spec fn Tracker.left_after(self, member: Member) -> Counter? {
   @matrix.leavers.made_by(try @roster.position(member))
 }
 
 pub spec fn Tracker.has_left(self, member: Member) -> Bool { @left_after(member) is not none }
 
-// Whether a member has left, and all that it ever made is here.
+// Whether a member has left, and all of the operations that it counted then are here.
 pub spec fn Tracker.is_done_with(self, member: Member) -> Bool {
   @left_after(member) is some(made) and made <= @seen(member)
 }
@@ -31,6 +32,11 @@ pub spec fn Tracker.waits_for(self, member: Member) -> Bool {
 // Whether this replica accepts what a member sends.
 pub spec fn Tracker.listens_to(self, sender: Member) -> Bool {
   @knows_of(sender) and not @is_evicted(sender) and not @is_evicted(@me())
+}
+
+// Whether this replica refuses whatever a sender sends, since one of the two is evicted.
+pub spec fn Tracker.refuses_all_from(self, sender: Member) -> Bool {
+  @is_evicted(sender) or @is_evicted(@me())
 }
 
 // The chain of sponsors from a founder to this replica.

@@ -66,14 +66,14 @@ fn Tracker.is_cut_off(self, stamp: Stamp, opposed: Set<Member>) -> Bool {
   proved require every member: Member { opposed.has(member) == @is_against(@me(), member) }
   claim result == @would_be_cut_off(stamp)
 
-  targets = @roster.keys().count(member => opposed.has(member) or @may_lack(member, stamp))
+  targets = @roster.keys().count(member => opposed.has(member) or @is_silent(member, stamp))
   2 * targets >= @member_count() and @silent_members(stamp).any(member => not opposed.has(member))
 }
 
 fn Tracker.silent_members(self, stamp: Stamp) -> List<Member> {
   claim every member: Member { result.has(member) == @is_silent_on(member, stamp) }
 
-  @members().filter(member => @may_lack(member, stamp)).sorted()
+  @members().filter(member => @is_silent(member, stamp)).sorted()
 }
 
 // The votes that stand here, by target and then voter. If several of one voter's stand against a
@@ -88,7 +88,7 @@ pub fn Tracker.votes(self) -> List<Vote> {
 }
 
 // Whether a member is current, and isn't known to have an operation.
-fn Tracker.may_lack(self, member: Member, stamp: Stamp) -> Bool {
+fn Tracker.is_silent(self, member: Member, stamp: Stamp) -> Bool {
   claim result == @is_silent_on(member, stamp)
 
   @seen_by(member, stamp.author) is some(seen) and seen < stamp.counter
@@ -98,7 +98,7 @@ fn Tracker.may_lack(self, member: Member, stamp: Stamp) -> Bool {
 fn Tracker.stands(self, vote: Vote) -> Bool {
   claim if @knows_of(vote.voter) { result == @could_stand(vote) }
 
-  not @is_evicted(vote.voter) and @may_lack(vote.target, vote.stamp)
+  not @is_evicted(vote.voter) and @is_silent(vote.target, vote.stamp)
 }
 
 fn Tracker.standing_votes(self) -> List<Vote> {
