@@ -156,6 +156,8 @@ fn Outlook.cleared_by(edit self, matrix: Matrix, evicted: Vector) -> Vector {
 // The operations that one evicted member doesn't hold up. It holds up just what someone would who
 // knew of every eviction but that one, and so still listened to it alone.
 fn Outlook.cleared_despite(edit self, matrix: Matrix, member: Column) -> Vector {
+  require matrix.own.has_evicted(member)
+
   var other_evictions = copy matrix.own.evicted
   other_evictions.counters[member] = 0
   @cleared_by(matrix, other_evictions)

@@ -39,21 +39,16 @@ pub fn Tracker.receive_state(edit self, report: Report) fails Refusal {
   @accept(report, has_state: true)
 }
 
-// A state differs from a report only in that it brings operations, which may be too late.
-fn Tracker.accept(edit self, report: Report, has_state: Bool) {
+// A state differs from a report only in that it brings operations, which may be too late. This is
+// inline so that it's proved as part of each caller, and needn't repeat their claims.
+inline fn Tracker.accept(edit self, report: Report, has_state: Bool) {
   @check_sender_of(report)
   if has_state { @check_not_too_late(report) }
   @check_not_restored(report)
   @check_not_ousted(report)
 
   columns = @learn(report)
-  spec seen_before = @matrix.own.seen
-  if has_state {
-    @matrix.see_all(report.sender_view().seen.renumbered(columns))
-  }
-
-  // This saves the prover a long search for why the held items' operations are still here.
-  prove every author: Column { @matrix.own.seen.at(author) >= seen_before.at(author) }
+  if has_state { @record_arrivals(report, columns) }
   @record_leavers(report, columns)
   @record_votes(report.votes)
 }

@@ -107,6 +107,19 @@ fn Tracker.learn(edit self, report: Report) -> List<Column> {
   columns
 }
 
+// Counts every operation that a report's sender had as arrived here.
+fn Tracker.record_arrivals(edit self, report: Report, columns: [Column]) {
+  proved require @are_columns_of(report, columns) and not @is_evicted(@me())
+  claim @differs_only_in_own_view(old self) and @matrix.own.evicted == old @matrix.own.evicted
+  claim every author: Member {
+    if @knows_of(author) {
+      @seen(author) == max((old self).seen(author), report.heard_seen(report.sender(), author))
+    }
+  }
+
+  @matrix.see_all(report.sender_view().seen.renumbered(columns))
+}
+
 // Notes which of a report's evicted members have left, and what they had.
 fn Tracker.record_leavers(edit self, report: Report, columns: [Column]) {
   proved require @are_columns_of(report, columns)
