@@ -1,7 +1,7 @@
 // A group whose trackers go by their members' names, for tests that need many of them.
 
 import stability { Member, Stamp, Tracker, Vote }
-import ./helpers { delete, described }
+import ./helpers { delete, described, take_in }
 
 pub data Group { trackers: Map<Text, Tracker<Text>> }
 
@@ -66,6 +66,20 @@ pub fn Group.expect_release(edit self, name: Str, items: List<Text>, holdouts: L
   expect described(@at(name).holdouts()) == holdouts
   expect @at(name).release() == items
   expect described(@at(name).holdouts()) == holdouts
+}
+
+// Bob evicts Dee, and Cy leaves. Ann hears of the first, but evicts Cy herself. So Bob can release
+// milk, which he shared with Ann, before she knows that Cy has left.
+pub fn Group.release_ahead_of_ann(edit self, has_state: Bool) {
+  _ = @share("milk", "ann", ["bob"])
+  @evict("dee", by: "bob")
+  @tell("bob", to: "ann")
+  @evict("cy", by: "cy")
+  last = @at("cy").report()
+  take_in(edit @at("bob"), last, has_state)
+  @evict("cy", by: "ann")
+  @tell("ann", to: "bob")
+  @expect_release("bob", ["milk"])
 }
 
 // Each voter gives up on an operation, which has to return these members.

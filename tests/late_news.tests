@@ -5,22 +5,8 @@ import json
 import random
 import stability { Report, Tracker }
 import ./group { Group }
-import ./helpers { Format, reopened, reread, take_in, unhex }
+import ./helpers { Format, reopened, reread, take_in }
 import ./world { World }
-
-// Bob evicts Dee, and Cy leaves. Ann hears of the first, but evicts Cy herself. So Bob can release
-// milk, which he shared with Ann, before she knows that Cy has left.
-fn Group.release_ahead_of_ann(edit self, has_state: Bool) {
-  _ = @share("milk", "ann", ["bob"])
-  @evict("dee", by: "bob")
-  @tell("bob", to: "ann")
-  @evict("cy", by: "cy")
-  last = @at("cy").report()
-  take_in(edit @at("bob"), last, has_state)
-  @evict("cy", by: "ann")
-  @tell("ann", to: "bob")
-  @expect_release("bob", ["milk"])
-}
 
 test "a leaver who left nothing behind holds nothing up" {
   var team = Group.of(4)
@@ -76,62 +62,6 @@ test "a report grows only in proportion to the number of those who have left" {
   }
 
   expect bytes.encode(ann.report()).size < 200 * 30
-}
-
-// Bob's report and save from the version that didn't record leftovers. Cy left him an operation of
-// Dee's, and he released milk and then made an operation.
-const report_json = [
-  `{"roster":[{"name":"ann","incarnation":19072905145036},{"name":"bob",`,
-  `"incarnation":19072905145036},{"name":"cy","incarnation":19072905145036},{"name":"dee",`,
-  `"incarnation":19072905145036}],"sender_column":1,"views":[{"seen":{"counters":[1]},`,
-  `"evicted":{"counters":[0,0,1,1]}},{"seen":{"counters":[1,1,0,1]},`,
-  `"evicted":{"counters":[0,0,1,1]}},null,null],"sponsors":[],"votes":[],`,
-  `"leavers":{"made":[null,null,0]}}`,
-].join("")
-
-const report_hex = [
-  "862d3dc5495570457826a57db981e9df63e0e0006001606482df30f5ce43616e6e1dcc6abcc1581182df30f5ce43",
-  "626f621dcc6abcc1581182df30f5ce4263791dcc6abcc1581182df30f5ce436465651dcc6abcc158116482e1382f",
-  "9681d103440000010181d103410182e1382f9681d103440000010181d1034401010001e0e0",
-].join("")
-
-const tracker_json = [
-  `{"roster":[{"name":"ann","incarnation":19072905145036},{"name":"bob",`,
-  `"incarnation":19072905145036},{"name":"cy","incarnation":19072905145036},{"name":"dee",`,
-  `"incarnation":19072905145036}],"matrix":{"me":1,"own":{"seen":{"counters":[1,1,0,1]},`,
-  `"evicted":{"counters":[0,0,1,1]}},"rows":[{"heard":{"seen":{"counters":[1]},`,
-  `"evicted":{"counters":[0,0,1,1]}},"awaited":{"seen":{"counters":[1]},`,
-  `"evicted":{"counters":[0,0,1,1]}},"confirmed":{"seen":{"counters":[1]},`,
-  `"evicted":{"counters":[0,0,1,1]}}},null,null,null],"safe":{"counters":[1]},`,
-  `"leavers":{"made":[null,null,0]}},"shelves":[[],[],[],[]],"sponsors":[],"known_votes":[]}`,
-].join("")
-
-const tracker_hex = [
-  "85457826a5f2b8abe22eed606482df30f5ce43616e6e1dcc6abcc1581182df30f5ce43626f621dcc6abcc1581182",
-  "df30f5ce4263791dcc6abcc1581182df30f5ce436465651dcc6abcc1581164606060606085aa0a2d3d89427f43af",
-  "9982e1382f9681d103440000010181d103440101000181e9df63e0e0000181d10341016483ae57c29019f282e138",
-  "2f9681d103440000010181d103410182e1382f9681d103440000010181d103410182e1382f9681d1034400000101",
-  "81d1034101e0e0e0",
-].join("")
-
-test "an earlier version's news of a leaving isn't taken to say that nothing was left behind" {
-  var team = Group.of(4)
-  left_behind = team.at("dee").stamp()
-  team.pass_along(left_behind, ["dee", "cy"])
-  team.release_ahead_of_ann(has_state: true)
-  unrelated = team.at("bob").stamp()
-  team.at("ann").absorb(
-    each(
-      json.decode<Report>(report_json),
-      bytes.try_decode<Report>(unhex(report_hex)) else panic("unreadable"),
-      json.decode<Tracker<Text>>(tracker_json).report(),
-      (bytes.try_decode<Tracker<Text>>(unhex(tracker_hex)) else panic("unreadable")).report(),
-    )
-  )
-
-  team.expect_release("ann", [], ["bob operations_missing 1"])
-  for stamp in [left_behind, unrelated] { team.pass_along(stamp, ["bob", "ann"]) }
-  team.expect_release("ann", ["milk"])
 }
 
 test "a save or a report can't be read if somebody who hasn't left has leftovers" {
