@@ -1,9 +1,8 @@
 // The news of a leaving comes from a member who has already settled the leaver's eviction.
 
 import bytes
-import json
 import random
-import stability { Report, Tracker }
+import stability { Tracker }
 import ./group { Group }
 import ./helpers { Format, reopened, reread, take_in }
 import ./world { World }
@@ -62,17 +61,6 @@ test "a report grows only in proportion to the number of those who have left" {
   }
 
   expect bytes.encode(ann.report()).size < 200 * 30
-}
-
-test "a save or a report can't be read if somebody who hasn't left has leftovers" {
-  var team = Group.of(4)
-  team.release_ahead_of_ann(has_state: true)
-  sound = `"leftovers":[null,null,`
-  damaged = each(`"leftovers":[null,`, `"leftovers":[null,null,null,`)
-  save = json.encode(team.at("bob"))
-  report = json.encode(team.at("bob").report())
-  expect json.try_decode<Tracker<Text>>(save.replace(sound, damaged)) is none
-  expect json.try_decode<Report>(report.replace(sound, damaged)) is none
 }
 
 // These replicas make operations, hear from anyone, and release.

@@ -1,5 +1,5 @@
-// What earlier versions wrote. Never change a sample, since it stands for data that users still
-// have. earlier_versions.tests reads them all. Oldest first, they're from the versions before:
+// What each version has written. Never change a sample, since it stands for data that users still
+// have. The last is today's. earlier_versions.tests reads the others, which are from before:
 // - sponsors, whose reports didn't name their sender's sponsors
 // - votes
 // - leaving, in which evicting oneself was an ordinary eviction
@@ -199,3 +199,15 @@ pub const save_before_distinct_founders = Sample {
     "f282e1382f9681d1034081d1034082e1382f9681d1034081d1034082e1382f9681d1034081d10340",
   ].join(""),
 }
+
+// Today's report from Cy, whom Ann admitted after she had made an operation and settled Bob's
+// eviction.
+pub const current_report_json = [
+  `{"roster":[{"name":"ann","incarnation":4380524284526900},`,
+  `{"name":"bob","incarnation":4380524284526900},`,
+  `{"name":"cy","incarnation":4800206039180718}],"sender_column":2,`,
+  `"views":[{"seen":{"counters":[1]},"evicted":{"counters":[0,1]}},null,`,
+  `{"seen":{"counters":[1]},"evicted":{"counters":[0,1]}}],`,
+  `"sponsors":[{"name":"ann","incarnation":4380524284526900}],"votes":[],`,
+  `"leavers":{"made":[]}}`,
+].join("")
