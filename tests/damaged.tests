@@ -5,7 +5,7 @@ import codec
 import json
 import stability { Report, Tracker }
 import ./group { Group }
-import ./helpers { delete, one_of_three, one_of_two, unhex }
+import ./helpers { unhex }
 import ./version_samples as samples
 
 fn replace_once(text: Str, sound: Str, damaged: Str) -> Text {
@@ -15,13 +15,13 @@ fn replace_once(text: Str, sound: Str, damaged: Str) -> Text {
 
 // Ann has made two operations. Bob is known to have seen the first, and its item is released.
 fn sample_save() -> Text {
-  var ann = one_of_two("ann"), bob = one_of_two("bob")
-  milk = delete(edit ann, "milk")
-  _ = delete(edit ann, "eggs")
-  _ = bob.receive(milk, ann.me())
-  ann.absorb(bob.report())
-  expect ann.release() == ["milk"]
-  json.encode(ann)
+  var team = Group.of(2)
+  milk = team.delete("milk", by: "ann")
+  _ = team.delete("eggs", by: "ann")
+  team.pass_along(milk, ["ann", "bob"])
+  team.tell("bob", to: "ann")
+  expect team.at("ann").release() == ["milk"]
+  json.encode(team.at("ann"))
 }
 
 // Whether the sample can be read once each of these pieces of it has been replaced.
@@ -86,7 +86,8 @@ test is_bobs_view_readable {
 }
 
 test "a sponsor has to be a member who was there first" {
-  sponsor = json.encode(each(one_of_two("ann"), one_of_two("bob"), one_of_three("cy")).me())
+  team = Group.of(2)
+  sponsor = json.encode(each(team.member("ann"), team.member("bob"), Group.of(3).member("cy")))
   expect not is_readable_with([(`"sponsors":[]`, `"sponsors":[` + sponsor + "]")])
 }
 
@@ -132,7 +133,7 @@ test "a report that makes no sense can't be read" {
 
 test "a report can't be read if a sponsor is its sender, or isn't listed" {
   sample = samples.current_report_json
-  sponsor = each(json.decode<Report>(sample).sender(), one_of_three("ann").me())
+  sponsor = each(json.decode<Report>(sample).sender(), Group.of(3).member("ann"))
   damaged = sample.replace(`"sponsors":[`, `"sponsors":[` + json.encode(sponsor) + ",")
   expect json.try_decode<Report>(damaged) is none
 }

@@ -1,54 +1,53 @@
 import bytes
 import json
-import stability { Report, Stamp, Tracker }
-import ./helpers { delete, one_of_two }
+import stability { Stamp }
+import ./group { Group }
+import ./helpers { Format, delete, reopened, reread }
 import ./version_samples as samples
 
 test "stamps, reports and a newcomer's tracker travel as bytes" {
-  var ann = one_of_two("ann")
-  ann.evict(one_of_two("bob").me())
-  _ = ann.release()
-  _ = delete(edit ann, "milk")
-  var cy = bytes.try_decode<Tracker<Text>>(bytes.encode(ann.admit("cy"))) else panic("unreadable")
-  eggs = bytes.try_decode<Stamp>(bytes.encode(delete(edit ann, "eggs"))) else panic("unreadable")
-  _ = cy.receive(eggs, ann.me())
-  ann.absorb(bytes.try_decode<Report>(bytes.encode(cy.report())) else panic("unreadable"))
-  expect cy.release() == ["milk"] and ann.release() == ["milk", "eggs"]
+  var team = Group.of(2)
+  team.evict("bob", by: "ann")
+  _ = team.at("ann").release()
+  _ = team.delete("milk", by: "ann")
+  team.trackers["cy"] = reopened(team.at("ann").admit("cy"), :bytes)
+  eggs = team.delete("eggs", by: "ann")
+  sent = bytes.try_decode<Stamp>(bytes.encode(eggs)) else panic("unreadable")
+  team.pass_along(sent, ["ann", "cy"])
+  report = reread(team.at("cy").report(), :bytes)
+  team.at("ann").absorb(report)
+  expect team.at("cy").release() == ["milk"] and team.at("ann").release() == ["milk", "eggs"]
 }
 
 test "a tracker that is saved as JSON carries on where it was" {
-  var ann = one_of_two("ann"), bob = one_of_two("bob")
-  milk = delete(edit ann, "milk")
-  eggs = delete(edit ann, "eggs")
-  _ = bob.receive(milk, ann.me())
-  ann.absorb(bob.report())
-  expect ann.release() == ["milk"]
+  var team = Group.of(2)
+  milk = team.delete("milk", by: "ann")
+  eggs = team.delete("eggs", by: "ann")
+  team.pass_along(milk, ["ann", "bob"])
+  team.tell("bob", to: "ann")
+  expect team.at("ann").release() == ["milk"]
 
-  var restarted = json.decode<Tracker<Text>>(json.encode(ann))
+  var restarted = reopened(team.at("ann"), :json)
   expect restarted.is_safe(milk)
-  _ = bob.receive(json.decode<Stamp>(json.encode(eggs)), ann.me())
-  restarted.absorb(json.decode<Report>(json.encode(bob.report())))
+  team.pass_along(json.decode<Stamp>(json.encode(eggs)), ["ann", "bob"])
+  restarted.absorb(reread(team.at("bob").report(), :json))
   expect restarted.release() == ["eggs"]
 }
 
 test "a report's form and its incarnations stay the same, since other versions rely on them" {
-  var ann = one_of_two("ann")
-  _ = ann.stamp()
-  ann.evict(one_of_two("bob").me())
-  _ = ann.release()
-  expect json.encode(ann.admit("cy").report()) == samples.current_report_json
+  var team = Group.of(2)
+  _ = team.at("ann").stamp()
+  team.evict("bob", by: "ann")
+  _ = team.at("ann").release()
+  expect json.encode(team.at("ann").admit("cy").report()) == samples.current_report_json
 }
 
 test "a save keeps all of an operation's items, in order" {
-  var ann = Tracker<Text>.new("notes", "ann", ["ann"])
+  var ann = copy Group.of(1).at("ann")
   stamp = delete(edit ann, "milk")
   for item in ["eggs", "milk"] { ann.hold(stamp, item) }
 
-  var restarted = each(
-    json.decode<Tracker<Text>>(json.encode(ann)),
-    bytes.try_decode<Tracker<Text>>(bytes.encode(ann)) else panic("unreadable"),
-  )
-
+  var restarted = reopened(ann, each(Format.all))
   expect restarted.held_count() == 3
   expect restarted.release() == ["milk", "eggs", "milk"]
 }

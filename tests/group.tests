@@ -1,6 +1,6 @@
-// A group whose trackers go by their members' names, for tests that need many of them.
+// A group whose trackers go by their members' names.
 
-import stability { Member, Stamp, Tracker, Vote }
+import stability { Arrival, Member, Stamp, Tracker, Vote }
 import ./helpers { delete, described, take_in }
 
 pub data Group { trackers: Map<Text, Tracker<Text>> }
@@ -16,9 +16,12 @@ pub fn Group.of(size: Size) -> Group {
 
 pub fn Group.at(self, name: Str) -> edit Tracker<Text> { @trackers[name] }
 
-pub fn Group.tell(edit self, from: Str, to: Str) {
+pub fn Group.member(self, name: Str) -> Member { @at(name).me() }
+
+// One member's report reaches another, alone or with its whole state.
+pub fn Group.tell(edit self, from: Str, to: Str, has_state: Bool = false) {
   report = @at(from).report()
-  @at(to).absorb(report)
+  take_in(edit @at(to), report, has_state)
 }
 
 // A member absorbs another's report, and then that one absorbs the member's.
@@ -27,17 +30,28 @@ pub fn Group.exchange_reports(edit self, name: Str, peer: Str) {
   @tell(name, to: peer)
 }
 
+pub fn Group.send(edit self, stamp: Stamp, from: Str, to: Str) -> Arrival {
+  sender = @member(from)
+  @at(to).receive(stamp, sender)
+}
+
 // Each member on a route sends an operation to the next, to whom it's new.
 pub fn Group.pass_along(edit self, stamp: Stamp, route: [Str]) {
   for next in 1..route.size {
-    sender = @at(route[next - 1]).me()
-    arrival = @at(route[next]).receive(stamp, sender)
+    arrival = @send(stamp, from: route[next - 1], to: route[next])
     expect arrival == :new
   }
 }
 
+// A member makes an operation and holds its marker. The readers receive it, but hold nothing.
+pub fn Group.delete(edit self, marker: Str, by: Str, sent_to: [Str] = []) -> Stamp {
+  stamp = delete(edit @at(by), marker)
+  for reader in sent_to { @pass_along(stamp, [by, reader]) }
+  stamp
+}
+
 pub fn Group.evict(edit self, name: Str, by: Str) {
-  member = @at(name).me()
+  member = @member(name)
   @at(by).evict(member)
 }
 
@@ -50,9 +64,8 @@ pub fn Group.leave(edit self, name: Str, telling: Str) {
 // The readers receive a new operation of the author's, and all of them hold an item for it. Then
 // the author absorbs their reports, and they absorb the author's.
 pub fn Group.share(edit self, item: Str, author: Str, readers: [Str]) -> Stamp {
-  stamp = delete(edit @at(author), item)
+  stamp = @delete(item, by: author, sent_to: readers)
   for reader in readers {
-    _ = @at(reader).receive(stamp, stamp.author)
     @at(reader).hold(stamp, item)
     @tell(reader, to: author)
   }
@@ -75,8 +88,7 @@ pub fn Group.release_ahead_of_ann(edit self, has_state: Bool) {
   @evict("dee", by: "bob")
   @tell("bob", to: "ann")
   @evict("cy", by: "cy")
-  last = @at("cy").report()
-  take_in(edit @at("bob"), last, has_state)
+  @tell("cy", to: "bob", has_state)
   @evict("cy", by: "ann")
   @tell("ann", to: "bob")
   @expect_release("bob", ["milk"])
@@ -90,7 +102,7 @@ pub fn Group.give_up(edit self, voters: [Str], stamp: Stamp, silent: List<Text>)
 pub fn Group.count(edit self, name: Str) -> List<Text> { names_of(@at(name).count_votes()) }
 
 pub fn Group.vote(self, voter: Str, target: Str, stamp: Stamp) -> Vote {
-  Vote { voter: @at(voter).me(), target: @at(target).me(), stamp }
+  Vote { voter: @member(voter), target: @member(target), stamp }
 }
 
 pub fn names_of(members: [Member]) -> List<Text> { members.map(member => member.name) }

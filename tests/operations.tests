@@ -1,41 +1,43 @@
-import stability { Tracker }
-import ./helpers { names, one_of_three, one_of_two }
+import stability { Stamp, Tracker }
+import ./group { Group }
+import ./helpers { names }
 
 test "only a founder can start a group" {
-  expect names(one_of_three("bob")) == ["ann", "bob", "cy"]
-  expect one_of_three("bob").me().name == "bob"
-  expect one_of_three("dee") fails :not_a_founder("dee")
+  bob = Group.of(3).at("bob")
+  expect names(bob) == ["ann", "bob", "cy"] and bob.me().name == "bob"
+  expect Tracker<Text>.new("notes", "dee", ["ann", "bob", "cy"]) fails :not_a_founder("dee")
   expect Tracker<Text>.new("notes", "ann", []) fails :not_a_founder("ann")
 }
 
 test "each operation is new once, and in its author's order" {
-  var ann = one_of_two("ann"), bob = one_of_two("bob")
-  first = ann.stamp()
-  second = ann.stamp()
-  expect bob.receive(second, ann.me()) fails :out_of_order(stability.Stamp { counter: 1, .. })
-  expect bob.receive(first, ann.me()) == :new
-  expect bob.receive(first, ann.me()) == :duplicate
-  expect bob.receive(second, ann.me()) == :new
-  expect bob.seen(ann.me()) == 2
-  expect ann.receive(second, bob.me()) == :duplicate
+  var team = Group.of(2)
+  first = team.at("ann").stamp()
+  second = team.at("ann").stamp()
+  expect team.send(second, from: "ann", to: "bob") fails :out_of_order(Stamp { counter: 1, .. })
+  expect team.send(first, from: "ann", to: "bob") == :new
+  expect team.send(first, from: "ann", to: "bob") == :duplicate
+  expect team.send(second, from: "ann", to: "bob") == :new
+  expect team.at("bob").seen(team.member("ann")) == 2
+  expect team.send(second, from: "bob", to: "ann") == :duplicate
 }
 
 test "an operation of another group is refused" {
-  var ann = one_of_two("ann"), stranger = Tracker<Text>.new("photos", "bob", ["ann", "bob"])
-  stamp = stranger.stamp()
-  expect ann.receive(stamp, each(stranger.me(), one_of_two("bob").me())) fails :unknown_member(_)
+  var team = Group.of(2)
+  team.trackers["stranger"] = Tracker<Text>.new("photos", "bob", ["ann", "bob"])
+  stamp = team.at("stranger").stamp()
+  expect team.send(stamp, from: each("stranger", "bob"), to: "ann") fails :unknown_member(_)
 }
 
 test "nobody has seen anything of a stranger's" {
-  ann = one_of_two("ann")
-  stranger = one_of_three("cy").me()
+  ann = Group.of(2).at("ann")
+  stranger = Group.of(3).member("cy")
   expect ann.seen(stranger) == 0 and ann.seen_by(ann.me(), stranger) == 0
   expect ann.seen_by(stranger, ann.me()) is none
 }
 
 test "an early operation is refused with the first one that's missing" {
-  var ann = one_of_two("ann"), bob = one_of_two("bob")
-  stamps = [ann.stamp(), ann.stamp(), ann.stamp(), ann.stamp()]
-  _ = bob.receive(stamps[0], ann.me())
-  expect bob.receive(stamps[3], ann.me()) fails :out_of_order(stability.Stamp { counter: 2, .. })
+  var team = Group.of(2)
+  stamps = List.filled_by(4, _ => team.at("ann").stamp())
+  team.pass_along(stamps[0], ["ann", "bob"])
+  expect team.send(stamps[3], from: "ann", to: "bob") fails :out_of_order(Stamp { counter: 2, .. })
 }

@@ -1,43 +1,44 @@
-import stability { Tracker }
-import ./helpers { delete, one_of_three, one_of_two }
+import ./group { Group }
+import ./helpers { delete }
 
 test "an item is released once, when the last member has seen it" {
-  var ann = one_of_three("ann"), bob = one_of_three("bob"), cy = one_of_three("cy")
-  milk = delete(edit ann, "milk")
-  _ = delete(edit ann, "eggs")
-  _ = bob.receive(milk, ann.me())
-  ann.absorb(bob.report())
-  expect ann.release() == []
+  var team = Group.of(3)
+  milk = team.delete("milk", by: "ann")
+  _ = team.delete("eggs", by: "ann")
+  team.pass_along(milk, ["ann", "bob"])
+  team.tell("bob", to: "ann")
+  expect team.at("ann").release() == []
 
-  _ = cy.receive(milk, bob.me())
-  bob.absorb(cy.report())
-  ann.absorb(bob.report())
-  expect ann.release() == ["milk"]
-  expect ann.release() == []
-  expect ann.is_safe(milk) and ann.held_count() == 1
-  expect ann.safe_point().values() == [1, 0, 0]
-  expect ann.hold(milk, "milk") fails :already_released(_)
+  team.pass_along(milk, ["bob", "cy"])
+  team.tell("cy", to: "bob")
+  team.tell("bob", to: "ann")
+  expect team.at("ann").release() == ["milk"]
+  expect team.at("ann").release() == []
+  expect team.at("ann").is_safe(milk) and team.at("ann").held_count() == 1
+  expect team.at("ann").safe_point().values() == [1, 0, 0]
+  expect team.at("ann").hold(milk, "milk") fails :already_released(_)
 }
 
 test "an item that everyone has seen still waits for a concurrent operation" {
-  var ann = one_of_two("ann"), bob = one_of_two("bob")
-  concurrent = bob.stamp()
-  _ = bob.receive(delete(edit ann, "milk"), ann.me())
-  ann.absorb(bob.report())
-  expect ann.release() == []
+  var team = Group.of(2)
+  concurrent = team.at("bob").stamp()
+  _ = team.delete("milk", by: "ann", sent_to: ["bob"])
+  team.tell("bob", to: "ann")
+  expect team.at("ann").release() == []
 
-  _ = ann.receive(concurrent, bob.me())
-  expect ann.release() == ["milk"]
+  team.pass_along(concurrent, ["bob", "ann"])
+  expect team.at("ann").release() == ["milk"]
 }
 
 test "a member on its own waits for nobody" {
-  var ann = Tracker<Text>.new("notes", "ann", ["ann"])
+  var ann = copy Group.of(1).at("ann")
   stamp = delete(edit ann, "milk")
   ann.hold(stamp, "eggs")
   expect ann.release() == ["milk", "eggs"]
 }
 
 test "an item can't be held for an operation that hasn't arrived" {
-  var ann = one_of_two("ann"), bob = one_of_two("bob")
-  expect ann.hold(bob.stamp(), "milk") fails :not_received(_)
+  var team = Group.of(2)
+  unsent = team.at("bob").stamp()
+  expect team.at("ann").hold(unsent, "milk") fails :not_received(_)
 }

@@ -1,25 +1,27 @@
-import ./helpers { delete, one_of_three, one_of_two }
+import ./group { Group }
 
 test "whole states release an item after one round trip" {
-  var ann = one_of_two("ann"), bob = one_of_two("bob")
-  _ = bob.stamp()
-  milk = delete(edit ann, "milk")
-  bob.receive_state(ann.report())
-  bob.hold(milk, "milk")
-  ann.receive_state(bob.report())
-  expect ann.seen(bob.me()) == 1
-  expect ann.release() == ["milk"] and bob.release() == ["milk"]
+  var team = Group.of(2)
+  _ = team.at("bob").stamp()
+  milk = team.delete("milk", by: "ann")
+  team.tell("ann", to: "bob", has_state: true)
+  team.at("bob").hold(milk, "milk")
+  team.tell("bob", to: "ann", has_state: true)
+  expect team.at("ann").seen(team.member("bob")) == 1
+  expect team.at("ann").release() == ["milk"] and team.at("bob").release() == ["milk"]
 }
 
 test "a state can't bring in operations after their author's eviction is settled" {
-  var ann = one_of_three("ann"), bob = one_of_three("bob"), cy = one_of_three("cy")
-  var restored = copy bob
-  ann.evict(cy.me())
-  bob.absorb(ann.report())
-  ann.absorb(bob.report())
-  _ = ann.release()
+  var team = Group.of(3)
+  save = copy team.at("bob")
+  team.evict("cy", by: "ann")
+  team.tell("ann", to: "bob")
+  team.tell("bob", to: "ann")
+  _ = team.at("ann").release()
 
-  _ = restored.receive(cy.stamp(), cy.me())
-  expect ann.receive_state(each(cy.report(), restored.report())) fails :evicted(_)
-  expect ann.seen(cy.me()) == 0
+  team.trackers["bob"] = save
+  too_late = team.at("cy").stamp()
+  team.pass_along(too_late, ["cy", "bob"])
+  expect team.tell(each("cy", "bob"), to: "ann", has_state: true) fails :evicted(_)
+  expect team.at("ann").seen(team.member("cy")) == 0
 }
