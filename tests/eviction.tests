@@ -1,100 +1,99 @@
 import json
 import ./group { Group }
-import ./helpers { delete, names, one_of_four, one_of_three, one_of_two }
+import ./helpers { names }
 
 test "an eviction frees an item once the other members know of it" {
-  var ann = one_of_three("ann"), bob = one_of_three("bob")
-  cy = one_of_three("cy").me()
-  _ = bob.receive(delete(edit ann, "milk"), ann.me())
-  ann.absorb(bob.report())
-  ann.evict(cy)
-  expect ann.release() == [] and ann.seen_by(cy, ann.me()) is none
+  var team = Group.of(3)
+  _ = team.delete("milk", by: "ann", sent_to: ["bob"])
+  team.tell("bob", to: "ann")
+  team.evict("cy", by: "ann")
+  expect team.at("ann").release() == []
+  expect team.at("ann").seen_by(team.member("cy"), team.member("ann")) is none
 
-  bob.absorb(ann.report())
-  ann.absorb(bob.report())
-  expect names(bob) == ["ann", "bob"]
-  expect ann.release() == ["milk"]
+  team.tell("ann", to: "bob")
+  team.tell("bob", to: "ann")
+  expect names(team.at("bob")) == ["ann", "bob"]
+  expect team.at("ann").release() == ["milk"]
 }
 
 test "an evicted member's operation that reached someone is waited for, and later ones are refused" {
-  var ann = one_of_three("ann"), bob = one_of_three("bob"), cy = one_of_three("cy")
-  _ = bob.receive(delete(edit ann, "milk"), ann.me())
-  ann.evict(cy.me())
-  last = cy.stamp()
-  _ = bob.receive(last, cy.me())
-  bob.absorb(ann.report())
-  ann.absorb(bob.report())
-  expect ann.release() == []
+  var team = Group.of(3)
+  _ = team.delete("milk", by: "ann", sent_to: ["bob"])
+  team.evict("cy", by: "ann")
+  last = team.at("cy").stamp()
+  team.pass_along(last, ["cy", "bob"])
+  team.tell("ann", to: "bob")
+  team.tell("bob", to: "ann")
+  expect team.at("ann").release() == []
 
-  expect ann.receive(last, cy.me()) fails :evicted(_)
-  expect ann.receive(last, bob.me()) == :new
-  expect ann.release() == ["milk"]
-  expect ann.receive(cy.stamp(), bob.me()) fails :evicted(_)
+  expect team.send(last, from: "cy", to: "ann") fails :evicted(_)
+  expect team.send(last, from: "bob", to: "ann") == :new
+  expect team.at("ann").release() == ["milk"]
+  too_late = team.at("cy").stamp()
+  expect team.send(too_late, from: "bob", to: "ann") fails :evicted(_)
 }
 
 test "an evicted member is waited for while another could smuggle its operations in" {
-  var ann = one_of_four("ann"), bob = one_of_four("bob")
-  var cy = one_of_four("cy"), dee = one_of_four("dee")
-  milk = delete(edit ann, "milk")
-  _ = bob.receive(milk, ann.me())
-  _ = cy.receive(milk, ann.me())
-  bob.evict(dee.me())
-  ann.absorb(bob.report())
-  ann.absorb(cy.report())
-  ann.evict(cy.me())
-  expect ann.release() == []
+  var team = Group.of(4)
+  _ = team.delete("milk", by: "ann", sent_to: ["bob", "cy"])
+  team.evict("dee", by: "bob")
+  team.tell("bob", to: "ann")
+  team.tell("cy", to: "ann")
+  team.evict("cy", by: "ann")
+  expect team.at("ann").release() == []
 
   // Cy still listens to Dee, and Bob to Cy.
-  concurrent = dee.stamp()
-  _ = cy.receive(concurrent, dee.me())
-  _ = bob.receive(concurrent, cy.me())
-  expect ann.receive(concurrent, bob.me()) == :new
+  concurrent = team.at("dee").stamp()
+  team.pass_along(concurrent, ["dee", "cy", "bob"])
+  expect team.send(concurrent, from: "bob", to: "ann") == :new
 
-  bob.absorb(ann.report())
-  ann.absorb(bob.report())
-  expect ann.release() == ["milk"]
+  team.tell("ann", to: "bob")
+  team.tell("bob", to: "ann")
+  expect team.at("ann").release() == ["milk"]
 }
 
 test "an evicted member is shut out, and comes back only as a newcomer" {
-  var ann = one_of_two("ann"), bob = one_of_two("bob")
-  unsent = bob.stamp()
-  milk = delete(edit ann, "milk")
-  ann.evict(bob.me())
-  expect ann.release() == ["milk"]
-  expect ann.absorb(bob.report()) fails :evicted(_)
+  var team = Group.of(2)
+  unsent = team.at("bob").stamp()
+  milk = team.delete("milk", by: "ann")
+  team.evict("bob", by: "ann")
+  expect team.at("ann").release() == ["milk"]
+  expect team.tell("bob", to: "ann") fails :evicted(_)
 
-  expect bob.absorb(ann.report()) fails :must_rejoin
-  expect bob.stamp() fails :must_rejoin
-  expect bob.receive(milk, ann.me()) fails :must_rejoin
-  expect bob.admit("bob") fails :must_rejoin
-  expect bob.evict(ann.me()) fails :must_rejoin
+  expect team.tell("ann", to: "bob") fails :must_rejoin
+  expect team.at("bob").stamp() fails :must_rejoin
+  expect team.send(milk, from: "ann", to: "bob") fails :must_rejoin
+  expect team.at("bob").admit("bob") fails :must_rejoin
+  expect team.evict("ann", by: "bob") fails :must_rejoin
 
-  var fresh = ann.admit("bob")
+  var fresh = team.at("ann").admit("bob")
   expect fresh.is_safe(milk)
-  expect ann.receive(fresh.stamp(), fresh.me()) == :new
-  expect ann.receive(unsent, each(bob.me(), fresh.me())) fails :evicted(_)
+  expect team.at("ann").receive(fresh.stamp(), fresh.me()) == :new
+  sender = each(team.member("bob"), fresh.me())
+  expect team.at("ann").receive(unsent, sender) fails :evicted(_)
 }
 
 test "an evicted member can't get back in by sponsoring a stale copy" {
-  var ann = one_of_two("ann"), bob = one_of_two("bob")
-  ann.evict(bob.me())
-  expect ann.absorb(bob.admit("cy").report()) fails :unknown_member(_)
+  var team = Group.of(2)
+  team.evict("bob", by: "ann")
+  team.admit("cy", by: "bob")
+  expect team.tell("cy", to: "ann") fails :unknown_member(_)
 }
 
 test "an evicted member can't evict the members who know of it" {
-  var ann = one_of_two("ann"), bob = one_of_two("bob")
-  ann.evict(bob.me())
-  bob.evict(ann.me())
-  expect ann.absorb(bob.report()) fails :evicted(_)
-  expect names(ann) == ["ann"]
+  var team = Group.of(2)
+  team.evict("bob", by: "ann")
+  team.evict("ann", by: "bob")
+  expect team.tell("bob", to: "ann") fails :evicted(_)
+  expect names(team.at("ann")) == ["ann"]
 }
 
 test "a member leaves by evicting itself" {
-  var ann = one_of_two("ann"), bob = one_of_two("bob")
-  _ = delete(edit ann, "milk")
-  bob.evict(bob.me())
-  ann.absorb(bob.report())
-  expect ann.release() == ["milk"]
+  var team = Group.of(2)
+  _ = team.delete("milk", by: "ann")
+  team.evict("bob", by: "bob")
+  team.tell("bob", to: "ann")
+  expect team.at("ann").release() == ["milk"]
 }
 
 test "evicting an unknown member, or one who is already evicted, changes nothing" {

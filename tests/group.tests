@@ -50,6 +50,12 @@ pub fn Group.delete(edit self, marker: Str, by: Str, sent_to: [Str] = []) -> Sta
   stamp
 }
 
+// The newcomer takes the place of any tracker that had its name.
+pub fn Group.admit(edit self, name: Str, by: Str) {
+  newcomer = @at(by).admit(name)
+  @trackers[name] = newcomer
+}
+
 pub fn Group.evict(edit self, name: Str, by: Str) {
   member = @member(name)
   @at(by).evict(member)

@@ -3,20 +3,6 @@ import codec
 import json
 import stability { Holdout, Report, Stamp, Tracker }
 
-pub fn one_of_two(name: Str) -> Tracker<Text> { Tracker<Text>.new("notes", name, ["ann", "bob"]) }
-
-pub fn one_of_three(name: Str) -> Tracker<Text> {
-  Tracker<Text>.new("notes", name, ["ann", "bob", "cy"])
-}
-
-pub fn one_of_four(name: Str) -> Tracker<Text> {
-  Tracker<Text>.new("notes", name, ["ann", "bob", "cy", "dee"])
-}
-
-pub fn one_of_five(name: Str) -> Tracker<Text> {
-  Tracker<Text>.new("notes", name, ["ann", "bob", "cy", "dee", "eve"])
-}
-
 pub fn names(tracker: Tracker<Text>) -> List<Text> { tracker.members().map(member => member.name) }
 
 pub fn described(holdouts: [Holdout]) -> List<Text> {

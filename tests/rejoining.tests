@@ -1,146 +1,148 @@
 // The ways in which a replica that nobody evicted finds that it has to rejoin.
 
-import stability { Member, Tracker }
-import ./helpers { delete, names, one_of_three, one_of_two, take_in }
+import ./group { Group }
+import ./helpers { names }
 
 test "a newcomer whose sponsor was evicted before vouching for it has to rejoin" {
-  var ann = one_of_three("ann"), bob = one_of_three("bob"), cy = one_of_three("cy")
-  var newcomer = cy.admit("dee")
-  if each(false, true) { newcomer = newcomer.admit("eve") }
-  ann.evict(cy.me())
-  _ = ann.release()
+  var team = Group.of(3)
+  team.admit("dee", by: "cy")
+  newcomer = each("dee", "eve")
+  if newcomer == "eve" { team.admit("eve", by: "dee") }
+  team.evict("cy", by: "ann")
+  _ = team.at("ann").release()
 
   // Cy might still tell Bob about it.
-  newcomer.absorb(ann.report())
+  team.tell("ann", to: newcomer)
 
-  bob.absorb(ann.report())
-  ann.absorb(bob.report())
-  _ = ann.release()
-  expect newcomer.absorb(ann.report()) fails :must_rejoin
-  expect newcomer.stamp() fails :must_rejoin
+  team.exchange_reports("bob", peer: "ann")
+  _ = team.at("ann").release()
+  expect team.tell("ann", to: newcomer) fails :must_rejoin
+  expect team.at(newcomer).stamp() fails :must_rejoin
 }
 
 test "a replica that has lost what it reported has to rejoin" {
-  var ann = one_of_three("ann"), bob = one_of_three("bob")
-  var restored = copy bob
+  var team = Group.of(3)
+  save = copy team.at("bob")
   if each(false, true) {
-    _ = bob.receive(ann.stamp(), ann.me())
+    stamp = team.at("ann").stamp()
+    team.pass_along(stamp, ["ann", "bob"])
   } else {
-    bob.evict(one_of_three("cy").me())
+    team.evict("cy", by: "bob")
   }
 
-  ann.absorb(bob.report())
-  expect restored.absorb(ann.report()) fails :must_rejoin
-  expect restored.stamp() fails :must_rejoin
+  team.tell("bob", to: "ann")
+  team.trackers["bob"] = save
+  expect team.tell("ann", to: "bob") fails :must_rejoin
+  expect team.at("bob").stamp() fails :must_rejoin
 
-  ann.absorb(restored.report())
-  expect not names(ann).has("bob")
+  team.tell("bob", to: "ann")
+  expect not names(team.at("ann")).has("bob")
 }
 
 test "a replica that is sent an operation that it has lost has to rejoin" {
-  var ann = one_of_two("ann"), bob = one_of_two("bob")
-  var restored = copy bob
-  (stamp, sender) = if each(false, true) {
-    (bob.stamp(), ann.me())
-  } else {
-    (ann.stamp(), bob.me())
-  }
-
-  expect restored.receive(stamp, sender) fails :must_rejoin
-  expect restored.stamp() fails :must_rejoin
+  var team = Group.of(2)
+  save = copy team.at("bob")
+  (author, sender) = each(("bob", "ann"), ("ann", "bob"))
+  stamp = team.at(author).stamp()
+  team.trackers["bob"] = save
+  expect team.send(stamp, from: sender, to: "bob") fails :must_rejoin
+  expect team.at("bob").stamp() fails :must_rejoin
 }
 
 test "a replica that hears of its own lost operation has to rejoin" {
-  var ann = one_of_two("ann"), bob = one_of_two("bob")
-  var restored = copy bob
-  _ = ann.receive(bob.stamp(), bob.me())
-  expect restored.receive_state(ann.report()) fails :must_rejoin
+  var team = Group.of(2)
+  save = copy team.at("bob")
+  stamp = team.at("bob").stamp()
+  team.pass_along(stamp, ["bob", "ann"])
+  team.trackers["bob"] = save
+  expect team.tell("ann", to: "bob", has_state: true) fails :must_rejoin
 }
 
 test "a replica that hears secondhand of its own lost operation has to rejoin" {
-  var ann = one_of_three("ann"), bob = one_of_three("bob"), cy = one_of_three("cy")
-  var restored = copy bob
-  _ = cy.receive(bob.stamp(), bob.me())
-  ann.absorb(cy.report())
-  expect ann.seen(bob.me()) == 0 and ann.seen_by(bob.me(), bob.me()) == 0
-  expect restored.absorb(ann.report()) fails :must_rejoin
+  var team = Group.of(3)
+  save = copy team.at("bob")
+  stamp = team.at("bob").stamp()
+  team.pass_along(stamp, ["bob", "cy"])
+  team.tell("cy", to: "ann")
+  bob = team.member("bob")
+  expect team.at("ann").seen(bob) == 0 and team.at("ann").seen_by(bob, bob) == 0
+  team.trackers["bob"] = save
+  expect team.tell("ann", to: "bob") fails :must_rejoin
 }
 
 // Has Ann evict a member, and settle that with the one other member.
-fn settle(edit ann: Tracker<Text>, edit other: Tracker<Text>, evicted: Member) {
-  ann.evict(evicted)
-  other.absorb(ann.report())
-  ann.absorb(other.report())
-  _ = ann.release()
+fn Group.settle_eviction(edit self, evicted: Str, peer: Str) {
+  @evict(evicted, by: "ann")
+  @exchange_reports(peer, peer: "ann")
+  _ = @at("ann").release()
 }
 
 test "a newcomer whose own sponsor is gone has to rejoin, though that one's sponsor stays" {
-  var ann = one_of_two("ann"), bob = one_of_two("bob")
-  var cy = bob.admit("cy")
-  ann.absorb(bob.report())
-  var dee = cy.admit("dee")
-  settle(edit ann, edit bob, evicted: cy.me())
-  expect dee.absorb(ann.report()) fails :must_rejoin
+  var team = Group.of(2)
+  team.admit("cy", by: "bob")
+  team.tell("bob", to: "ann")
+  team.admit("dee", by: "cy")
+  team.settle_eviction("cy", peer: "bob")
+  expect team.tell("ann", to: "dee") fails :must_rejoin
 }
 
 test "a newcomer whose own sponsor stays is a member, though that one's sponsor is gone" {
-  var ann = one_of_two("ann"), bob = one_of_two("bob")
-  var cy = bob.admit("cy")
-  ann.absorb(bob.report())
-  settle(edit ann, edit cy, evicted: bob.me())
-  var dee = cy.admit("dee")
-  dee.absorb(ann.report())
-  ann.absorb(cy.report())
-  expect ann.receive(dee.stamp(), dee.me()) == :new
+  var team = Group.of(2)
+  team.admit("cy", by: "bob")
+  team.tell("bob", to: "ann")
+  team.settle_eviction("bob", peer: "cy")
+  team.admit("dee", by: "cy")
+  team.tell("ann", to: "dee")
+  team.tell("cy", to: "ann")
+  stamp = team.at("dee").stamp()
+  expect team.send(stamp, from: "dee", to: "ann") == :new
 }
 
 test "a newcomer who was admitted from an old save, and lacks a released item, has to rejoin" {
-  var ann = one_of_three("ann"), bob = one_of_three("bob"), cy = one_of_three("cy")
-  var restored = copy bob
-  milk = delete(edit ann, "milk")
-  _ = bob.receive(milk, ann.me())
-  _ = cy.receive(milk, ann.me())
-  for report in [bob.report(), cy.report()] { ann.absorb(report) }
-  expect ann.release() == ["milk"]
+  var team = Group.of(3)
+  save = copy team.at("bob")
+  _ = team.delete("milk", by: "ann", sent_to: ["bob", "cy"])
+  for name in ["bob", "cy"] { team.tell(name, to: "ann") }
+  expect team.at("ann").release() == ["milk"]
 
   // Cy has released nothing, so he passes the newcomer on.
-  var dee = restored.admit("dee")
-  cy.absorb(restored.report())
-  take_in(edit ann, cy.report(), has_state: each(false, true))
+  team.trackers["bob"] = save
+  team.admit("dee", by: "bob")
+  team.tell("bob", to: "cy")
+  team.tell("cy", to: "ann", has_state: each(false, true))
 
-  expect names(ann) == ["ann", "bob", "cy"]
-  expect ann.receive(dee.stamp(), dee.me()) fails :evicted(_)
-  expect dee.absorb(ann.report()) fails :must_rejoin
+  expect names(team.at("ann")) == ["ann", "bob", "cy"]
+  stamp = team.at("dee").stamp()
+  expect team.send(stamp, from: "dee", to: "ann") fails :evicted(_)
+  expect team.tell("ann", to: "dee") fails :must_rejoin
 }
 
-// Ann has released "milk". This returns her, and Bob as he was before he saw it.
-fn ann_and_restored_bob() -> (Tracker<Text>, Tracker<Text>) {
-  var ann = one_of_two("ann"), bob = one_of_two("bob")
-  restored = copy bob
-  _ = bob.receive(delete(edit ann, "milk"), ann.me())
-  ann.absorb(bob.report())
-  expect ann.release() == ["milk"]
-  (ann, restored)
+// Ann has released milk, and Bob is back as he was before he saw it.
+fn group_with_restored_bob() -> Group {
+  var team = Group.of(2)
+  save = copy team.at("bob")
+  _ = team.delete("milk", by: "ann", sent_to: ["bob"])
+  team.tell("bob", to: "ann")
+  expect team.at("ann").release() == ["milk"]
+  team.trackers["bob"] = save
+  team
 }
 
 test "a member who carries on from an old save can't get in what's concurrent with a release" {
-  var (ann, restored) = ann_and_restored_bob()
-  concurrent = if each(false, true) {
-    restored.stamp()
-  } else {
-    var newcomer = restored.admit("cy")
-    newcomer.stamp()
-  }
+  var team = group_with_restored_bob()
+  author = each("bob", "cy")
+  if author == "cy" { team.admit("cy", by: "bob") }
+  concurrent = team.at(author).stamp()
+  _ = team.send(concurrent, from: author, to: "bob")
 
-  _ = restored.receive(concurrent, concurrent.author)
-  expect take_in(edit ann, restored.report(), has_state: each(false, true)) fails :evicted(_)
-  expect ann.receive(concurrent, restored.me()) fails :evicted(_)
-  expect ann.seen(concurrent.author) == 0 and names(ann) == ["ann"]
-  expect restored.absorb(ann.report()) fails :must_rejoin
+  expect team.tell("bob", to: "ann", has_state: each(false, true)) fails :evicted(_)
+  expect team.send(concurrent, from: "bob", to: "ann") fails :evicted(_)
+  expect team.at("ann").seen(concurrent.author) == 0 and names(team.at("ann")) == ["ann"]
+  expect team.tell("ann", to: "bob") fails :must_rejoin
 }
 
 test "a report from before a release is only late, and evicts nobody" {
-  var (ann, earlier_bob) = ann_and_restored_bob()
-  take_in(edit ann, earlier_bob.report(), has_state: each(false, true))
-  expect names(ann) == ["ann", "bob"]
+  var team = group_with_restored_bob()
+  team.tell("bob", to: "ann", has_state: each(false, true))
+  expect names(team.at("ann")) == ["ann", "bob"]
 }

@@ -2,7 +2,8 @@
 
 import random
 import stability { Member, Stamp, Tracker }
-import ./helpers { delete, names, one_of_five }
+import ./group { Group }
+import ./helpers { delete, names }
 
 const timeout = 720h
 
@@ -50,9 +51,7 @@ data Household {
 }
 
 fn Household.new() -> Household {
-  Household {
-    devices: ["ann", "bob", "cy", "dee", "eve"].map(name => Device { tracker: one_of_five(name) }),
-  }
+  Household { devices: Group.of(5).trackers.values().map(tracker => Device { tracker }) }
 }
 
 // Those who are at home exchange whole states. Then each runs its timeout, even if it's away.
