@@ -3,21 +3,21 @@
 import /demo/leaving { can_leave }
 import ./group { Group }
 
-fn Group.can_leave(self, name: Str, to: Str) -> Bool { can_leave(@at(name), @at(to).me()) }
+fn Group.can_leave(self, name: Str, to: Str) -> Bool { can_leave(@at(name), @member(to)) }
 
-test "a last report can't overtake an operation that's on its way" {
+test "a member can't leave while its operation is on its way to the heir" {
   var team = Group.of(3)
   sent = team.at("bob").stamp()
-  if team.can_leave("bob", to: "ann") { team.leave("bob", telling: "ann") }
+  expect not team.can_leave("bob", to: "ann")
   team.pass_along(sent, ["bob", "ann"])
 }
 
-test "a leaver hands over what an earlier leaver left with it" {
+test "nor can it until it has handed over what an earlier leaver left with it" {
   var team = Group.of(3)
   inherited = team.share("eggs", "cy", ["bob"])
   team.leave("cy", telling: "bob")
   _ = team.share("milk", "bob", ["ann"])
-  if team.can_leave("bob", to: "ann") { team.leave("bob", telling: "ann") }
+  expect not team.can_leave("bob", to: "ann")
   team.pass_along(inherited, ["bob", "ann"])
 }
 
