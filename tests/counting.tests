@@ -35,7 +35,7 @@ test "a replica doesn't count itself out, and a lapsed vote doesn't add to a lat
   expect team.at("cy").votes().size == 2
   expect team.count("cy").is_empty()
 
-  _ = team.at("cy").receive(milk, milk.author)
+  team.pass_along(milk, ["ann", "cy"])
   team.tell("cy", to: "ann")
   team.at("ann").absorb(late)
   eggs = team.share("eggs", "ann", ["bob"])
@@ -49,8 +49,7 @@ fn three_against_two() -> (Group, Stamp) {
   milk = team.share("milk", "ann", ["bob", "cy"])
   team.give_up(["ann", "bob", "cy"], milk, silent: ["dee", "eve"])
   team.tell("cy", to: "bob")
-  state = team.at("bob").report()
-  team.at("ann").receive_state(state)
+  team.tell("bob", to: "ann", has_state: true)
   (team, milk)
 }
 
@@ -63,16 +62,16 @@ test "secondhand votes are counted after a restart, and a tie goes by name" {
 test "a majority is of the current members, and only their votes count" {
   var (team, _) = three_against_two()
   team.trackers["ann"] = reopened(team.at("ann"), each(Format.all))
-  team.at("ann").evict(team.at("cy").me())
+  team.evict("cy", by: "ann")
   expect team.at("ann").votes().size == 4
   expect team.count("ann").is_empty()
-  team.at("ann").evict(team.at("eve").me())
+  team.evict("eve", by: "ann")
   expect team.count("ann") == ["dee"]
 }
 
 test "a newcomer raises the majority, and has to cast its own votes" {
   var (team, milk) = three_against_two()
-  team.trackers["fay"] = team.at("ann").admit("fay")
+  team.admit("fay", by: "ann")
   expect team.at("ann").votes().size == 6 and team.at("fay").votes() == team.at("ann").votes()
   for name in ["ann", "fay"] {
     expect team.at(name).votes_needed() == 4
@@ -138,7 +137,7 @@ test "one voter's votes count as one, for as long as any of them stands" {
   expect team.at("ann").votes() == [team.vote("bob", "cy", milk)]
   expect team.count("ann").is_empty()
 
-  _ = team.at("cy").receive(milk, milk.author)
+  team.pass_along(milk, ["ann", "cy"])
   team.tell("cy", to: "ann")
   expect team.at("ann").votes() == [team.vote("bob", "cy", eggs)]
   team.give_up(["ann"], eggs, silent: ["cy"])

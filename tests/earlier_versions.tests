@@ -6,7 +6,7 @@ import ./version_samples as samples
 
 test "a report from before sponsors is accepted only by those who know its sender" {
   var team = Group.of(2)
-  _ = team.at("ann").admit("cy")
+  team.admit("cy", by: "ann")
   report = samples.report_before_sponsors.as_report(each(Format.all))
   has_state = each(false, true)
   take_in(edit team.at("ann"), report, has_state)
@@ -24,7 +24,7 @@ test "a report from before votes is accepted, and brings none" {
   var team = Group.of(3)
   report = samples.report_before_votes.as_report(each(Format.all))
   take_in(edit team.at("cy"), report, each(false, true))
-  expect team.at("cy").seen_by(team.at("bob").me(), report.sender()) == 1
+  expect team.at("cy").seen_by(team.member("bob"), report.sender()) == 1
   expect team.at("cy").votes().is_empty()
 }
 

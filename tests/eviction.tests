@@ -98,7 +98,7 @@ test "a member leaves by evicting itself" {
 
 test "evicting an unknown member, or one who is already evicted, changes nothing" {
   var team = Group.of(3)
-  team.trackers["dee"] = team.at("bob").admit("dee")
+  team.admit("dee", by: "bob")
   before = json.encode(team.at("ann"))
   expect team.evict("dee", by: "ann") fails :unknown_member(_)
   expect json.encode(team.at("ann")) == before

@@ -37,7 +37,7 @@ test "votes over different operations add up to being cut off" {
   expect team.at("ann").votes() == [team.vote("ann", "cy", milk)]
 
   // A vote that has lapsed isn't held against her.
-  _ = team.at("cy").receive(milk, milk.author)
+  team.pass_along(milk, ["ann", "cy"])
   team.tell("cy", to: "ann")
   team.give_up(["ann"], eggs, silent: ["bob"])
   expect team.at("ann").votes() == [team.vote("ann", "bob", eggs)]
@@ -78,7 +78,7 @@ test "a vote that already stands is kept, and no other is cast beside it" {
   team.give_up(["ann"], eggs, silent: ["cy"])
   expect team.at("ann").votes() == [team.vote("ann", "cy", milk)]
 
-  _ = team.at("cy").receive(milk, milk.author)
+  team.pass_along(milk, ["ann", "cy"])
   team.tell("cy", to: "ann")
   expect team.at("ann").votes().is_empty()
 }
@@ -87,7 +87,7 @@ test "a call that casts no new vote isn't cut off, though the group has shrunk" 
   var team = Group.of(3)
   milk = team.share("milk", "ann", ["bob"])
   team.give_up(["ann"], milk, silent: ["cy"])
-  team.at("ann").evict(team.at("bob").me())
+  team.evict("bob", by: "ann")
   team.give_up(["ann"], milk, silent: ["cy"])
 }
 
@@ -96,7 +96,7 @@ test "targets are in order of name and incarnation, and not of when they joined"
   (first, second) = each(("bob", "cy"), ("cy", "bob"))
   namesakes = [team.at(first).admit("abe").me(), team.at(second).admit("abe").me()]
   milk = team.share("milk", "ann", [first, second, "dee"])
-  expected = namesakes.sorted_by(member => member.incarnation) + [team.at("eve").me()]
+  expected = namesakes.sorted_by(member => member.incarnation) + [team.member("eve")]
   expect team.at("ann").give_up(milk) == expected
   expect team.at("ann").votes().map(vote => vote.target) == expected
 }

@@ -2,7 +2,6 @@
 
 import bytes
 import random
-import stability { Tracker }
 import ./group { Group }
 import ./helpers { Format, reopened, reread, take_in }
 import ./world { World }
@@ -50,7 +49,7 @@ test "so is one that Bob never got, until Ann has all that he had when he heard"
 }
 
 test "a report grows only in proportion to the number of those who have left" {
-  var ann = Tracker<Text>.new("notes", "ann", ["ann"])
+  var ann = copy Group.of(1).at("ann")
   is_handed_over = each(true, false)
   for _ in 0..200 {
     var guest = ann.admit("guest")

@@ -1,7 +1,7 @@
 // A member who evicts itself stops holding items up.
 
 import ./group { Group }
-import ./helpers { Format, delete, names, reopened, take_in }
+import ./helpers { Format, names, reopened }
 
 test "a leaver's last report frees an item at once" {
   var team = Group.of(3)
@@ -9,8 +9,7 @@ test "a leaver's last report frees an item at once" {
   team.evict("cy", by: "cy")
   format: Format? = each(none, some(Format.json), some(Format.bytes))
   if format is some(saved_as) { team.trackers["cy"] = reopened(team.at("cy"), saved_as) }
-  last = team.at("cy").report()
-  take_in(edit team.at("ann"), last, has_state: each(false, true))
+  team.tell("cy", to: "ann", has_state: each(false, true))
   if format is some(saved_as) { team.trackers["ann"] = reopened(team.at("ann"), saved_as) }
 
   expect names(team.at("ann")) == ["ann", "bob"]
@@ -20,11 +19,11 @@ test "a leaver's last report frees an item at once" {
 
 test "the others still have to see an item, but needn't hear of the leaving" {
   var team = Group.of(3)
-  milk = delete(edit team.at("ann"), "milk")
+  milk = team.delete("milk", by: "ann")
   team.leave("cy", telling: "ann")
   team.expect_release("ann", [], ["bob not_seen 1"])
 
-  _ = team.at("bob").receive(milk, milk.author)
+  team.pass_along(milk, ["ann", "bob"])
   team.tell("bob", to: "ann")
   team.expect_release("ann", ["milk"])
   expect names(team.at("bob")) == ["ann", "bob", "cy"]
@@ -60,7 +59,7 @@ test "a leaver who is admitted again knows of the leaving, and is waited for afr
   team.leave("cy", telling: "ann")
   expect team.tell("cy", to: "ann") fails :evicted(_)
 
-  team.trackers["cy"] = team.at("ann").admit("cy")
+  team.admit("cy", by: "ann")
   for name in ["ann", "cy"] { team.expect_release(name, ["milk", "eggs"]) }
   _ = team.share("tea", "ann", ["bob"])
   team.expect_release("ann", [], ["cy not_seen 1"])

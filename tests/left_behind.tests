@@ -1,12 +1,11 @@
 // What a leaver had can still get in through a member who hasn't heard that it has left.
 
 import ./group { Group }
-import ./helpers { delete }
 
 test "a leaver's newcomer is waited for" {
   var team = Group.of(3)
   _ = team.share("milk", "ann", ["bob"])
-  _ = team.at("cy").admit("dee")
+  team.admit("dee", by: "cy")
   team.leave("cy", telling: "ann")
   team.expect_release("ann", [], ["dee not_seen 1"])
 }
@@ -64,7 +63,7 @@ test "a current member's operation that a leaver had is only waited for once its
 
   // Bob has shut Dee out, but still listens to Cy.
   team.evict("dee", by: "bob")
-  eggs = delete(edit team.at("ann"), "eggs")
+  eggs = team.delete("eggs", by: "ann")
   team.pass_along(eggs, ["ann", "bob"])
   team.tell("bob", to: "ann")
   team.expect_release("ann", [], ["bob unaware_of_eviction 1"])

@@ -31,7 +31,7 @@ test "a refusal says what was wrong" {
     () => { _ = team.at("ann").give_up(own) },
   )
 
-  team.trackers["cy"] = team.at("bob").admit("cy")
+  team.admit("cy", by: "bob")
   expect_text("no member has told this replica about cy", () => team.evict("cy", by: "ann"))
 
   team.evict("bob", by: "ann")

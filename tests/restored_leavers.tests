@@ -3,7 +3,7 @@
 import random
 import stability { Stamp, Tracker }
 import ./group { Group }
-import ./helpers { Format, delete, names, reopened, reread, take_in }
+import ./helpers { Format, names, reopened, reread, take_in }
 
 // Cy saves, makes eggs, which only Bob receives, and goes back to the save.
 fn Group.make_forgotten_eggs(edit self) -> Stamp {
@@ -17,8 +17,7 @@ fn Group.make_forgotten_eggs(edit self) -> Stamp {
 
 // Ann takes eggs from Bob, singly or in his whole state, and holds it.
 fn Group.fetch_eggs(edit self, eggs: Stamp, has_state: Bool) {
-  state = @at("bob").report()
-  if has_state { @at("ann").receive_state(state) } else { @pass_along(eggs, ["bob", "ann"]) }
+  if has_state { @tell("bob", to: "ann", has_state) } else { @pass_along(eggs, ["bob", "ann"]) }
   @at("ann").hold(eggs, "eggs")
 }
 
@@ -167,13 +166,13 @@ test "whichever saves members leave from, the others catch up and release everyt
         team.trackers[name] = saves[name]
         team.evict(name, by: name)
       }
-      else => _ = delete(edit team.at(name), "milk")
+      else => _ = team.delete("milk", by: name)
     }
   }
 
   has_state = rng.below(2) == 0
   for name in leaving {
-    if not team.at(name).is_evicted(team.at(name).me()) { team.evict(name, by: name) }
+    if not team.at(name).is_evicted(team.member(name)) { team.evict(name, by: name) }
   }
 
   for name in leaving + staying + staying + staying {

@@ -48,7 +48,7 @@ test "votes lapse where their target is known to have the operation, and stay la
   late = team.at("bob").report()
   team.tell("ann", to: "cy")
   expect team.at("cy").votes() == [team.vote("ann", "cy", milk), team.vote("bob", "cy", milk)]
-  _ = team.at("cy").receive(milk, milk.author)
+  team.pass_along(milk, ["ann", "cy"])
   expect team.at("cy").votes().is_empty()
 
   team.tell("cy", to: "ann")
@@ -67,7 +67,7 @@ fn reports_after_catching_up(voters: [Str]) -> List<Text> {
   team.give_up(voters, milk, silent: ["cy"])
   team.tell("bob", to: "ann")
   team.tell("ann", to: "cy")
-  _ = team.at("cy").receive(milk, milk.author)
+  team.pass_along(milk, ["ann", "cy"])
   team.tell("cy", to: "ann")
   team.tell("bob", to: "ann")
   [json.encode(team.at("cy").report()), json.encode(team.at("ann").report())]
@@ -79,18 +79,17 @@ test "once no vote stands, a report is as it would be if nobody had voted" {
 
 test "a whole state brings its receiver the operation, so the votes against it lapse" {
   var (team, _) = two_against_cy()
-  state = team.at("ann").report()
-  team.at("cy").receive_state(state)
+  team.tell("ann", to: "cy", has_state: true)
   expect team.at("cy").votes().is_empty()
 }
 
 test "a vote lapses when its voter or its target is evicted" {
   var (team, milk) = two_against_cy()
   team.tell("ann", to: "cy")
-  team.at("ann").evict(team.at("bob").me())
+  team.evict("bob", by: "ann")
   team.tell("cy", to: "ann")
   expect team.at("ann").votes() == [team.vote("ann", "cy", milk)]
-  team.at("ann").evict(team.at("cy").me())
+  team.evict("cy", by: "ann")
   expect team.at("ann").votes().is_empty()
 }
 
@@ -100,11 +99,10 @@ test "a refused report brings no votes, not even a current member's" {
   team.give_up(["cy"], milk, silent: ["eve"])
   team.tell("cy", to: "bob")
   (evictor, evicted) = each(("ann", "bob"), ("bob", "ann"))
-  team.at(evictor).evict(team.at(evicted).me())
+  team.evict(evicted, by: evictor)
   expect team.at("bob").votes().size == 1
 
-  report = team.at("bob").report()
-  expect take_in(edit team.at("ann"), report, each(false, true)) fails :evicted(_) | :must_rejoin
+  expect team.tell("bob", to: "ann", has_state: each(false, true)) fails :evicted(_) | :must_rejoin
   expect team.at("ann").votes().is_empty()
 }
 
@@ -116,7 +114,7 @@ test "votes survive a save" {
 
 test "a newcomer starts with its sponsor's votes, and its own reach those who never heard of it" {
   var (team, milk) = two_against_cy()
-  team.trackers["abe"] = team.at("ann").admit("abe")
+  team.admit("abe", by: "ann")
   expect team.at("abe").votes() == team.at("ann").votes()
 
   team.give_up(["abe"], milk, silent: ["cy"])
