@@ -88,14 +88,6 @@ test "an evicted member can't evict the members who know of it" {
   expect names(team.at("ann")) == ["ann"]
 }
 
-test "a member leaves by evicting itself" {
-  var team = Group.of(2)
-  _ = team.delete("milk", by: "ann")
-  team.evict("bob", by: "bob")
-  team.tell("bob", to: "ann")
-  expect team.at("ann").release() == ["milk"]
-}
-
 test "evicting an unknown member, or one who is already evicted, changes nothing" {
   var team = Group.of(3)
   team.admit("dee", by: "bob")

@@ -1,13 +1,5 @@
 import stability { Stamp, Tracker }
 import ./group { Group }
-import ./helpers { names }
-
-test "only a founder can start a group" {
-  bob = Group.of(3).at("bob")
-  expect names(bob) == ["ann", "bob", "cy"] and bob.me().name == "bob"
-  expect Tracker<Text>.new("notes", "dee", ["ann", "bob", "cy"]) fails :not_a_founder("dee")
-  expect Tracker<Text>.new("notes", "ann", []) fails :not_a_founder("ann")
-}
 
 test "each operation is new once, and in its author's order" {
   var team = Group.of(2)

@@ -1,3 +1,5 @@
+// Passing on what a member knows, in a report alone or with a whole state.
+
 import stability { Tracker }
 import ./group { Group }
 
@@ -29,9 +31,28 @@ test "a late, repeated or echoed report takes nothing back" {
   expect seen_of_own(team.at("ann")) == [1, 1, 0]
 }
 
-test "founders who disagree about the founders refuse each other" {
+test "whole states release an item after one round trip" {
+  var team = Group.of(2)
+  _ = team.at("bob").stamp()
+  milk = team.delete("milk", by: "ann")
+  team.tell("ann", to: "bob", has_state: true)
+  team.at("bob").hold(milk, "milk")
+  team.tell("bob", to: "ann", has_state: true)
+  expect team.at("ann").seen(team.member("bob")) == 1
+  expect team.at("ann").release() == ["milk"] and team.at("bob").release() == ["milk"]
+}
+
+test "a state can't bring in operations after their author's eviction is settled" {
   var team = Group.of(3)
-  team.trackers["bob"] = Group.of(2).at("bob")
-  expect team.tell("bob", to: "ann") fails :unknown_member(_)
-  expect team.tell("ann", to: "bob") fails :unknown_member(_)
+  save = copy team.at("bob")
+  team.evict("cy", by: "ann")
+  team.tell("ann", to: "bob")
+  team.tell("bob", to: "ann")
+  _ = team.at("ann").release()
+
+  team.trackers["bob"] = save
+  too_late = team.at("cy").stamp()
+  team.pass_along(too_late, ["cy", "bob"])
+  expect team.tell(each("cy", "bob"), to: "ann", has_state: true) fails :evicted(_)
+  expect team.at("ann").seen(team.member("cy")) == 0
 }

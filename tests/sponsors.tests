@@ -1,4 +1,4 @@
-// A report from a sender whom the replica has never heard of.
+// Whether a newcomer gets in, when the others have never heard of it.
 
 import json
 import stability { Tracker }
@@ -131,4 +131,49 @@ test "a replica that knows it's evicted has to rejoin, whoever a newcomer's spon
   team.trackers["cy"] = sponsor.admit("cy")
   team.evict("bob", by: "bob")
   expect team.tell("cy", to: "bob", has_state: each(false, true)) fails :must_rejoin
+}
+
+test "a newcomer whose sponsor was evicted before vouching for it has to rejoin" {
+  var team = Group.of(3)
+  team.admit("dee", by: "cy")
+  newcomer = each("dee", "eve")
+  if newcomer == "eve" { team.admit("eve", by: "dee") }
+  team.evict("cy", by: "ann")
+  _ = team.at("ann").release()
+
+  // Cy might still tell Bob about it.
+  team.tell("ann", to: newcomer)
+
+  team.exchange_reports("bob", peer: "ann")
+  _ = team.at("ann").release()
+  expect team.tell("ann", to: newcomer) fails :must_rejoin
+  expect team.at(newcomer).stamp() fails :must_rejoin
+}
+
+// Has Ann evict a member, and settle that with the one other member.
+fn Group.settle_eviction(edit self, evicted: Str, peer: Str) {
+  @evict(evicted, by: "ann")
+  @exchange_reports(peer, peer: "ann")
+  _ = @at("ann").release()
+}
+
+test "a newcomer whose own sponsor is gone has to rejoin, though that one's sponsor stays" {
+  var team = Group.of(2)
+  team.admit("cy", by: "bob")
+  team.tell("bob", to: "ann")
+  team.admit("dee", by: "cy")
+  team.settle_eviction("cy", peer: "bob")
+  expect team.tell("ann", to: "dee") fails :must_rejoin
+}
+
+test "a newcomer whose own sponsor stays is a member, though that one's sponsor is gone" {
+  var team = Group.of(2)
+  team.admit("cy", by: "bob")
+  team.tell("bob", to: "ann")
+  team.settle_eviction("bob", peer: "cy")
+  team.admit("dee", by: "cy")
+  team.tell("ann", to: "dee")
+  team.tell("cy", to: "ann")
+  stamp = team.at("dee").stamp()
+  expect team.send(stamp, from: "dee", to: "ann") == :new
 }

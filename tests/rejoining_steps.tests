@@ -1,4 +1,4 @@
-// A program that follows README.md's advice on rejoining.
+// A program that follows README.md's steps for rejoining.
 
 import random
 import stability { Report, Tracker }
