@@ -84,7 +84,7 @@ fn Leavers.set_leftovers(edit self, member: Column, had: Vector, arrived: Vector
 // leaving from this replica, and will need to know.
 pub fn Leavers.keep_leftovers(edit self, rows: [Row?], stays: [Bool], arrived: Vector) {
   claim @made == old @made
-  claim if (old self).are_leftovers_sound() { @are_leftovers_sound() }
+  claim @has_no_stray_leftovers(old self)
   claim every member, does_stay in stays {
     if does_stay { @leftovers_of(member) == (old self).leftovers_of(member) }
   }
@@ -102,7 +102,7 @@ pub data News { leavers: read Leavers, views: [View?], sender_seen: read Vector,
 // Adds a report's leavers. Its views have to be in the rows already, so that a leaver gets
 // leftovers only if there is no last view of it here.
 pub fn Leavers.hear(edit self, news: News, rows: [Row?], arrived: Vector) {
-  claim if (old self).are_leftovers_sound() { @are_leftovers_sound() }
+  claim @has_no_stray_leftovers(old self)
   claim if are_distinct(news.columns) {
     every member: Column {
       @made_by(member) == ((old self).made_by(member) else news.made_by_ours(member))
@@ -110,7 +110,7 @@ pub fn Leavers.hear(edit self, news: News, rows: [Row?], arrived: Vector) {
   }
 
   for theirs, column in news.columns {
-    invariant if (old self).are_leftovers_sound() { @are_leftovers_sound() }
+    invariant @has_no_stray_leftovers(old self)
     invariant if are_distinct(news.columns) {
       every member: Column {
         earlier = (old self).made_by(member)
@@ -146,20 +146,24 @@ pub spec fn News.made_by_ours(self, member: Column) -> Counter? {
 }
 
 // Whether a member with this view could know of these leavers. It has evicted each of them, and if
-// it's one of them, it has made no operation since.
+// it's one of them, it has made no operation since. Only a leaver has leftovers.
 pub spec fn Leavers.agree_with(self, member: Column, view: View) -> Bool {
-  @are_leftovers_sound() and every leaver in 0..@made.size {
+  are_leftovers_sound = if @leftovers is some(all) {
+    every column, slot in all { slot is none or @has(column) }
+  } else {
+    true
+  }
+
+  are_leftovers_sound and every leaver in 0..@made.size {
     if @made_by(leaver) is some(made) {
       view.has_evicted(leaver) and (leaver != member or made == view.seen.at(member))
     }
   }
 }
 
-// Whether only leavers have leftovers.
-pub spec fn Leavers.are_leftovers_sound(self) -> Bool {
-  if @leftovers is some(all) {
-    every column, slot in all { slot is none or @has(column) }
-  } else {
-    true
+// Whether nobody but a leaver has gained leftovers since an earlier moment.
+pub spec fn Leavers.has_no_stray_leftovers(self, earlier: Leavers) -> Bool {
+  every member: Column {
+    @has(member) or @leftovers_of(member) == earlier.leftovers_of(member)
   }
 }
