@@ -167,7 +167,7 @@ pub fn World.give_up(edit self, at: Int, stamp: Stamp) {
   }
 }
 
-// Rule 10.
+// Rule 9.
 pub fn World.count_votes(edit self, at: Int) {
   edit replica = @replicas[at]
   if replica.is_out() {
@@ -297,7 +297,7 @@ pub fn World.release(edit self, at: Int) {
     expect replica.seen.has(stamp) and not replica.released.has(stamp)  // Rule 3.
     replica.released.add(stamp)
 
-    // Rule 12: only a leaver is passed over before everyone has heard.
+    // Rule 10: only a leaver is passed over before everyone has heard.
     for gone in replica.evicted.difference(replica.left) {
       expect replica.knows_that_it_has(gone, stamp) or replica.members().all(member => {
         member == replica.tracker.me() or replica.aware.has((member, gone))
