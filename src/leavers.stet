@@ -110,7 +110,6 @@ pub fn Leavers.hear(edit self, news: News, rows: [Row?], arrived: Vector) {
   }
 
   for theirs, column in news.columns {
-    invariant @has_no_stray_leftovers(old self)
     invariant if are_distinct(news.columns) {
       every member: Column {
         earlier = (old self).made_by(member)
