@@ -6,7 +6,7 @@
 //   the leaver's row holds it.
 // - Its leftovers are used otherwise. They count just the other authors' operations that it had and
 //   that hadn't arrived here. There are seldom any, so they're far smaller than a view. They're
-//   noted when the leaver's row is dropped, and when the news of its leaving has no last view.
+//   noted when the leaver's row is dropped, and when news of its leaving leaves no last view here.
 // Earlier versions noted no leftovers, so a leaver may have neither.
 
 import ./row { Row, View }
